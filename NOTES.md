@@ -1,0 +1,21 @@
+# Notes
+
+## Open questions
+- **Does a file's first block count in the layout score?** It has no predecessor, so it's left out
+  of both the count and the total. A volume of contiguous files then scores 1, and so does one where
+  no file has a second block.
+- **How wide is the tolerance?** The spec gives none. It's one percentage point either way, for both
+  targets, unless `--tolerance` says otherwise.
+- **What are the read timings of?** The volume is simulated, so they come from models of a hard disk
+  and a flash drive, and not from a clock.
+- **Which gives way, the mix or the targets?** If a target is still missed when the time is up, files
+  are deleted before their lifetimes end, and replaced. The report says how many.
+
+## Rules that must always hold
+1. Replaying a history gives exactly the same block layout.
+2. Aging uses only ordinary file calls. It never chooses a block.
+3. The reported score equals a direct count of adjacent blocks.
+4. Success is claimed only when both the fullness and the score are within tolerance.
+5. No block belongs to two files, and no block is lost.
+6. A file's contents are made only when it's read, and are the same on every read.
+7. A damaged history or volume is refused, and never taken for a good one.
