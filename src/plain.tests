@@ -1,0 +1,33 @@
+// Slow and obvious ways to look at a volume, a block at a time, for the other tests to compare
+// with.
+import ./volume { Extent, File, Tally, Volume }
+
+pub fn blocks_of(file: File) -> List<Int> {
+  file.extents.flat_map(extent => List.filled_by(extent.length, at => extent.start + at))
+}
+
+pub fn count_blocks(disk: Volume) -> Tally {
+  var total = Tally {}
+  for _, file in disk.files {
+    blocks = blocks_of(file)
+    for at, block in blocks {
+      total.blocks += 1
+      if at > 0 { total.followers += 1 }
+      if at > 0 and block == blocks[at - 1] + 1 { total.adjacent += 1 }
+    }
+  }
+
+  total
+}
+
+// Makes a file that fills these extents, each given as its start and length.
+pub fn file_at(runs: [(u32, u32)]) -> File {
+  extents = runs.map(((start, length)) => Extent { start, length })
+  File { created: 0, bytes: 4096 * extents.sum(extent => Int(extent.length)), extents }
+}
+
+pub fn volume_of(capacity: Int, files: [File]) -> Volume {
+  var disk = Volume { capacity, seed: 1 }
+  for at, file in files { disk.files[at + 1] = file }
+  disk
+}

@@ -1,0 +1,21 @@
+import ./plain { file_at, volume_of }
+
+test "a file's first block follows nothing" {
+  expect file_at([]).tally() == Tally {}
+  expect file_at([(7, 1)]).tally() == Tally { blocks: 1 }
+  expect file_at([(7, 3)]).tally() == Tally { blocks: 3, followers: 2, adjacent: 2 }
+}
+
+test "a block is adjacent only if it comes directly after the one before it in the same file" {
+  expect file_at([(0, 2), (2, 2)]).tally().adjacent == 3
+  expect file_at([(0, 2), (3, 2)]).tally().adjacent == 2
+  expect file_at([(1, 1), (0, 1)]).tally().adjacent == 0
+  expect volume_of(9, [file_at([(0, 1)]), file_at([(1, 1)])]).tally() == Tally { blocks: 2 }
+}
+
+type Small = u32 where 1 <= it <= 6
+
+test "the tally is a count of single blocks" (files: List<List<(Small, Small)>>) {
+  disk = volume_of(12, files.map(runs => file_at(runs.map(((a, b)) => (u32(a), u32(b))))))
+  expect disk.tally() == plain.count_blocks(disk)
+}
