@@ -1,0 +1,55 @@
+import system { FakeDisk }
+
+with Fs, Disk, FileInfo, FileControl = FakeDisk.new()
+
+pub fn encoded(kind: Kind, numbers: [u64]) -> List<u8> {
+  var writer = Writer.new(kind), out = List<u8>()
+  for number in numbers {
+    writer.put_u64(number)
+    writer.drain(piece => out.extend(piece))
+  }
+
+  writer.finish(piece => out.extend(piece))
+  out
+}
+
+fn decoded(contents: [u8], count: Int) -> List<u64> {
+  io.save("numbers", contents)
+  var reader = Reader.open("numbers", :history), numbers = List<u64>()
+  for _ in 0..count { numbers.push(reader.next_u64()) }
+  reader.finish()
+  numbers
+}
+
+test "numbers read back" (numbers: List<u64>) {
+  expect decoded(encoded(:history, numbers), numbers.size) == numbers
+}
+
+test "numbers read back from several frames, and a lost frame is noticed" {
+  numbers = List.filled(20_000, u64.max_value())
+  var contents = encoded(:history, numbers)
+  expect decoded(contents, numbers.size) == numbers
+
+  start = Kind.history.first_line.size
+  contents.remove_range(start, start + header_bytes + contents.load_le32(start))
+  expect decoded(contents, 1) fails Damage.bad_checksum
+}
+
+test "every cut and every flipped bit is refused" {
+  contents = encoded(:history, [0, 300, 1 << 40])
+  for at in 0..contents.size {
+    expect decoded(contents[..at], 3) fails Damage(_)
+    for bit in 0..8 {
+      var damaged = copy contents
+      damaged[at] ^= u8(1 << bit)
+      expect decoded(damaged, 3) fails Damage(_)
+    }
+  }
+}
+
+test "a file has to be of the right kind, and hold just what's read" {
+  expect decoded(encoded(:volume, [1]), 1) fails Damage.wrong_kind
+  expect decoded(encoded(:history, [1]), 2) fails Damage.cut_short
+  expect decoded(encoded(:history, [1, 2]), 1) fails Damage.extra_data
+  expect decoded(encoded(:history, [1]) + [0], 1) fails Damage.extra_data
+}
