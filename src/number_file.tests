@@ -1,17 +1,7 @@
 import system { FakeDisk }
+import ./plain { encoded }
 
 with Fs, Disk, FileInfo, FileControl = FakeDisk.new()
-
-pub fn encoded(kind: Kind, numbers: [u64]) -> List<u8> {
-  var writer = Writer.new(kind), out = List<u8>()
-  for number in numbers {
-    writer.put_u64(number)
-    writer.drain(piece => out.extend(piece))
-  }
-
-  writer.finish(piece => out.extend(piece))
-  out
-}
 
 fn decoded(contents: [u8], count: Int) -> List<u64> {
   io.save("numbers", contents)

@@ -1,5 +1,5 @@
-// Slow and obvious ways to look at a volume, a block at a time, for the other tests to compare
-// with.
+// Helpers for the other tests, with slow and obvious ways to look at a volume a block at a time.
+import ./number_file { Kind, Writer }
 import ./volume { Extent, File, Tally, Volume }
 
 pub fn blocks_of(file: File) -> List<Int> {
@@ -30,4 +30,16 @@ pub fn volume_of(capacity: Int, files: [File]) -> Volume {
   var disk = Volume { capacity, seed: 1 }
   for at, file in files { disk.files[at + 1] = file }
   disk
+}
+
+// Makes a number file with good checksums, whatever the numbers are.
+pub fn encoded(kind: Kind, numbers: [u64]) -> List<u8> {
+  var writer = Writer.new(kind), out = List<u8>()
+  for number in numbers {
+    writer.put_u64(number)
+    writer.drain(piece => out.extend(piece))
+  }
+
+  writer.finish(piece => out.extend(piece))
+  out
 }

@@ -1,4 +1,5 @@
 // What a volume holds: its files, and the blocks where each one lies. It holds no file contents.
+import splitmix
 
 pub const block_bytes = 4096
 pub const max_blocks = (1 << 32) - 1  // Block numbers have 32 bits.
@@ -81,3 +82,18 @@ pub fn Volume.each_file<E>(self, visit: fn(FileId, File) fails E) {
     visit(id, @files.get(id) else panic("the ids are the map's own keys"))
   }
 }
+
+// A hash of which blocks each file has, to tell two layouts apart.
+pub fn Volume.fingerprint(self) -> u64 {
+  var hash = u64(@capacity)
+  @each_file((id, file) => {
+    hash = hash_in(hash_in(hash, u64(id)), u64(file.bytes))
+    for extent in file.extents {
+      hash = hash_in(hash, (u64(extent.start) << 32) | extent.length)
+    }
+  })
+
+  hash
+}
+
+fn hash_in(hash: u64, number: u64) -> u64 { splitmix.mix((hash +% splitmix.increment) ^ number) }

@@ -19,3 +19,13 @@ test "the tally is a count of single blocks" (files: List<List<(Small, Small)>>)
   disk = volume_of(12, files.map(runs => file_at(runs.map(((a, b)) => (u32(a), u32(b))))))
   expect disk.tally() == plain.count_blocks(disk)
 }
+
+test "moving a block, or giving it to another file, changes the fingerprint" {
+  layouts = [
+    volume_of(9, [file_at([(0, 1), (2, 1)])]),
+    volume_of(9, [file_at([(0, 1), (3, 1)])]),
+    volume_of(9, [file_at([(2, 1), (0, 1)])]),
+    volume_of(9, [file_at([(0, 1)]), file_at([(2, 1)])]),
+  ]
+  expect Set.of(layouts.map(disk => disk.fingerprint())).size == layouts.size
+}

@@ -1,0 +1,97 @@
+// Records the calls that a fresh file system is given, and replays them.
+//
+// A history is a number file: the capacity, the seed, the calls, an end mark and the fingerprint of
+// the final layout. It holds no block numbers, so a replay has to work the layout out again.
+import ./file_system { Call, FileSystem }
+import ./number_file { Damage, Reader, Writer }
+import ./volume { Capacity, FileId, Volume, block_bytes }
+
+// A call's first number has its Code in the low bits. Above them is how many files are newer than
+// the one that it names, which is nearly always few. An append has a second number for its size.
+// The order of these cases is part of the format.
+type Code = end | create | wait | delete | append_blocks | append_bytes
+const code_bits = 3
+
+// A fresh file system that can't be changed without its history saying so.
+pub type Recorder { pub readonly system: FileSystem, writer: Writer }
+
+pub fn Recorder.new(capacity: Capacity, seed: u64) -> Recorder {
+  var writer = Writer.new(:history)
+  writer.put(capacity)
+  writer.put_u64(seed)
+  Recorder { system: FileSystem.new(capacity, seed), writer }
+}
+
+// A call that's refused isn't recorded.
+pub fn Recorder.apply(edit self, call: Call) {
+  @system.apply(call)
+  match call {
+    :create => @put_code(:create, 0)
+    :wait => @put_code(:wait, 0)
+    :delete(file) => @put_code(:delete, @system.newest_file - file)
+    :append(file, bytes) if bytes % block_bytes == 0 => {
+      @put_code(:append_blocks, @system.newest_file - file)
+      @writer.put(bytes / block_bytes)
+    }
+    :append(file, bytes) => {
+      @put_code(:append_bytes, @system.newest_file - file)
+      @writer.put(bytes)
+    }
+  }
+}
+
+inline fn Recorder.put_code(edit self, code: Code, newer_files: Size) {
+  @writer.put((newer_files << code_bits) | Int(code))
+}
+
+// Passes on the part of the history that's ready.
+pub fn Recorder.drain<E>(edit self, write: fn([u8]) fails E) { @writer.drain(write) }
+
+// Passes on the rest of the history, and returns the volume that it leads to.
+pub fn Recorder.finish<E>(take self, write: fn([u8]) fails E) -> Volume {
+  @put_code(:end, 0)
+  @writer.put_u64(@system.volume.fingerprint())
+  Recorder { system, writer } = take self
+  writer.finish(write)
+  system.unmount()
+}
+
+pub table Mismatch | message: Str {
+  refused_call     | "the file system refuses one of its calls"
+  other_layout     | "its calls don't lead to the layout that was recorded"
+}
+
+// Makes a history's calls on a fresh file system. After each, `observe` gets the call and the
+// number of the newest file.
+pub fn replay<E>(path: Path, observe: fn(Call, FileId) fails E) -> Volume {
+  var reader = Reader.open(path, :history)
+  capacity = Capacity.of(reader.next()) else fail Damage.bad_number
+  var system = FileSystem.new(capacity, reader.next_u64())
+  while read_call(edit reader, system.newest_file) is some(call) {
+    system.apply(call) catch _ { fail Mismatch.refused_call }
+    observe(call, system.newest_file)
+  }
+
+  if reader.next_u64() != system.volume.fingerprint() { fail Mismatch.other_layout }
+  reader.finish()
+  system.unmount()
+}
+
+// Returns none at the end mark.
+fn read_call(edit reader: Reader, newest_file: FileId) -> Call? {
+  number = reader.next()
+  code = Code.all.get(number % (1 << code_bits)) else fail Damage.bad_number
+  file = Size.of(newest_file - (number >> code_bits)) else fail Damage.bad_number
+  match code {
+    :end => none
+    :create => :create
+    :wait => :wait
+    :delete => :delete(file)
+    :append_bytes => :append(file, reader.next())
+    :append_blocks => {
+      blocks = reader.next()
+      if blocks > volume.max_blocks { fail Damage.bad_number }
+      :append(file, blocks * block_bytes)
+    }
+  }
+}

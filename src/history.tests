@@ -1,0 +1,57 @@
+import io
+import random
+import system { FakeDisk }
+import ./plain
+
+with Fs, Disk, FileInfo, FileControl = FakeDisk.new()
+
+test "a replay makes the same calls, and gives the same volume" (seed: u64) {
+  var rng = random.new(seed), recorder = Recorder.new(60, seed), made = List<Call>()
+  for _ in 0..rng.below(200) {
+    id = rng.between(0, recorder.system.newest_file + 1)
+    call: Call = match rng.below(6) {
+      0 => :create
+      1 => :wait
+      2 => :delete(id)
+      3 => :append(id, rng.below(4) * 4096)
+      else => :append(id, rng.below(40_000))
+    }
+
+    recorder.apply(call) catch _ { continue }
+    made.push(call)
+  }
+
+  var contents = List<u8>(), seen = List<Call>()
+  recorded = recorder.finish(piece => contents.extend(piece))
+  io.save("history", contents)
+  expect replay("history", (call, _) => seen.push(call)) == recorded
+  expect seen == made
+}
+
+fn replay_numbers(numbers: [u64]) -> Volume {
+  io.save("history", plain.encoded(:history, numbers))
+  replay("history", (_, _) => {})
+}
+
+test "the format stays as it is" {
+  var expected = Volume { capacity: 9, seed: 7, age: 1 }
+  expected.files[1] = volume.File { ..plain.file_at([(0, 2), (3, 1)]), bytes: 8192 + 5 }
+  expect replay_numbers([9, 7, 1, 4, 2, 1, 5, 1, 13, 5, 2, 3, 0, expected.fingerprint()])
+    == expected
+}
+
+test "a history with good checksums and wrong contents is refused" {
+  expect replay_numbers([0, 7, 0, 0]) fails Damage.bad_number
+  expect replay_numbers([9, 7, 6]) fails Damage.bad_number
+  expect replay_numbers([9, 7, 1, 19]) fails Damage.bad_number
+  expect replay_numbers([9, 7, 1, 4, 1 << 56]) fails Damage.bad_number
+  expect replay_numbers([9, 7, 1]) fails Damage.cut_short
+  expect replay_numbers([9, 7, 3]) fails Mismatch.refused_call
+  expect replay_numbers([9, 7, 1, 5, 1, 5, 1 << 56]) fails Mismatch.refused_call
+  expect replay_numbers([9, 7, 1, 0, 12345]) fails Mismatch.other_layout
+}
+
+test "made-up calls are refused without a panic" (numbers: List<u64>) {
+  start: List<u64> = [50, 7, 1]
+  expect replay_numbers(start + numbers) fails _
+}
