@@ -1,0 +1,72 @@
+// Saves and loads a volume.
+//
+// An image is a number file: the capacity, the seed, the age and the number of files, and then the
+// files from oldest to newest. Each has its number, the hour when it was created, its size in
+// bytes, and the start and length of as many extents as that size takes.
+import ./bitmap { Bitmap }
+import ./number_file { Damage, Reader, Writer }
+import ./volume { Capacity, Extent, File, Volume }
+
+pub table Inconsistency | message: Str {
+  files_out_of_order    | "its files are out of order"
+  bad_extent            | "an extent doesn't fit its file or the volume"
+  shared_block          | "a block is used twice"
+}
+
+// Equal volumes give the same bytes.
+pub fn encode<E>(disk: Volume, write: fn([u8]) fails E) {
+  var writer = Writer.new(:volume)
+  writer.put(disk.capacity)
+  writer.put_u64(disk.seed)
+  writer.put(disk.age)
+  writer.put(disk.files.size)
+  disk.each_file((id, file) => {
+    writer.put(id)
+    writer.put(file.created)
+    writer.put(file.bytes)
+    for extent in file.extents {
+      writer.put(extent.start)
+      writer.put(extent.length)
+    }
+
+    writer.drain(write)
+  })
+
+  writer.finish(write)
+}
+
+pub fn load(path: Path) -> Volume {
+  var reader = Reader.open(path, :volume)
+  capacity = Capacity.of(reader.next()) else fail Damage.bad_number
+  seed = reader.next_u64()
+  var disk = Volume { capacity, seed, age: reader.next() }, used = Bitmap.new(capacity), last_id = 0
+  file_count = reader.next()
+  for _ in 0..file_count {
+    id = reader.next()
+    if id <= last_id { fail Inconsistency.files_out_of_order }
+    disk.files[id] = read_file(edit reader, capacity, edit used)
+    last_id = id
+  }
+
+  reader.finish()
+  disk
+}
+
+fn read_file(edit reader: Reader, capacity: Capacity, edit used: Bitmap) -> File {
+  created = reader.next()
+  var file = File { created, bytes: reader.next() }
+  var blocks_left = volume.blocks_for(file.bytes)
+  while blocks_left > 0 {
+    start = reader.next()
+    length = reader.next()
+    end = start + length
+    if length == 0 or length > blocks_left or end > capacity { fail Inconsistency.bad_extent }
+    if used.next_used(start, end) < end { fail Inconsistency.shared_block }
+
+    used.mark(start, end, true)
+    file.extents.push(Extent { start: u32(start), length: u32(length) })
+    blocks_left -= length
+  }
+
+  file
+}
