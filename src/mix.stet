@@ -1,0 +1,82 @@
+// The mix of files that aging creates. Each line of a mix is a class, as in
+//
+//     60  1K..16K  1h..2w  # a weight, a size and a lifetime
+import random { Rng }
+import ./units { ByteCount, Span }
+
+pub data Range { low: Size, high: Size } where low <= high
+
+data Class { bytes: Range, hours: Range }
+
+pub type Mix { classes: List<Class>, weights: List<F64> }
+
+// A file that's been drawn from the mix, and not yet created.
+pub data Draw { bytes: Size, lifetime_hours: Size }
+
+pub table Problem | message: Str {
+  bad_line        | "expected a weight, a size and a lifetime, as in: 60 1K..16K 1h..2w"
+  bad_weight      | "a weight must be a number above zero"
+  bad_size        | "a size must be like 4096, 64K or 1M..1.5G"
+  bad_lifetime    | "a lifetime must be above zero, like 12h, 30d or 6w..2.5y"
+  backward_range  | "a range must have its low end first"
+  no_data         | "it has no files that hold any data"
+}
+
+// The line is none if the problem is with the whole mix.
+pub data InvalidMix { line: Int?, problem: Problem }
+
+pub fn parse(text: Str) -> Mix {
+  var mix = Mix { classes: [], weights: [] }, total_weight = 0.0
+  for index, line in text.lines() {
+    words = line.cut('#').0.words().list()
+    if words.is_empty() { continue }
+    (weight, class) = parse_class(words) catch problem {
+      fail InvalidMix { line: index + 1, problem }
+    }
+
+    total_weight += weight
+    if not total_weight.is_finite() { fail InvalidMix { line: index + 1, problem: :bad_weight } }
+    mix.weights.push(weight)
+    mix.classes.push(class)
+  }
+
+  if mix.largest_bytes() == 0 { fail InvalidMix { line: none, problem: :no_data } }
+  mix
+}
+
+fn parse_class(words: [Str]) -> (F64, Class) {
+  [weight_text, size_text, lifetime_text] = words else fail Problem.bad_line
+  weight = weight_text.to_float() else fail Problem.bad_weight
+  if not weight > 0.0 { fail Problem.bad_weight }
+
+  bytes = parse_range(size_text, end => ByteCount.read(end)?.bytes) else fail Problem.bad_size
+  hours = parse_range(lifetime_text, end => Span.read(end)?.hours) else fail Problem.bad_lifetime
+  (weight, Class { bytes, hours })
+}
+
+// Reads LOW..HIGH, or a single value. Returns none if `read_end` does.
+fn parse_range(text: Str, read_end: fn(Str) -> Size?) -> Range? {
+  (first, second) = text.cut_text("..")
+  low = try read_end(first)
+  high = try read_end(second else first)
+  if low > high { fail Problem.backward_range }
+  Range { low, high }
+}
+
+pub fn Mix.largest_bytes(self) -> Size { @classes.map(class => class.bytes.high).max() else 0 }
+
+pub fn Mix.draw(self, edit rng: Rng) -> Draw {
+  class = @classes[rng.weighted(@weights) else panic("parse checked the weights")]
+  bytes = class.bytes.draw(edit rng)
+  Draw { bytes, lifetime_hours: class.hours.draw(edit rng) }
+}
+
+// Draws evenly on a log scale, since small and short-lived files far outnumber the rest. The scale
+// is shifted by one, so that a range can start at zero.
+fn Range.draw(self, edit rng: Rng) -> Size {
+  from = F64(@low + 1)
+  to = F64(@high + 2)
+
+  // The clamp only undoes rounding errors.
+  (from * (to / from).pow(rng.float()) - 1.0).to_int_clamped(@low, @high)
+}

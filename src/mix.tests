@@ -1,0 +1,49 @@
+test "a mix has a class on each line, and may have comments and blank lines" {
+  mix = parse("# files\r\n\r\n 3\t0..1K 1d  # small\r\n0.5 2M 1h..1w")
+  expect mix.weights == [3.0, 0.5]
+  expect mix.classes == [
+    Class { bytes: Range { low: 0, high: 1024 }, hours: Range { low: 24, high: 24 } },
+    Class { bytes: Range { low: 2 << 20, high: 2 << 20 }, hours: Range { low: 1, high: 168 } },
+  ]
+  expect mix.largest_bytes() == 2 << 20
+}
+
+test "a mistake is reported with its line" {
+  mistakes: List<(Str, Problem)> = [
+    ("1 4K", :bad_line),
+    ("1 4 K 1d", :bad_line),
+    ("0 4K 1d", :bad_weight),
+    ("nan 4K 1d", :bad_weight),
+    ("1.7e308 4K 1d", :bad_weight),
+    ("1 4K.. 1d", :bad_size),
+    ("1 4K 0d..1d", :bad_lifetime),
+    ("1 4K 1y..1d", :backward_range),
+  ]
+  for (line, problem) in mistakes {
+    _ = parse("1e308 4K 1d\n{line}") catch invalid {
+      expect invalid == InvalidMix { line: 2, problem }
+      continue
+    }
+
+    panic("a bad line was accepted")
+  }
+}
+
+test "a mix that could never fill a volume is refused" {
+  expect parse(each("", "# nothing", "1 0 1d")) fails InvalidMix { line: none, problem: :no_data }
+}
+
+test "a draw is inside its range" (range: Range, seed: u32) {
+  var rng = random.new(seed)
+  expect range.low <= range.draw(edit rng) <= range.high
+}
+
+test "draws follow the weights, on a log scale, and reach both ends of a range" {
+  mix = parse("3 1K..1M 1h..3h\n1 2M 1y")
+  var rng = random.new(1), draws = List<Draw>()
+  for _ in 0..8000 { draws.push(mix.draw(edit rng)) }
+
+  expect 1850 < draws.count(draw => draw == Draw { bytes: 2 << 20, lifetime_hours: 8760 }) < 2150
+  expect 2850 < draws.count(draw => draw.bytes < 32 << 10) < 3150
+  expect Set.of(draws.map(draw => Int(draw.lifetime_hours))) == Set.of([1, 2, 3, 8760])
+}
