@@ -1,5 +1,7 @@
 // Helpers for the other tests, with slow and obvious ways to look at a volume a block at a time.
 import ./number_file { Kind, Writer }
+import ./target { Target }
+import ./units { Share }
 import ./volume { Extent, File, Tally, Volume }
 
 pub fn blocks_of(file: File) -> List<Int> {
@@ -43,3 +45,9 @@ pub fn encoded(kind: Kind, numbers: [u64]) -> List<u8> {
   writer.finish(piece => out.extend(piece))
   out
 }
+
+pub fn target_of(fullness: Str, score: Str, tolerance: Str) -> Target {
+  Target { fullness: share(fullness), score: share(score), tolerance: share(tolerance) }
+}
+
+fn share(text: Str) -> Share { Share.read(text) else panic("a test's share is misspelled") }
