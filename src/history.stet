@@ -22,8 +22,23 @@ pub fn Recorder.new(capacity: Capacity, seed: u64) -> Recorder {
   Recorder { system: FileSystem.new(capacity, seed), writer }
 }
 
+pub fn Recorder.create(edit self) -> FileId {
+  @perform(:create)
+  @system.newest_file
+}
+
+pub fn Recorder.append(edit self, file: FileId, bytes: Size) { @perform(:append(file, bytes)) }
+pub fn Recorder.delete(edit self, file: FileId) { @perform(:delete(file)) }
+pub fn Recorder.wait(edit self) { @perform(:wait) }
+
+fn Recorder.perform(edit self, call: Call) {
+  @apply(call) catch _ {
+    panic("aging names only files that exist, and writes only what fits")
+  }
+}
+
 // A call that's refused isn't recorded.
-pub fn Recorder.apply(edit self, call: Call) {
+fn Recorder.apply(edit self, call: Call) {
   @system.apply(call)
   match call {
     :create => @put_code(:create, 0)

@@ -1,0 +1,117 @@
+// Ages a fresh volume, an hour at a time. Each hour deletes the files whose lifetimes have ended,
+// and creates as many as bring the fullness back to its goal.
+//
+// All of it is done by calls on a Recorder, which offers no other way to change the volume.
+import random { Rng }
+import ./history { Recorder }
+import ./mix { Draw, Mix }
+import ./target { Target }
+import ./units { Span, million }
+import ./volume { Capacity, FileId, Hour, Volume, blocks_for }
+import ./writing
+
+// The volume fills up over the first quarter of its life.
+const filling_parts = 4
+
+// How many draws in a row have to be too large, before the last gap is left unfilled.
+const top_up_tries = 1000
+
+pub data Plan { capacity: Capacity, mix: Mix, target: Target, span: Span, seed: u64 }
+
+pub fn Plan.goal_blocks(self) -> Size {
+  (@capacity * @target.fullness.millionths + million / 2) / million
+}
+
+// Files are created in the order that they're drawn, so one that never fit would hold up the rest.
+pub fn Plan.has_room_for_mix(self) -> Bool { blocks_for(@mix.largest_bytes()) <= @goal_blocks() }
+
+// What happened to the mix's files.
+pub data Churn { created: Size = 0, blocks_written: Size = 0, expired: Size = 0 }
+
+pub data Aged { volume: Volume, churn: Churn }
+
+// Passes the history to `write` as it grows. The result may miss the target, so callers judge it.
+pub fn age<E>(plan: Plan, write: fn([u8]) fails E) -> Aged uses nothing {
+  require plan.has_room_for_mix()
+
+  var ager = Ager.new(plan)
+  for _ in 0..plan.span.hours {
+    ager.pass_hour()
+    ager.recorder.drain(write)
+  }
+
+  ager.top_up()
+  Ager { recorder, churn, .. } = take ager
+  Aged { volume: recorder.finish(write), churn }
+}
+
+data Death { hour: Hour, file: FileId }
+
+fn is_sooner(a: Death, b: Death) -> Bool { (a.hour, a.file) < (b.hour, b.file) }
+
+type Ager {
+  plan: Plan,
+  rng: Rng,
+  recorder: Recorder,
+  next: Draw,  // It waits until there's room, since drawing again would favor small files.
+  deaths: Heap<Death> = Heap(),
+  churn: Churn = Churn {},
+}
+
+fn Ager.new(plan: Plan) -> Ager {
+  var rng = random.new(plan.seed)
+  next = plan.mix.draw(edit rng)
+  Ager { plan, rng, recorder: Recorder.new(plan.capacity, plan.seed), next }
+}
+
+fn Ager.now(self) -> Hour { @recorder.system.volume.age }
+fn Ager.used_blocks(self) -> Size { @recorder.system.tally.blocks }
+
+fn Ager.pass_hour(edit self) {
+  @recorder.wait()
+  while @deaths.peek() is some(death) and death.hour <= @now() {
+    @recorder.delete(death.file)
+    @deaths.pop(is_sooner)
+    @churn.expired += 1
+  }
+
+  var room = @goal_blocks_now() - @used_blocks(), batch = List<Draw>()
+  while blocks_for(@next.bytes) <= room {
+    room -= blocks_for(@next.bytes)
+    batch.push(@next)
+    @next = @plan.mix.draw(edit @rng)
+  }
+
+  @create(batch)
+}
+
+fn Ager.goal_blocks_now(self) -> Int {
+  filling_hours = @plan.span.hours.ceil_div(filling_parts)
+  @plan.goal_blocks().mul_div(min(@now(), filling_hours), filling_hours, :floor) else never
+}
+
+// Fills the gap that's left when the time is up, with whichever draws fit it.
+fn Ager.top_up(edit self) {
+  var room = @plan.goal_blocks() - @used_blocks(), batch = List<Draw>(), misses = 0
+  while room > 0 and misses < top_up_tries {
+    draw = @plan.mix.draw(edit @rng)
+    if 0 < blocks_for(draw.bytes) <= room {
+      room -= blocks_for(draw.bytes)
+      batch.push(draw)
+      misses = 0
+    } else {
+      misses += 1
+    }
+  }
+
+  @create(batch)
+}
+
+fn Ager.create(edit self, batch: [Draw]) {
+  files = writing.write_files(edit @recorder, batch.map(draw => draw.bytes))
+  for at, draw in batch {
+    @deaths.push(Death { hour: @now() + draw.lifetime_hours, file: files[at] }, is_sooner)
+    @churn.created += 1
+    @churn.blocks_written += blocks_for(draw.bytes)
+  }
+}

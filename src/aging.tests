@@ -1,0 +1,73 @@
+import io
+import system { FakeDisk }
+import ./plain { target_of }
+
+with Fs, Disk, FileInfo, FileControl = FakeDisk.new()
+
+const office = "70 1K..16K 1h..2d\n28 16K..256K 1d..4w\n2 256K..1M 1d..1y"
+
+fn plan_for(mix_text: Str, capacity: Int, goal: Target, hours: Int, seed: u64 = 1) -> Plan {
+  Plan { capacity, mix: mix.parse(mix_text), target: goal, span: Span { hours }, seed }
+}
+
+// Leaves the history in the file "history".
+fn run(plan: Plan) -> Aged {
+  var contents = List<u8>()
+  aged = age(plan, piece => contents.extend(piece))
+  io.save("history", contents)
+  aged
+}
+
+test "the fullness is reached, from nearly empty to completely full" {
+  percent = each(5, 50, 90, 100)
+  aged = run(plan_for(office, 10_000, target_of("{percent}%", "0.9", "0.01"), 500))
+  expect plain.count_blocks(aged.volume).blocks == 100 * percent
+}
+
+test "the same seed gives the same volume, and another seed doesn't" {
+  plan = plan_for(office, 2000, target_of("50%", "0.9", "0.01"), 100)
+  expect run(plan) == run(plan)
+  expect run(plan).volume.files != run(Plan { ..plan, seed: 2 }).volume.files
+}
+
+test "files keep to the mix's weights, sizes and lifetimes" {
+  aged = run(plan_for("3 5000 5h\n1 100K 2d", 2000, target_of("70%", "0.8", "1"), 1000))
+  var now = 0, live = Map<Int, volume.File>(), small = 0, large = 0
+  _ = history.replay("history", (call, newest) => match call {
+    :wait => now += 1
+    :create => live[newest] = volume.File { created: now }
+    :append(id, bytes) => if edit live.get(id) is some(file) { file.bytes += bytes }
+    :delete(id) => {
+      file = live.swap_remove(id) else panic("the replay accepted the call")
+      expect (file.bytes, now - file.created) is (5000, 5) | (102_400, 48)
+      if file.bytes == 5000 { small += 1 } else { large += 1 }
+    }
+  })
+
+  expect now == 1000 and small + large == aged.churn.expired
+  expect large > 700 and 27 * large < 10 * small < 34 * large
+  expect aged.churn.created == aged.churn.expired + aged.volume.files.size
+  expect aged.volume.files.all((_, file) => file.bytes is 5000 | 102_400)
+}
+
+table Sample   | text: Str {
+  varied       | "5 0..20K 1h..9h\n1 20K..100K 5h..1y"
+  one_block    | "1 1..4K 2h"
+  one_size     | "1 40K 3h"
+  permanent    | "1 1K..60K 100y"
+  mostly_empty | "9 0 4h\n1 30K 4h"
+}
+
+test "any plan's history replays to exactly the same volume" (
+  sample: Sample,
+  goal: Target,
+  size: u8,
+  hours: u8,
+  seed: u64,
+) {
+  plan = plan_for(sample.text, 2 * Int(size) + 25, goal, Int(hours) % 30 + 1, seed)
+  if not plan.has_room_for_mix() { return }
+  aged = run(plan)
+  expect history.replay("history", (_, _) => {}) == aged.volume
+  expect aged.volume.tally() == plain.count_blocks(aged.volume)
+}
