@@ -1,0 +1,29 @@
+// The command line. The comments in these types are the text of --help.
+import cli
+import ./units { ByteCount, Share, Span }
+
+// Gives a simulated file system years of wear.
+pub type Command =
+  | age(Age)  // age a fresh volume
+
+pub data Age {
+  mix: cli.File,  // the sizes and lifetimes of files, in lines like "60 1K..16K 1h..2w"
+  fullness: Share,  // the share of blocks to have in use, such as 80%
+  score: Share,  // the share of blocks to have directly after their predecessors, such as 0.9
+  out: cli.File,  // the folder for the results
+  size: ByteCount = ByteCount { bytes: 1 << 30 },  // the volume's size, such as 20G
+  span: Span = Span { hours: 3 * 365 * 24 },  // how long to age it
+  tolerance: Share = Share { millionths: 10_000 },  // how far each result may be from its target
+  seed: u64 = 1,  // the same seed gives the same volume
+}
+
+pub Command is cli.Cli
+
+pub Age is cli.Cli {
+  fullness as "--fullness SHARE"
+  score as "--score SHARE"
+  out as "--out FOLDER"
+  size as "--size BYTES"
+  span as "--span TIME"
+  tolerance as "--tolerance SHARE"
+}

@@ -1,0 +1,57 @@
+// Says what a volume is like, and whether aging succeeded. The figures and the verdict come from a
+// fresh count of the volume, and never from the running totals that steered the aging.
+import printf
+import ./aging { Aged }
+import ./target { Ratio, Target }
+import ./volume { Volume, block_bytes }
+import ./units
+
+pub data Report { text: Text, is_success: Bool }
+
+pub fn judge(aged: Aged, goal: Target) -> Report {
+  disk = aged.volume
+  tally = disk.tally()
+  is_success = goal.is_met(tally, disk.capacity)
+
+  var text = describe(disk)
+  text += row("churn", churn_text(aged))
+  text += row(
+    "target",
+    "fullness {goal.fullness} +/- {goal.tolerance}: {met_text(goal.has_fullness(tally, disk.capacity))}",
+  )
+  text += row(
+    "target",
+    "layout score {goal.score} +/- {goal.tolerance}: {met_text(goal.has_score(tally))}",
+  )
+  text += row("result", if is_success { "success" } else { "FAILED" })
+  Report { text, is_success }
+}
+
+pub fn describe(disk: Volume) -> Text {
+  tally = disk.tally()
+  fullness = ratio_text(target.fullness(tally, disk.capacity))
+  score = ratio_text(target.score(tally))
+
+  var text = row("volume", "{blocks_text(disk.capacity)}, aged {units.hours_text(disk.age)}")
+  text += row("files", "{disk.files.size}")
+  text += row("fullness", "{fullness} ({tally.blocks} of {disk.capacity} blocks)")
+  text += row(
+    "layout score",
+    "{score} ({tally.adjacent} of {tally.followers} blocks with a predecessor)",
+  )
+  text + row("fingerprint", disk.fingerprint().hex(16))
+}
+
+fn churn_text(aged: Aged) -> Text {
+  churn = aged.churn
+  "{churn.created} files created ({blocks_text(churn.blocks_written)}), {churn.expired} expired"
+}
+
+fn row(label: Str, value: Str) -> Text { "{label.pad_end(14)}{value}\n" }
+
+fn met_text(is_met: Bool) -> Str {
+  if is_met { "met" } else { "MISSED" }
+}
+
+fn ratio_text(ratio: Ratio) -> Text { ratio.float().to_fixed(6) }
+fn blocks_text(blocks: Size) -> Text { printf.format_size(blocks * block_bytes, :binary) }
