@@ -108,7 +108,8 @@ fn Ager.top_up(edit self) {
 }
 
 fn Ager.create(edit self, batch: [Draw]) {
-  files = writing.write_files(edit @recorder, batch.map(draw => draw.bytes))
+  sizes = batch.map(draw => draw.bytes)
+  files = writing.write_files(edit @recorder, sizes, @plan.target.score, edit @rng)
   for at, draw in batch {
     @deaths.push(Death { hour: @now() + draw.lifetime_hours, file: files[at] }, is_sooner)
     @churn.created += 1

@@ -24,6 +24,13 @@ test "the fullness is reached, from nearly empty to completely full" {
   expect plain.count_blocks(aged.volume).blocks == 100 * percent
 }
 
+test "the score is reached, from scattered to nearly contiguous" {
+  percent = each(0, 30, 75, 95)
+  goal = target_of(each("20%", "85%"), "{percent}%", "0.01")
+  counted = plain.count_blocks(run(plan_for(office, 10_000, goal, 500)).volume)
+  expect (100 * counted.adjacent - percent * counted.followers).abs() <= counted.followers
+}
+
 test "the same seed gives the same volume, and another seed doesn't" {
   plan = plan_for(office, 2000, target_of("50%", "0.9", "0.01"), 100)
   expect run(plan) == run(plan)
@@ -39,6 +46,7 @@ test "files keep to the mix's weights, sizes and lifetimes" {
     :append(id, bytes) => if edit live.get(id) is some(file) { file.bytes += bytes }
     :delete(id) => {
       file = live.swap_remove(id) else panic("the replay accepted the call")
+      if file.created == now { return }  // It was a temporary file.
       expect (file.bytes, now - file.created) is (5000, 5) | (102_400, 48)
       if file.bytes == 5000 { small += 1 } else { large += 1 }
     }

@@ -16,7 +16,7 @@ fn refused(message: Str) -> CommandResult {
 
 test "a run that meets both targets says so, and exits with 0" with scenarios {
   with_tool(() => {
-    result = run_command("{age_small} --score 0.99")
+    result = run_command("{age_small} --score 0.7")
     expect result == CommandResult { stdout: read_file("aged/report.txt") else "no report" }
     expect result.stdout.contains("fullness      0.750000 (384 of 512 blocks)\n")
     expect result.stdout.ends_with("result        success\n")

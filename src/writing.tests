@@ -1,0 +1,34 @@
+import ./plain
+
+const three_quarters = Share { millionths: 750_000 }
+
+fn burst_at(adjacent: Int) -> F64 {
+  mean_burst(Tally { blocks: million, followers: million, adjacent }, three_quarters)
+}
+
+test "bursts grow when the score is too low, and shrink when it's too high" {
+  expect burst_at(750_000) == 4.0
+  expect burst_at(749_750) == 8.0
+  expect burst_at(750_125) == 2.0
+  expect burst_at(900_000) == 1.0
+}
+
+test "files get exactly their sizes however little is spare, and no temporary file is left" (
+  sizes: List<u16>,
+  score: Share,
+  spare: u8,
+) {
+  capacity = max(sizes.sum(bytes => blocks_for(bytes)) + spare % 4, 1)
+  var recorder = Recorder.new(capacity, 0), rng = random.new(1)
+  files = write_files(edit recorder, sizes.map(bytes => Size(bytes)), score, edit rng)
+  expect files.size == sizes.size and recorder.system.volume.files.size == sizes.size
+  for at, id in files {
+    expect recorder.system.volume.files.get(id)?.bytes == Size(sizes[at])
+  }
+}
+
+test "a single file can be fragmented" {
+  var recorder = Recorder.new(2500, 0), rng = random.new(1)
+  _ = write_files(edit recorder, [1001 * block_bytes], three_quarters, edit rng)
+  expect 745 <= plain.count_blocks(recorder.system.volume).adjacent <= 755
+}
