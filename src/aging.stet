@@ -7,19 +7,21 @@ import ./history { Recorder }
 import ./mix { Draw, Mix }
 import ./target { Target }
 import ./units { Span, million }
-import ./volume { Capacity, FileId, Hour, Volume, blocks_for }
+import ./volume { Capacity, FileId, Hour, Tally, Volume, block_bytes, blocks_for }
 import ./writing
 
 // The volume fills up over the first quarter of its life.
 const filling_parts = 4
 
-// How many draws in a row have to be too large, before the last gap is left unfilled.
-const top_up_tries = 1000
-
 pub data Plan { capacity: Capacity, mix: Mix, target: Target, span: Span, seed: u64 }
 
 pub fn Plan.goal_blocks(self) -> Size {
   (@capacity * @target.fullness.millionths + million / 2) / million
+}
+
+// The most blocks that can be in use with the fullness within tolerance.
+fn Plan.most_blocks(self) -> Size {
+  @capacity * min(@target.fullness.millionths + @target.tolerance.millionths, million) / million
 }
 
 // Files are created in the order that they're drawn, so one that never fit would hold up the rest.
@@ -65,7 +67,8 @@ fn Ager.new(plan: Plan) -> Ager {
 }
 
 fn Ager.now(self) -> Hour { @recorder.system.volume.age }
-fn Ager.used_blocks(self) -> Size { @recorder.system.tally.blocks }
+fn Ager.tally(self) -> Tally { @recorder.system.tally }
+fn Ager.has_fullness(self) -> Bool { @plan.target.has_fullness(@tally(), @plan.capacity) }
 
 fn Ager.pass_hour(edit self) {
   @recorder.wait()
@@ -75,7 +78,7 @@ fn Ager.pass_hour(edit self) {
     @churn.expired += 1
   }
 
-  var room = @goal_blocks_now() - @used_blocks(), batch = List<Draw>()
+  var room = @goal_blocks_now() - @tally().blocks, batch = List<Draw>()
   while blocks_for(@next.bytes) <= room {
     room -= blocks_for(@next.bytes)
     batch.push(@next)
@@ -90,21 +93,21 @@ fn Ager.goal_blocks_now(self) -> Int {
   @plan.goal_blocks().mul_div(min(@now(), filling_hours), filling_hours, :floor) else never
 }
 
-// Fills the gap that's left when the time is up, with whichever draws fit it.
+// Fills the gap that's left when the time is up, from the part of the mix that fits it.
 fn Ager.top_up(edit self) {
-  var room = @plan.goal_blocks() - @used_blocks(), batch = List<Draw>(), misses = 0
-  while room > 0 and misses < top_up_tries {
-    draw = @plan.mix.draw(edit @rng)
-    if 0 < blocks_for(draw.bytes) <= room {
-      room -= blocks_for(draw.bytes)
-      batch.push(draw)
-      misses = 0
-    } else {
-      misses += 1
-    }
+  var room = @plan.goal_blocks() - @tally().blocks, batch = List<Draw>()
+  while @plan.mix.up_to(room * block_bytes) is some(fitting) {
+    draw = fitting.draw(edit @rng)
+    room -= blocks_for(draw.bytes)
+    batch.push(draw)
   }
 
   @create(batch)
+
+  // If even the smallest file overshoots the goal, it may still land within tolerance.
+  if @has_fullness() { return }
+  room = @plan.most_blocks() - @tally().blocks
+  if @plan.mix.up_to(room * block_bytes) is some(fitting) { @create([fitting.draw(edit @rng)]) }
 }
 
 fn Ager.create(edit self, batch: [Draw]) {

@@ -31,6 +31,16 @@ test "the score is reached, from scattered to nearly contiguous" {
   expect (100 * counted.adjacent - percent * counted.followers).abs() <= counted.followers
 }
 
+test "the last gap is filled even if the files that fit it are rare" {
+  aged = run(plan_for("1e9 400K 1d\n1 4K 1d", 1000, target_of("55%", "1", "0"), 2))
+  expect plain.count_blocks(aged.volume).blocks == 550
+}
+
+test "the fullness overshoots if only that is within tolerance" {
+  aged = run(plan_for("1 400K 1d", 1000, target_of("59%", "1", "0.01"), 50))
+  expect plain.count_blocks(aged.volume).blocks == 600
+}
+
 test "the same seed gives the same volume, and another seed doesn't" {
   plan = plan_for(office, 2000, target_of("50%", "0.9", "0.01"), 100)
   expect run(plan) == run(plan)

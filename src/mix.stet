@@ -71,12 +71,29 @@ pub fn Mix.draw(self, edit rng: Rng) -> Draw {
   Draw { bytes, lifetime_hours: class.hours.draw(edit rng) }
 }
 
-// Draws evenly on a log scale, since small and short-lived files far outnumber the rest. The scale
-// is shifted by one, so that a range can start at zero.
-fn Range.draw(self, edit rng: Rng) -> Size {
-  from = F64(@low + 1)
-  to = F64(@high + 2)
+// Returns the part of the mix whose files have from 1 to `max_bytes` bytes, if there's any.
+pub fn Mix.up_to(self, max_bytes: Int) -> Mix? {
+  var part = Mix { classes: [], weights: [] }
+  for at, class in @classes {
+    low = max(class.bytes.low, 1)
+    high = min(class.bytes.high, max_bytes)
+    if low > high { continue }
 
-  // The clamp only undoes rounding errors.
-  (from * (to / from).pow(rng.float()) - 1.0).to_int_clamped(@low, @high)
+    bytes = Range { low, high }
+    weight = @weights[at] * (bytes.log_width() / class.bytes.log_width())
+    if weight > 0.0 {
+      part.classes.push(Class { ..class, bytes })
+      part.weights.push(weight)
+    }
+  }
+
+  if part.classes.is_empty() { none } else { part }
 }
+
+// Draws evenly on a log scale, since small and short-lived files far outnumber the rest. The scale
+// is shifted by one, so that a range can start at zero. The clamp only undoes rounding errors.
+fn Range.draw(self, edit rng: Rng) -> Size {
+  (F64(@low + 1) * (@log_width() * rng.float()).exp() - 1.0).to_int_clamped(@low, @high)
+}
+
+fn Range.log_width(self) -> F64 { (F64(@high - @low + 1) / F64(@low + 1)).log1p() }

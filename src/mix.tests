@@ -47,3 +47,11 @@ test "draws follow the weights, on a log scale, and reach both ends of a range" 
   expect 2850 < draws.count(draw => draw.bytes < 32 << 10) < 3150
   expect Set.of(draws.map(draw => Int(draw.lifetime_hours))) == Set.of([1, 2, 3, 8760])
 }
+
+test "a part of a mix keeps the odds of the files that are left" {
+  mix = parse("1 0 1h\n8 9..998 1d\n1 50 1w\n1 1M 1y")
+  part = mix.up_to(98) else panic("two classes have such files")
+  expect part.classes.map(class => (class.bytes.low, class.bytes.high)) == [(9, 98), (50, 50)]
+  expect part.weights.map(weight => weight.to_fixed(6)) == ["4.000000", "1.000000"]
+  expect mix.up_to(each(-4096, 0, 8)) is none
+}
