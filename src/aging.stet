@@ -13,6 +13,9 @@ import ./writing
 // The volume fills up over the first quarter of its life.
 const filling_parts = 4
 
+// A file that's deleted early is the worst of this many that are picked at random.
+const candidates = 8
+
 pub data Plan { capacity: Capacity, mix: Mix, target: Target, span: Span, seed: u64 }
 
 pub fn Plan.goal_blocks(self) -> Size {
@@ -28,7 +31,12 @@ fn Plan.most_blocks(self) -> Size {
 pub fn Plan.has_room_for_mix(self) -> Bool { blocks_for(@mix.largest_bytes()) <= @goal_blocks() }
 
 // What happened to the mix's files.
-pub data Churn { created: Size = 0, blocks_written: Size = 0, expired: Size = 0 }
+pub data Churn {
+  created: Size = 0,
+  blocks_written: Size = 0,
+  expired: Size = 0,
+  deleted_early: Size = 0,
+}
 
 pub data Aged { volume: Volume, churn: Churn }
 
@@ -42,7 +50,7 @@ pub fn age<E>(plan: Plan, write: fn([u8]) fails E) -> Aged uses nothing {
     ager.recorder.drain(write)
   }
 
-  ager.top_up()
+  ager.settle(write)
   Ager { recorder, churn, .. } = take ager
   Aged { volume: recorder.finish(write), churn }
 }
@@ -78,6 +86,10 @@ fn Ager.pass_hour(edit self) {
     @churn.expired += 1
   }
 
+  @refill()
+}
+
+fn Ager.refill(edit self) {
   var room = @goal_blocks_now() - @tally().blocks, batch = List<Draw>()
   while blocks_for(@next.bytes) <= room {
     room -= blocks_for(@next.bytes)
@@ -91,6 +103,55 @@ fn Ager.pass_hour(edit self) {
 fn Ager.goal_blocks_now(self) -> Int {
   filling_hours = @plan.span.hours.ceil_div(filling_parts)
   @plan.goal_blocks().mul_div(min(@now(), filling_hours), filling_hours, :floor) else never
+}
+
+// When the time is up, replaces files until both targets are met, or that seems hopeless. The clock
+// has stopped, so `deaths` isn't read again.
+fn Ager.settle<E>(edit self, write: fn([u8]) fails E) {
+  @top_up()
+  patience = @patience()
+  while not @plan.target.is_met(@tally(), @plan.capacity) and patience.outlasts(@churn) {
+    victim = @pick_victim()
+    @recorder.delete(victim)
+    @churn.deleted_early += 1
+    @refill()
+
+    // Topping up favors small files, so it's done only when it has to be.
+    if not @has_fullness() { @top_up() }
+    @recorder.drain(write)
+  }
+}
+
+// The totals at which settling gives up.
+data Patience { deleted_early: Size, blocks_written: Size }
+
+// It's enough to replace the whole volume a few times, and a small one many times, as that's cheap.
+fn Ager.patience(self) -> Patience {
+  Patience {
+    deleted_early: 2 * @recorder.system.volume.files.size + 500,
+    blocks_written: @churn.blocks_written + 4 * @plan.capacity + (1 << 20),
+  }
+}
+
+fn Patience.outlasts(self, churn: Churn) -> Bool {
+  churn.deleted_early < @deleted_early and churn.blocks_written < @blocks_written
+}
+
+// Picks a file whose deletion does much to move the score toward its target. There's always one,
+// since any file of the mix fits on an empty volume.
+fn Ager.pick_victim(edit self) -> FileId {
+  goal = @plan.target.score
+  direction = if target.excess_breaks(@tally(), goal) > 0.0 { 1.0 } else { -1.0 }
+  files = @recorder.system.volume.files
+  var victim = 0, worst = -F64.infinity()
+  for _ in 0..candidates {
+    at = @rng.below(files.size)
+    tally = files.value_at(at).tally()
+    harm = direction * target.excess_breaks(tally, goal) / F64(tally.blocks + 1)
+    if harm > worst { (victim, worst) = (files.key_at(at), harm) }
+  }
+
+  victim
 }
 
 // Fills the gap that's left when the time is up, from the part of the mix that fits it.

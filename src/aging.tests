@@ -41,6 +41,36 @@ test "the fullness overshoots if only that is within tolerance" {
   expect plain.count_blocks(aged.volume).blocks == 600
 }
 
+// At 97% full, too little is free to get all the way from 0.78 to 0.95.
+test "fragmented files are deleted early if the score is still too low" {
+  (fullness, gain, is_reached) = each(("93%", 0.02, true), ("97%", 0.1, false))
+  plan = plan_for("1 1K..64K 1h..2w", 5000, target_of(fullness, "0.95", "0.005"), 2000)
+  unsettled = run(Plan { ..plan, target: target_of(fullness, "0.95", "1") })
+  settled = run(plan)
+  expect unsettled.churn.deleted_early == 0 and settled.churn.deleted_early > 0
+
+  before = plain.count_blocks(unsettled.volume)
+  after = plain.count_blocks(settled.volume)
+  expect not plan.target.has_score(before)
+  expect target.score(after).float() > target.score(before).float() + gain
+  expect plan.target.is_met(after, 5000) == is_reached
+}
+
+test "files are replaced until their sizes add up to the fullness" {
+  aged = run(plan_for("1 300K..500K 1d", 1000, target_of("50%", "1", "0"), 2, each(1, 2, 3)))
+  expect plain.count_blocks(aged.volume).blocks == 500
+}
+
+test "settling gives up on a target that can't be met" {
+  aged = run(plan_for("1 4K 1d", 100, target_of("50%", "0.5", "0.01"), 10))
+  expect aged.churn.deleted_early == 600
+}
+
+test "settling gives up sooner if the files are huge" {
+  aged = run(plan_for("1 1G 1d", 1 << 20, target_of("60%", "1", "0.01"), 1))
+  expect aged.churn.deleted_early == 20
+}
+
 test "the same seed gives the same volume, and another seed doesn't" {
   plan = plan_for(office, 2000, target_of("50%", "0.9", "0.01"), 100)
   expect run(plan) == run(plan)

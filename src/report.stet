@@ -44,7 +44,8 @@ pub fn describe(disk: Volume) -> Text {
 
 fn churn_text(aged: Aged) -> Text {
   churn = aged.churn
-  "{churn.created} files created ({blocks_text(churn.blocks_written)}), {churn.expired} expired"
+  created = "{churn.created} files created ({blocks_text(churn.blocks_written)})"
+  "{created}, {churn.expired} expired, {churn.deleted_early} deleted early"
 }
 
 fn row(label: Str, value: Str) -> Text { "{label.pad_end(14)}{value}\n" }

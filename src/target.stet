@@ -19,6 +19,12 @@ pub fn score(tally: Tally) -> Ratio {
   Ratio { part: tally.adjacent, whole: tally.followers }
 }
 
+// A break is a block that doesn't lie directly after its predecessor. This is how many more of them
+// the tally has than it would at the goal's score. It's for steering, and isn't exact.
+pub fn excess_breaks(tally: Tally, goal: Share) -> F64 {
+  goal.float() * F64(tally.followers) - F64(tally.adjacent)
+}
+
 pub fn Target.has_fullness(self, tally: Tally, capacity: Capacity) -> Bool {
   @is_near(fullness(tally, capacity), @fullness)
 }

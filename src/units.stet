@@ -60,6 +60,8 @@ pub type Millionths = Int where 0 <= it <= million
 // An exact share of a whole, written as 0.825 or as 82.5%.
 pub data Share { millionths: Millionths }
 
+pub fn Share.float(self) -> F64 { F64(@millionths) / F64(million) }
+
 pub Share is Shown {
   fn text(self) -> Text {
     "{@millionths / million}.{(@millionths % million).zero_pad(6)}".without_trailing_zeros()

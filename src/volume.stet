@@ -35,9 +35,6 @@ pub data Tally {
   adjacent: Size = 0,   // those that lie directly after their predecessor
 }
 
-// A break is a block that doesn't lie directly after its predecessor.
-pub fn Tally.breaks(self) -> Int { @followers - @adjacent }
-
 pub fn Tally.plus(self, other: Tally) -> Tally {
   Tally {
     blocks: @blocks + other.blocks,

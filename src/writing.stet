@@ -7,6 +7,7 @@ import random { Rng }
 import ./history { Recorder }
 import ./units { Share, million }
 import ./volume { FileId, Tally, block_bytes, blocks_for }
+import ./target
 
 const files_at_once = 4
 
@@ -84,9 +85,7 @@ fn write_burst(
 fn mean_burst(tally: Tally, score: Share) -> F64 {
   if score.millionths == million { return F64(volume.max_blocks) }
 
-  break_share = F64(million - score.millionths) / F64(million)
-  wanted_breaks = break_share * F64(tally.followers)
-  excess_breaks = F64(tally.breaks()) - wanted_breaks
-  slack = max(slack_share * wanted_breaks, min_slack_breaks)
-  max((1.0 + excess_breaks / slack) / break_share, 1.0)
+  break_share = 1.0 - score.float()
+  slack = max(slack_share * break_share * F64(tally.followers), min_slack_breaks)
+  max((1.0 + target.excess_breaks(tally, score) / slack) / break_share, 1.0)
 }
