@@ -55,16 +55,12 @@ pub fn age<E>(plan: Plan, write: fn([u8]) fails E) -> Aged uses nothing {
   Aged { volume: recorder.finish(write), churn }
 }
 
-data Death { hour: Hour, file: FileId }
-
-fn is_sooner(a: Death, b: Death) -> Bool { (a.hour, a.file) < (b.hour, b.file) }
-
 type Ager {
   plan: Plan,
   rng: Rng,
   recorder: Recorder,
   next: Draw,  // It waits until there's room, since drawing again would favor small files.
-  deaths: Heap<Death> = Heap(),
+  deaths: Map<Hour, List<FileId>> = Map(),  // the files whose lifetimes end in each hour
   churn: Churn = Churn {},
 }
 
@@ -80,9 +76,9 @@ fn Ager.has_fullness(self) -> Bool { @plan.target.has_fullness(@tally(), @plan.c
 
 fn Ager.pass_hour(edit self) {
   @recorder.wait()
-  while @deaths.peek() is some(death) and death.hour <= @now() {
-    @recorder.delete(death.file)
-    @deaths.pop(is_sooner)
+  expired = @deaths.swap_remove(@now()) else []
+  for file in expired {
+    @recorder.delete(file)
     @churn.expired += 1
   }
 
@@ -175,7 +171,7 @@ fn Ager.create(edit self, batch: [Draw]) {
   sizes = batch.map(draw => draw.bytes)
   files = writing.write_files(edit @recorder, sizes, @plan.target.score, edit @rng)
   for at, draw in batch {
-    @deaths.push(Death { hour: @now() + draw.lifetime_hours, file: files[at] }, is_sooner)
+    @deaths.get_or_insert(@now() + draw.lifetime_hours, []).push(files[at])
     @churn.created += 1
     @churn.blocks_written += blocks_for(draw.bytes)
   }
