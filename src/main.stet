@@ -9,6 +9,8 @@ import ./options { Age, Command }
 import ./report { Report }
 import ./target { Target }
 import ./volume { Capacity, block_bytes }
+import ./history
+import ./number_file
 
 const exit_success: u8 = 0
 const exit_target_missed: u8 = 1
@@ -20,17 +22,25 @@ type BadInput { message: Text }
 fn main() -> u8 {
   command = cli.read<Command>("agevol") catch e { return cli.report(e) }
   run(command) catch e {
-    match e {
-      BadInput(bad) => io.report(exit_error, "agevol: {system.unquoted_line(bad.message)}")
-      io.Error(error) => io.report(exit_error, "agevol: {error}")
+    message: Text = match e {
+      BadInput(bad) => bad.message
+      io.Error(error) => "{error}"
+      number_file.Damage(damage) => "can't use this file: {damage.message}"
+      history.Mismatch(mismatch) => "can't use this history: {mismatch.message}"
     }
+
+    io.report(exit_error, "agevol: {system.unquoted_line(message)}")
   }
 }
 
 fn run(command: Command) -> u8 {
   match command {
-    :age(request) => if age(request).is_success { exit_success } else { exit_target_missed }
+    :age(request) => if not age(request).is_success { return exit_target_missed }
+    :replay(file, request) => replay(file, request.out.path())
+    :calls(file) => print_calls(file)
   }
+
+  exit_success
 }
 
 fn age(request: Age) -> Report {
@@ -88,4 +98,25 @@ fn read_mix(file: cli.File) -> Mix {
     place = if invalid.line is some(line) { "{file.text()}:{line}" } else { "{file.text()}" }
     fail BadInput { message: "{place}: {invalid.problem.message}" }
   }
+}
+
+fn replay(file: cli.File, out: Path) {
+  if io.is_same_file(file.path(), out) {
+    fail BadInput { message: "the volume would overwrite the history" }
+  }
+
+  disk = history.replay(file.path(), (_, _) => {})
+  io.save_with(out, write => image.encode(disk, write))
+  io.write_stdout(report.describe(disk))
+}
+
+fn print_calls(file: cli.File) {
+  io.with_stdout(write => {
+    _ = history.replay(file.path(), (call, newest_file) => match call {
+      :create => write("create {newest_file}\n")
+      :append(id, bytes) => write("append {id} {bytes}\n")
+      :delete(id) => write("delete {id}\n")
+      :wait => write("wait\n")
+    })
+  })
 }

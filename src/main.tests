@@ -71,3 +71,37 @@ test "the results never overwrite the mix" with scenarios {
 test "two runs into one folder act as if one came after the other" with scenarios {
   with_tool(() => check_concurrent("{age_small} --score 1", "{age_small} --score 1 --seed 2"))
 }
+
+test "a replay gives the same volume, byte for byte" with scenarios {
+  with_tool(() => {
+    aged = run_command("{age_small} --score 0.7")
+    replayed = run_command("replay aged/history --out again")
+    expect replayed.exit_code == 0 and replayed.stdout.contains("fingerprint")
+    expect aged.stdout.starts_with(replayed.stdout)
+    expect read_file_bytes("again") == read_file_bytes("aged/volume")
+  })
+}
+
+test "a replay refuses a damaged history, and doesn't overwrite a good one" with scenarios {
+  with_tool(() => {
+    _ = run_command("{age_small} --score 0.7")
+    contents = read_file_bytes("aged/history") else panic("age saves a history")
+    write_file("cut", contents[..contents.size - 1])
+    expect run_command("replay cut --out again") == refused("can't use this file: it ends too soon")
+    expect run_command("replay aged/volume --out again")
+      == refused("can't use this file: it isn't the kind that this command reads")
+    expect read_file_bytes("again") is none
+    expect run_command("replay aged/history --out ./aged/history")
+      == refused("the volume would overwrite the history")
+  })
+}
+
+test "a history's calls can be printed" with scenarios {
+  with_tool(() => {
+    write_file("mix", "1 5000 1h")
+    _ = run_command("age --mix mix --size 16K --span 2h --fullness 50% --score 1 --out aged")
+    expect run_command("calls aged/history") == CommandResult {
+      stdout: "wait\ncreate 1\nappend 1 5000\nwait\ndelete 1\ncreate 2\nappend 2 5000\n",
+    }
+  })
+}

@@ -18,7 +18,7 @@ pub table Kind | first_line: Str {
 }
 
 pub table Damage | message: Str {
-  wrong_kind     | "it doesn't begin like one"
+  wrong_kind     | "it isn't the kind that this command reads"
   cut_short      | "it ends too soon"
   bad_checksum   | "a checksum is wrong"
   extra_data     | "it goes on after its end"

@@ -4,7 +4,9 @@ import ./units { ByteCount, Share, Span }
 
 // Gives a simulated file system years of wear.
 pub type Command =
-  | age(Age)  // age a fresh volume
+  | age(Age)                           // age a fresh volume
+  | replay(history: cli.File, Replay)  // rebuild a volume from its history
+  | calls(history: cli.File)           // print a history's file calls
 
 pub data Age {
   mix: cli.File,  // the sizes and lifetimes of files, in lines like "60 1K..16K 1h..2w"
@@ -17,7 +19,12 @@ pub data Age {
   seed: u64 = 1,  // the same seed gives the same volume
 }
 
+pub data Replay {
+  out: cli.File,  // where to save the volume
+}
+
 pub Command is cli.Cli
+pub Replay is cli.Cli { out as "--out VOLUME" }
 
 pub Age is cli.Cli {
   fullness as "--fullness SHARE"
