@@ -5,12 +5,13 @@ import system
 import ./aging { Plan }
 import ./image
 import ./mix { Mix }
-import ./options { Age, Command }
+import ./options { Age, Command, Part }
 import ./report { Report }
 import ./target { Target }
-import ./volume { Capacity, block_bytes }
+import ./volume { Capacity, FileId, Volume, block_bytes }
 import ./history
 import ./number_file
+import ./contents
 
 const exit_success: u8 = 0
 const exit_target_missed: u8 = 1
@@ -27,6 +28,7 @@ fn main() -> u8 {
       io.Error(error) => "{error}"
       number_file.Damage(damage) => "can't use this file: {damage.message}"
       history.Mismatch(mismatch) => "can't use this history: {mismatch.message}"
+      image.Inconsistency(fault) => "can't use this volume: {fault.message}"
     }
 
     io.report(exit_error, "agevol: {system.unquoted_line(message)}")
@@ -38,6 +40,9 @@ fn run(command: Command) -> u8 {
     :age(request) => if not age(request).is_success { return exit_target_missed }
     :replay(file, request) => replay(file, request.out.path())
     :calls(file) => print_calls(file)
+    :inspect(file) => io.write_stdout(report.describe(image.load(file.path())))
+    :list(file) => print_layout(image.load(file.path()))
+    :cat(file, id, part) => print_contents(image.load(file.path()), id, part)
   }
 
   exit_success
@@ -119,4 +124,20 @@ fn print_calls(file: cli.File) {
       :wait => write("wait\n")
     })
   })
+}
+
+fn print_layout(disk: Volume) {
+  io.with_stdout(write => disk.each_file((id, file) => {
+    write("{id} {file.bytes} {file.created}")
+    for extent in file.extents { write(" {extent.start}+{extent.length}") }
+    write("\n")
+  }))
+}
+
+// As with any file, a read stops at the end, and one that starts past it gives nothing.
+fn print_contents(disk: Volume, id: FileId, part: Part) {
+  file = disk.files.get(id) else fail BadInput { message: "the volume has no file {id}" }
+  from = part.offset.bytes
+  to = min(from + (part.length?.bytes else file.bytes), file.bytes)
+  io.with_stdout(write => contents.generate(disk.seed, id, from, to, write))
 }

@@ -2,6 +2,7 @@
 import server/scenarios {
   CommandResult, check_concurrent, read_file, read_file_bytes, run_command, write_file,
 }
+import ./plain
 
 const age_small = "age --mix mix --size 2M --span 1w --fullness 75% --out aged"
 
@@ -85,8 +86,8 @@ test "a replay gives the same volume, byte for byte" with scenarios {
 test "a replay refuses a damaged history, and doesn't overwrite a good one" with scenarios {
   with_tool(() => {
     _ = run_command("{age_small} --score 0.7")
-    contents = read_file_bytes("aged/history") else panic("age saves a history")
-    write_file("cut", contents[..contents.size - 1])
+    saved = read_file_bytes("aged/history") else panic("age saves a history")
+    write_file("cut", saved[..saved.size - 1])
     expect run_command("replay cut --out again") == refused("can't use this file: it ends too soon")
     expect run_command("replay aged/volume --out again")
       == refused("can't use this file: it isn't the kind that this command reads")
@@ -104,4 +105,41 @@ test "a history's calls can be printed" with scenarios {
       stdout: "wait\ncreate 1\nappend 1 5000\nwait\ndelete 1\ncreate 2\nappend 2 5000\n",
     }
   })
+}
+
+// A volume of 10 blocks, whose one file is number 4.
+const small_image: List<u64> = [10, 1, 48, 1, 4, 30, 9000, 7, 2, 0, 1]
+
+test "a volume can be measured and listed" with scenarios {
+  with_tool(() => {
+    write_file("volume", plain.encoded(:volume, small_image))
+    expect run_command("list volume") == CommandResult { stdout: "4 9000 30 7+2 0+1\n" }
+    expect run_command("inspect volume").stdout.lines().first_items(4) == [
+      "volume        40.0 KiB, aged 2d",
+      "files         1",
+      "fullness      0.300000 (3 of 10 blocks)",
+      "layout score  0.500000 (1 of 2 blocks with a predecessor)",
+    ]
+
+    write_file("volume", plain.encoded(:volume, [10, 1, 48, 1, 4, 30, 9000, 7, 2, 8, 1]))
+    expect run_command("inspect volume") == refused("can't use this volume: a block is used twice")
+  })
+}
+
+test "a file can be read whole or in part" with scenarios {
+  with_tool(() => {
+    write_file("volume", plain.encoded(:volume, small_image))
+    whole = output_of("cat volume 4")
+    expect whole.size == 9000
+    expect output_of("cat volume 4 --offset 4K --length 3") == whole[4096..4099]
+    expect output_of("cat volume 4 --offset 8999 --length 1M") == whole[8999..]
+    expect output_of("cat volume 4 --offset 1M").is_empty()
+    expect run_command("cat volume 5") == refused("the volume has no file 5")
+  })
+}
+
+fn output_of(arguments: Str) -> List<u8> {
+  process = scenarios.start_command(arguments)
+  expect process.wait_for_exit(1m) == 0
+  process.stdout_bytes()
 }

@@ -4,9 +4,12 @@ import ./units { ByteCount, Share, Span }
 
 // Gives a simulated file system years of wear.
 pub type Command =
-  | age(Age)                           // age a fresh volume
+  | age(Age)  // age a fresh volume
   | replay(history: cli.File, Replay)  // rebuild a volume from its history
-  | calls(history: cli.File)           // print a history's file calls
+  | calls(history: cli.File)  // print a history's file calls
+  | inspect(volume: cli.File)  // measure a volume
+  | list(volume: cli.File)  // print each file's number, size, hour of creation and blocks
+  | cat(volume: cli.File, file: Size, Part)  // print the contents of the file with this number
 
 pub data Age {
   mix: cli.File,  // the sizes and lifetimes of files, in lines like "60 1K..16K 1h..2w"
@@ -23,7 +26,13 @@ pub data Replay {
   out: cli.File,  // where to save the volume
 }
 
+pub data Part {
+  offset: ByteCount = ByteCount { bytes: 0 },  // where to start
+  length: ByteCount?,                          // the most to print
+}
+
 pub Command is cli.Cli
+pub Part is cli.Cli { offset as "--offset BYTES", length as "--length BYTES" }
 pub Replay is cli.Cli { out as "--out VOLUME" }
 
 pub Age is cli.Cli {
