@@ -12,6 +12,7 @@ import ./volume { Capacity, FileId, Volume, block_bytes }
 import ./history
 import ./number_file
 import ./contents
+import ./timing
 
 const exit_success: u8 = 0
 const exit_target_missed: u8 = 1
@@ -59,6 +60,7 @@ fn age(request: Age) -> Report {
   io.save_with("{folder}/history", write => aged = aging.age(plan, write))
   finished = take aged else panic("save_with calls its closure, or fails")
   io.save_with("{folder}/volume", write => image.encode(finished.volume, write))
+  io.save_with("{folder}/timings.csv", write => timing.write_csv(finished.volume, write))
 
   verdict = report.judge(finished, plan.target)
   io.save("{folder}/report.txt", verdict.text)
@@ -69,7 +71,7 @@ fn age(request: Age) -> Report {
 // The report is removed first and saved last. So however a run ends, the folder never mixes two
 // runs' results, and has a report only if it has all the rest.
 fn remove_old_results(folder: Path, mix_file: Path) {
-  names = ["report.txt", "volume", "history"]
+  names = ["report.txt", "timings.csv", "volume", "history"]
   if names.any(name => io.is_same_file("{folder}/{name}", mix_file)) {
     fail BadInput { message: "the results would overwrite the mix" }
   }

@@ -21,6 +21,8 @@ test "a run that meets both targets says so, and exits with 0" with scenarios {
     expect result == CommandResult { stdout: read_file("aged/report.txt") else "no report" }
     expect result.stdout.contains("fullness      0.750000 (384 of 512 blocks)\n")
     expect result.stdout.ends_with("result        success\n")
+    expect read_file("aged/timings.csv")?.lines().size
+      == run_command("list aged/volume").stdout.lines().size + 1
   })
 }
 
@@ -114,11 +116,13 @@ test "a volume can be measured and listed" with scenarios {
   with_tool(() => {
     write_file("volume", plain.encoded(:volume, small_image))
     expect run_command("list volume") == CommandResult { stdout: "4 9000 30 7+2 0+1\n" }
-    expect run_command("inspect volume").stdout.lines().first_items(4) == [
+    expect run_command("inspect volume").stdout.lines().first_items(6) == [
       "volume        40.0 KiB, aged 2d",
       "files         1",
       "fullness      0.300000 (3 of 10 blocks)",
       "layout score  0.500000 (1 of 2 blocks with a predecessor)",
+      "hard disk     reads every file in 0.032 s, against 0.013 s fresh (2.38x)",
+      "flash         reads every file in 0.000 s, against 0.000 s fresh (1.76x)",
     ]
 
     write_file("volume", plain.encoded(:volume, [10, 1, 48, 1, 4, 30, 9000, 7, 2, 8, 1]))

@@ -4,6 +4,7 @@ import printf
 import ./aging { Aged }
 import ./target { Ratio, Target }
 import ./volume { Volume, block_bytes }
+import ./timing { Drive, Timing }
 import ./units
 
 pub data Report { text: Text, is_success: Bool }
@@ -39,7 +40,17 @@ pub fn describe(disk: Volume) -> Text {
     "layout score",
     "{score} ({tally.adjacent} of {tally.followers} blocks with a predecessor)",
   )
+  for drive in Drive.all {
+    text += row(drive.title, timing_text(drive.time_volume(disk)))
+  }
+
   text + row("fingerprint", disk.fingerprint().hex(16))
+}
+
+fn timing_text(total: Timing) -> Text {
+  if total.fresh == 0.0 { return "nothing to read" }
+  slowdown = (total.aged / total.fresh).to_fixed(2)
+  "reads every file in {total.aged.to_fixed(3)} s, against {total.fresh.to_fixed(3)} s fresh ({slowdown}x)"
 }
 
 fn churn_text(aged: Aged) -> Text {
