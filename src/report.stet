@@ -2,28 +2,41 @@
 // fresh count of the volume, and never from the running totals that steered the aging.
 import printf
 import ./aging { Aged }
+import ./direct_count
 import ./target { Ratio, Target }
-import ./volume { Volume, block_bytes }
 import ./timing { Drive, Timing }
 import ./units
+import ./volume { Volume, block_bytes }
 
 pub data Report { text: Text, is_success: Bool }
 
 pub fn judge(aged: Aged, goal: Target) -> Report {
+  claim result.is_success == goal.allows(
+    direct_count.used(aged.volume),
+    aged.volume.capacity,
+    direct_count.adjacent(aged.volume),
+    direct_count.followers(aged.volume),
+  )
+
+  // Nobody who asked for wear is told that an empty or an unfragmented volume has it.
+  claim if result.is_success and goal.fullness.millionths > goal.tolerance.millionths {
+    direct_count.used(aged.volume) > 0
+  }
+
+  claim if result.is_success and goal.score.millionths + goal.tolerance.millionths < 1_000_000 {
+    direct_count.adjacent(aged.volume) < direct_count.followers(aged.volume)
+  }
+
   disk = aged.volume
   tally = disk.tally()
   is_success = goal.is_met(tally, disk.capacity)
+  fullness_verdict = met_text(goal.has_fullness(tally, disk.capacity))
+  score_verdict = met_text(goal.has_score(tally))
 
   var text = describe(disk)
   text += row("churn", churn_text(aged))
-  text += row(
-    "target",
-    "fullness {goal.fullness} +/- {goal.tolerance}: {met_text(goal.has_fullness(tally, disk.capacity))}",
-  )
-  text += row(
-    "target",
-    "layout score {goal.score} +/- {goal.tolerance}: {met_text(goal.has_score(tally))}",
-  )
+  text += row("target", "fullness {goal.fullness} +/- {goal.tolerance}: {fullness_verdict}")
+  text += row("target", "layout score {goal.score} +/- {goal.tolerance}: {score_verdict}")
   text += row("result", if is_success { "success" } else { "FAILED" })
   Report { text, is_success }
 }
@@ -49,8 +62,8 @@ pub fn describe(disk: Volume) -> Text {
 
 fn timing_text(total: Timing) -> Text {
   if total.fresh == 0.0 { return "nothing to read" }
-  slowdown = (total.aged / total.fresh).to_fixed(2)
-  "reads every file in {total.aged.to_fixed(3)} s, against {total.fresh.to_fixed(3)} s fresh ({slowdown}x)"
+  times = "{total.aged.to_fixed(3)} s, against {total.fresh.to_fixed(3)} s fresh"
+  "reads every file in {times} ({(total.aged / total.fresh).to_fixed(2)}x)"
 }
 
 fn churn_text(aged: Aged) -> Text {

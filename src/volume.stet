@@ -1,5 +1,6 @@
 // What a volume holds: its files, and the blocks where each one lies. It holds no file contents.
 import splitmix
+import ./direct_count { adjacent_in, block_list, followers_in }
 
 pub const block_bytes = 4096
 pub const max_blocks = (1 << 32) - 1  // Block numbers have 32 bits.
@@ -62,13 +63,29 @@ pub fn tally_after(earlier: [Extent], extent: Extent) -> Tally {
 }
 
 pub fn File.tally(self) -> Tally {
+  claim result.is_count_of(block_list(@extents))
+
   var total = Tally {}
-  for at, extent in @extents { total = total.plus(tally_after(@extents[..at], extent)) }
+  for at, extent in @extents {
+    invariant total.is_count_of(block_list(@extents[..at]))
+
+    proof direct_count.adding_a_run(block_list(@extents[..at]), extent.start, extent.length)
+    total = total.plus(tally_after(@extents[..at], extent))
+  }
+
   total
+}
+
+spec fn Tally.is_count_of(self, blocks: [Int]) -> Bool {
+  @blocks == blocks.size and @followers == followers_in(blocks) and @adjacent == adjacent_in(blocks)
 }
 
 // Counts afresh from where the blocks lie. Every score that's reported comes from here.
 pub fn Volume.tally(self) -> Tally {
+  claim result.blocks == direct_count.used(self)
+  claim result.followers == direct_count.followers(self)
+  claim result.adjacent == direct_count.adjacent(self)
+
   var total = Tally {}
   for _, file in @files { total = total.plus(file.tally()) }
   total

@@ -1,0 +1,44 @@
+// What "a direct count of adjacent blocks" means, for the claims. It lists every block of a file
+// and looks at each pair. None of this runs.
+import ./volume { Extent, File, Volume }
+
+// The numbers of a file's blocks, in the file's order.
+pub spec fn block_list(extents: [Extent]) -> [Int] {
+  last = extents.last() else return []
+  block_list(extents[..extents.size - 1]) + range_list(last.start, last.start + last.length)
+}
+
+// How many of these blocks have a predecessor.
+pub spec fn followers_in(blocks: [Int]) -> Int { max(blocks.size - 1, 0) }
+
+// How many of these blocks directly follow their predecessor.
+pub spec fn adjacent_in(blocks: [Int]) -> Int {
+  last = blocks.size - 1
+  if last < 1 { return 0 }
+  adjacent_in(blocks[..last]) + if blocks[last] == blocks[last - 1] + 1 { 1 } else { 0 }
+}
+
+pub spec fn used(disk: Volume) -> Int {
+  disk.files.values().sum(file => block_list(file.extents).size)
+}
+
+pub spec fn followers(disk: Volume) -> Int {
+  disk.files.values().sum(file => followers_in(block_list(file.extents)))
+}
+
+pub spec fn adjacent(disk: Volume) -> Int {
+  disk.files.values().sum(file => adjacent_in(block_list(file.extents)))
+}
+
+// In a run that's added to a file, all but the first block are adjacent, and that one may be too.
+pub proof fn adding_a_run(blocks: [Int], start: Int, length: Int) {
+  require length >= 1
+  claim adjacent_in(blocks + range_list(start, start + length))
+    == adjacent_in(blocks)
+      + length
+      - if blocks.size > 0 and blocks[blocks.size - 1] + 1 == start { 0 } else { 1 }
+
+  whole = blocks + range_list(start, start + length)
+  prove whole[..whole.size - 1] == blocks + range_list(start, start + length - 1)
+  if length > 1 { adding_a_run(blocks, start, length - 1) }
+}
