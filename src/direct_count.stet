@@ -38,7 +38,5 @@ pub proof fn adding_a_run(blocks: [Int], start: Int, length: Int) {
       + length
       - if blocks.size > 0 and blocks[blocks.size - 1] + 1 == start { 0 } else { 1 }
 
-  whole = blocks + range_list(start, start + length)
-  prove whole[..whole.size - 1] == blocks + range_list(start, start + length - 1)
   if length > 1 { adding_a_run(blocks, start, length - 1) }
 }

@@ -67,6 +67,7 @@ pub fn File.tally(self) -> Tally {
 
   var total = Tally {}
   for at, extent in @extents {
+    // Counting an extent at a time keeps up with counting a block at a time.
     invariant total.is_count_of(block_list(@extents[..at]))
 
     proof direct_count.adding_a_run(block_list(@extents[..at]), extent.start, extent.length)
