@@ -147,3 +147,32 @@ fn output_of(arguments: Str) -> List<u8> {
   expect process.wait_for_exit(1m) == 0
   process.stdout_bytes()
 }
+
+fn saved_results() -> List<List<u8>?> {
+  ["report.txt", "timings.csv", "volume", "history"].map(name => read_file_bytes("aged/{name}"))
+}
+
+// Whether these files all come from one run, and none is missing if the report is there.
+fn is_part_of(found: [List<u8>?], whole: [List<u8>?]) -> Bool {
+  for at, file in found {
+    if file != whole[at] and (file is not none or found[0] is not none) { return false }
+  }
+
+  true
+}
+
+test "whatever fails, the folder never mixes the results of two runs" with scenarios {
+  command = "{age_small} --size 200K --span 3h --score 0.7 --tolerance 0.5"
+  with_tool(() => {
+    _ = run_command("{command} --seed 2")
+    newer = saved_results()
+    _ = run_command(command)
+    older = saved_results()
+
+    var exit_code = 0
+    simulate(() => exit_code = run_command("{command} --seed 2").exit_code)
+    found = saved_results()
+    expect is_part_of(found, older) or is_part_of(found, newer)
+    if exit_code == 0 { expect found == newer }
+  })
+}
