@@ -1,8 +1,48 @@
 #!/bin/sh
-# Tries the built program, $PROGRAM, on real files.
+# Tries the built program, $PROGRAM, at a realistic size, and checks its answers with other tools.
 set -eu
 
 printf '70 1K..16K 1h..3d\n29 16K..1M 1d..2y\n1 1M..8M 1w..1y\n' > office.mix
-"$PROGRAM" age --mix office.mix --fullness 80% --score 0.85 --out aged > report
+"$PROGRAM" age --mix office.mix --size 10G --fullness 80% --score 0.85 --tolerance 0.001 \
+  --out aged > report
 cmp report aged/report.txt
 grep -q '^result  *success$' report
+
+# Replaying the history gives the same volume.
+"$PROGRAM" replay aged/history --out again > /dev/null
+cmp again aged/volume
+
+# A count of single blocks gives the reported figures, and they're within tolerance.
+"$PROGRAM" list aged/volume > layout
+awk '{
+  previous = -1
+  for (field = 4; field <= NF; field++) {
+    split($field, extent, "+")
+    for (block = extent[1] + 0; block < extent[1] + extent[2]; block++) {
+      used++
+      if (previous >= 0) { followers++; if (block == previous + 1) adjacent++ }
+      previous = block
+    }
+  }
+} END { print used, adjacent, followers }' layout > counts
+read -r used adjacent followers < counts
+capacity=2621440
+grep -qF "($used of $capacity blocks)" report
+grep -qF "($adjacent of $followers blocks with a predecessor)" report
+test $((799 * capacity <= 1000 * used && 1000 * used <= 801 * capacity)) = 1
+test $((849 * followers <= 1000 * adjacent && 1000 * adjacent <= 851 * followers)) = 1
+
+# The history's calls alone account for every file and its size.
+"$PROGRAM" calls aged/history > calls
+awk '$1 == "create" { size[$2] = 0 } $1 == "append" { size[$2] += $3 }
+  $1 == "delete" { delete size[$2] } END { for (file in size) print file, size[file] }' calls |
+  sort -n > sizes
+cut -d ' ' -f 1,2 layout | cmp - sizes
+
+# The contents can be read, though the volume is far too small to hold them.
+sort -k 2,2nr sizes > by_size
+read -r file bytes < by_size
+"$PROGRAM" cat aged/volume "$file" > contents
+test "$(wc -c < contents)" -eq "$bytes"
+"$PROGRAM" cat again "$file" | cmp - contents
+test "$(wc -c < aged/volume)" -lt "$bytes"
