@@ -19,3 +19,20 @@
 5. No block belongs to two files, and no block is lost.
 6. A file's contents are made only when it's read, and are the same on every read.
 7. A damaged history or volume is refused, and never taken for a good one.
+
+## Other rules
+- `--size` is rounded down to whole blocks. It has to be less than 16T, as block numbers have 32 bits.
+- Fullness counts whole blocks of file data. There are no folders, and metadata takes no space.
+- The tolerance is absolute, and its edge counts as within it.
+- Spans and lifetimes are rounded up to whole hours. A year has 365 days.
+- A mix is refused if all its files are empty, or its largest would exceed the target fullness alone.
+- Files are created in the order that they're drawn, so a large one holds up the rest until there's
+  room for it. Only the last gap is filled from the part of the mix that fits it.
+- A history also has temporary files that aren't from the mix. Each is deleted within its hour, and
+  the report's churn leaves them out.
+- Settling tends to replace large files with small ones. It gives up after deleting twice the
+  volume's files plus 500, or writing four times its size plus 4 GiB.
+- A run that misses a target still saves its results.
+- `age` removes the folder's earlier results before it starts, and saves `report.txt` last. A second
+  run into the same folder waits for the first.
+- `calls` prints as it reads, so it may print the good part of a damaged history before it fails.
