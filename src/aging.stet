@@ -171,7 +171,8 @@ fn Ager.create(edit self, batch: [Draw]) {
   sizes = batch.map(draw => draw.bytes)
   files = writing.write_files(edit @recorder, sizes, @plan.target.score, edit @rng)
   for at, draw in batch {
-    @deaths.get_or_insert(@now() + draw.lifetime_hours, []).push(files[at])
+    death = @now() + draw.lifetime_hours
+    if death <= @plan.span.hours { @deaths.get_or_insert(death, []).push(files[at]) }
     @churn.created += 1
     @churn.blocks_written += blocks_for(draw.bytes)
   }

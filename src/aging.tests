@@ -71,6 +71,11 @@ test "settling gives up sooner if the files are huge" {
   expect aged.churn.deleted_early == 20
 }
 
+test "a file may have the longest lifetime that can be written" {
+  aged = run(plan_for("1 4K 8225752744055.7y", 100, target_of("50%", "1", "0"), 72))
+  expect aged.churn == Churn { created: 50, blocks_written: 50 }
+}
+
 test "the same seed gives the same volume, and another seed doesn't" {
   plan = plan_for(office, 2000, target_of("50%", "0.9", "0.01"), 100)
   expect run(plan) == run(plan)
