@@ -1,6 +1,8 @@
 import io
 import system { FakeDisk }
 import ./plain { target_of }
+import ./plain_aging
+import ./file_system
 
 with Fs, Disk, FileInfo, FileControl = FakeDisk.new()
 
@@ -123,4 +125,27 @@ test "any plan's history replays to exactly the same volume" (
   aged = run(plan)
   expect history.replay("history", (_, _) => {}) == aged.volume
   expect aged.volume.tally() == plain.count_blocks(aged.volume)
+}
+
+fn expect_plain_calls(plan: Plan) {
+  aged = run(plan)
+  var calls = List<file_system.Call>()
+  _ = history.replay("history", (call, _) => calls.push(call))
+  expect (calls, aged.churn) == plain_aging.calls_for(plan)
+}
+
+test "any plan makes the same calls as plain aging does" (
+  sample: Sample,
+  goal: Target,
+  size: u8,
+  hours: u8,
+  seed: u64,
+) {
+  plan = plan_for(sample.text, 8 * Int(size) + 25, goal, Int(hours) % 30 + 1, seed)
+  if plan.has_room_for_mix() { expect_plain_calls(plan) }
+}
+
+test "a larger volume gets the same calls as from plain aging" {
+  (fullness, score) = each(("80%", "0.85"), ("95%", "0.99"), ("90%", "0.3"))
+  expect_plain_calls(plan_for(office, 60_000, target_of(fullness, score, "0.01"), 200))
 }

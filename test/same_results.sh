@@ -1,0 +1,25 @@
+#!/bin/sh
+# The same options have to give the same results in every version. Each checksum below is of all
+# that the first, plain version saved.
+set -eu
+
+printf '%s\n' '55 200..16K 1h..3d' '25 4K..256K 1d..12w' '16 8K..2M 4w..5y' '3.8 1M..8M 1w..3y' \
+  '0.2 8M..64M 1d..2y' > desktop.mix
+printf '%s\n' '50 1K..32K 1h..1d' '45 2K..128K 1d..3y' '5 128K..4M 1d..1y' > mail.mix
+printf '%s\n' '1 0..2G 1h..1y' > large.mix
+
+while read -r expected mix options; do
+  "$PROGRAM" age --mix "$mix.mix" $options --out aged > /dev/null || test $? = 1
+  "$PROGRAM" replay aged/history --out again > replayed
+  found=$(cat aged/history aged/volume aged/timings.csv aged/report.txt again replayed | cksum)
+  test "${found%% *}" = "$expected" || { echo "other results for $mix $options"; exit 1; }
+done <<END
+1359045960 desktop --size 4G --fullness 80% --score 0.85
+1498427296 desktop --size 4G --fullness 95% --score 0.99
+1915872258 desktop --size 1G --fullness 99% --score 1 --seed 7
+3519447836 desktop --size 1G --fullness 10% --score 0.97 --span 20y
+3107233452 mail --size 2G --fullness 90% --score 0.7
+764508361 mail --size 300M --fullness 100% --score 0 --span 1y
+1618390806 mail --size 20G --fullness 70% --score 0.5 --span 3h
+1875534101 large --size 100G --fullness 92% --score 0.9995 --span 1y
+END
