@@ -12,6 +12,26 @@ test "searches agree with a list of flags" (marks: List<(Block, Block, Bool)>, a
   to = max(a, b) + 1
   for from in min(a, b)..=to {
     expect bitmap.next_used(from, to) == from + (flags[from..to].find(true) else (to - from))
-    expect bitmap.next_free(from, to) == from + (flags[from..to].find(false) else (to - from))
+    expect bitmap.find_run(from, 1) == flags[from..].find(false).map(at => from + at)
+  }
+}
+
+test "a run is found wherever it lies, if it's long enough" {
+  length = each(1, 2, 3, 7, 15, 16, 17, 33, 63, 64, 65)
+  for start in 0..=blocks - length {
+    var bitmap = Bitmap.new(blocks)
+    bitmap.mark(0, blocks, true)
+    bitmap.mark(start, start + length, false)
+    expect bitmap.find_run(0, length) == start and bitmap.find_run(0, length + 1) is none
+    if length <= max_short { expect bitmap.find_short_run(0, blocks, length) == start }
+    if length < max_short { expect bitmap.find_short_run(0, blocks, length + 1) is none }
+  }
+}
+
+test "one used block anywhere in a run spoils it" {
+  for length in 1..=64 {
+    for used in 0..64 {
+      expect (run_starts(u64(1) << used, length) % 2 == 1) == (used >= length)
+    }
   }
 }

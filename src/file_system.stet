@@ -42,7 +42,7 @@ pub fn FileSystem.apply(edit self, call: Call) {
   }
 }
 
-fn FileSystem.append(edit self, id: FileId, bytes: Size) {
+simd fn FileSystem.append(edit self, id: FileId, bytes: Size) {
   free = @free_blocks()
   edit file = @volume.files.get(id) else fail Refusal.no_such_file
   var needed = blocks_for(file.bytes + bytes) - blocks_for(file.bytes)
@@ -63,7 +63,7 @@ fn FileSystem.append(edit self, id: FileId, bytes: Size) {
 
 fn FileSystem.delete(edit self, id: FileId) {
   file = @volume.files.swap_remove(id) else fail Refusal.no_such_file
-  for extent in file.extents { @allocator.space.release(extent.start, extent.length) }
+  @allocator.space.release_all(file.extents)
   @tally = @tally.minus(file.tally())
 }
 
@@ -72,10 +72,7 @@ type Allocator { space: FreeSpace, cursor: Size = 0 }
 
 // Takes up to `wanted` blocks in one run, directly after the file's end if any are free there.
 fn Allocator.allocate(edit self, file_end: Size?, wanted: Size) -> Extent {
-  extent = @in_place(file_end, wanted)
-    else @next_fit(wanted)
-    else @next_fit(@space.longest_run())
-    else panic("append checked that a block is free")
+  extent = @in_place(file_end, wanted) else @space.next_fit(@cursor, wanted)
   @space.occupy(extent.start, extent.length)
   @cursor = extent.end()
   extent
@@ -85,10 +82,4 @@ fn Allocator.in_place(self, file_end: Size?, wanted: Size) -> Extent? {
   start = try file_end
   length = @space.run_at(start, wanted)
   if length == 0 { none } else { Extent { start: u32(start), length: u32(length) } }
-}
-
-// Finds the first place for `length` blocks, from the cursor on and then from the volume's start.
-fn Allocator.next_fit(edit self, length: Size) -> Extent? {
-  start = try (@space.find_run(@cursor, length) else @space.find_run(0, length))
-  Extent { start: u32(start), length: u32(length) }
 }

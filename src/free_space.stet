@@ -1,140 +1,102 @@
 // Finds runs of free blocks.
 //
-// The bitmap is cut into groups, which are the leaves of a binary tree. Each node summarizes the
-// free runs below it, so a search can pass over any part of the volume that has none long enough.
-// Most searches end in the group where they begin, without the tree. So a change only marks
-// summaries as stale, and they're worked out again when a search needs them.
-import ./bitmap { Bitmap }
+// While most searches end near where they began, the bitmap alone is quickest. Once they go far, an
+// index pays for its upkeep. So the index is built and dropped as the work changes, and the answers
+// are the same either way.
+import ./bitmap { Bitmap, Short }
+import ./run_index { RunIndex }
+import ./volume { Capacity, Extent }
 
-const group_blocks = 512
-const root = 1
+// A search for a short run goes this far before it counts as a long search.
+const nearby_blocks = 2048
 
-// The lengths of the free runs at the start and the end of some blocks, and of their longest.
-data Runs { first: Size = 0, last: Size = 0, longest: Size = 0 }
-
-// A node of the tree, and the blocks that it covers.
-data Node { index: Size, from: Size, to: Size }
-
-fn Node.is_leaf(self) -> Bool { @to - @from == group_blocks }
-fn Node.middle(self) -> Size { (@from + @to) / 2 }
-fn Node.left(self) -> Node { Node { index: 2 * @index, from: @from, to: @middle() } }
-fn Node.right(self) -> Node { Node { index: 2 * @index + 1, from: @middle(), to: @to } }
+// What the index costs, as the number of words that could be scanned in the same time.
+const upkeep_per_extent = 16
+const building_per_word = 4
 
 pub type FreeSpace {
-  groups: Size,  // A power of two. The blocks past the volume's end are marked as used.
-  bitmap: Bitmap,
-  summaries: List<Runs>,
-  is_stale: List<Bool>,  // If a node is stale, so are all those above it.
+  capacity: Capacity,
+  used: Bitmap,
+  index: RunIndex? = none,
+  benefit: Int = 0,  // the scanning that an index saved lately, or would have, less its upkeep
 }
 
-pub fn FreeSpace.new(blocks: Size) -> FreeSpace {
-  var groups = 1
-  while groups * group_blocks < blocks { groups *= 2 }
+pub fn FreeSpace.new(capacity: Capacity) -> FreeSpace {
+  FreeSpace { capacity, used: Bitmap.new(capacity) }
+}
 
-  padded = groups * group_blocks
-  var bitmap = Bitmap.new(padded)
-  if blocks < padded { bitmap.mark(blocks, padded, true) }
-  FreeSpace {
-    groups,
-    bitmap,
-    summaries: List.filled(2 * groups, Runs {}),
-    is_stale: List.filled(2 * groups, true),
+// The blocks have to be free.
+pub inline fn FreeSpace.occupy(edit self, start: Size, length: Size) {
+  if edit @index is some(index) {
+    index.occupy(edit @used, start, start + length)
+  } else {
+    @used.mark(start, start + length, true)
   }
 }
 
-pub fn FreeSpace.occupy(edit self, start: Size, length: Size) { @mark(start, length, true) }
-pub fn FreeSpace.release(edit self, start: Size, length: Size) { @mark(start, length, false) }
+// The blocks have to be in use.
+pub simd fn FreeSpace.release_all(edit self, extents: [Extent]) {
+  @benefit = max(@benefit - upkeep_per_extent * extents.size, 0)
+  if @benefit == 0 { @index = none }
 
-inline fn FreeSpace.mark(edit self, start: Size, length: Size, is_used: Bool) {
-  @bitmap.mark(start, start + length, is_used)
-  for group in start / group_blocks..=(start + length - 1) / group_blocks {
-    var index = @groups + group
-    while index >= root and not @is_stale[index] {
-      @is_stale[index] = true
-      index /= 2
-    }
+  if edit @index is some(index) {
+    for extent in extents { index.release(edit @used, extent.start, extent.end()) }
+  } else {
+    for extent in extents { @used.mark(extent.start, extent.end(), false) }
   }
 }
 
 // Returns how many blocks in a row are free from `start` on, counting no further than `limit`.
-pub fn FreeSpace.run_at(self, start: Size, limit: Size) -> Size {
-  @bitmap.next_used(start, min(start + limit, @whole().to)) - start
+pub inline fn FreeSpace.run_at(self, start: Size, limit: Size) -> Size {
+  @used.next_used(start, start + limit) - start
 }
 
-pub fn FreeSpace.longest_run(edit self) -> Size { @summary(@whole()).longest }
+// Finds the first place for `wanted` blocks, from `from` on and then from the volume's start. If
+// there's none, it finds the first of the longest runs instead. Some block has to be free.
+pub inline fn FreeSpace.next_fit(edit self, from: Size, wanted: Size) -> Extent {
+  require wanted > 0
 
-// Returns the first block, from `from` on, where `length` blocks in a row are free.
-pub fn FreeSpace.find_run(edit self, from: Size, length: Size) -> Size? {
-  require length > 0
-
-  next_group = min((from / group_blocks + 1) * group_blocks, @whole().to)
-  @scan(from, next_group, length) else @search(@whole(), next_group, length)
-}
-
-fn FreeSpace.whole(self) -> Node { Node { index: root, from: 0, to: @groups * group_blocks } }
-
-// Looks in the bitmap for a run that starts in `from..to`. It may end later.
-fn FreeSpace.scan(self, from: Size, to: Size, length: Size) -> Size? {
-  var start = @bitmap.next_free(from, to)
-  while start < to {
-    found = @run_at(start, length)
-    if found == length { return start }
-    start = @bitmap.next_free(start + found, to)
-  }
-
-  none
-}
-
-// Looks for a run that lies wholly inside `node`, and doesn't start before `from`.
-fn FreeSpace.search(edit self, node: Node, from: Size, length: Size) -> Size? {
-  if node.to <= from { return none }
-  if node.from >= from and @summary(node).longest < length { return none }
-  if node.is_leaf() { return @scan(max(node.from, from), node.to, length) }
-  if @search(node.left(), from, length) is some(start) { return start }
-
-  middle = node.middle()
-  if from < middle {
-    start = max(middle - @summary(node.left()).last, from)
-    if middle + @summary(node.right()).first - start >= length { return start }
-  }
-
-  @search(node.right(), from, length)
-}
-
-fn FreeSpace.summary(edit self, node: Node) -> Runs {
-  if @is_stale[node.index] {
-    runs = if node.is_leaf() {
-      @measure(node)
-    } else {
-      left = @summary(node.left())
-      joined(left, @summary(node.right()), node.middle() - node.from)
+  if @index is none {
+    if @scan(from, wanted) is some(start) {
+      return Extent { start: u32(start), length: u32(wanted) }
     }
 
-    @summaries[node.index] = runs
-    @is_stale[node.index] = false
+    @build_index()
   }
 
-  @summaries[node.index]
+  index = @index else panic("the index was just built")
+  length = min(wanted, index.longest_run())
+  start = index.find_run(@used, from, length)
+    else index.find_run(@used, 0, length)
+    else panic("the longest run is somewhere")
+  @count_search(if length < wanted { @capacity } else { @distance(from, start) })
+  Extent { start: u32(start), length: u32(length) }
 }
 
-fn FreeSpace.measure(self, leaf: Node) -> Runs {
-  var runs = Runs {}, start = @bitmap.next_free(leaf.from, leaf.to)
-  while start < leaf.to {
-    end = @bitmap.next_used(start, leaf.to)
-    if start == leaf.from { runs.first = end - start }
-    if end == leaf.to { runs.last = end - start }
-    runs.longest = max(runs.longest, end - start)
-    start = @bitmap.next_free(end, leaf.to)
+// Searches without the index. Returns none if that fails, or if it's time to build the index.
+fn FreeSpace.scan(edit self, from: Size, length: Size) -> Size? {
+  if Short.of(length) is some(short) {
+    nearby = min(from + nearby_blocks, @capacity)
+    if @used.find_short_run(from, nearby, short) is some(start) { return start }
   }
 
-  runs
+  if @benefit > @building_cost() { return none }
+  start = try (@used.find_run(from, length) else @used.find_run(0, length))
+  @count_search(@distance(from, start))
+  start
 }
 
-// Summarizes two neighbors that each cover `half` blocks.
-fn joined(left: Runs, right: Runs, half: Size) -> Runs {
-  Runs {
-    first: if left.first == half { half + right.first } else { left.first },
-    last: if right.last == half { half + left.last } else { right.last },
-    longest: max(max(left.longest, right.longest), left.last + right.first),
-  }
+fn FreeSpace.build_index(edit self) {
+  @index = RunIndex.of(@used)
+  @benefit = @building_cost()
+}
+
+fn FreeSpace.count_search(edit self, blocks: Size) {
+  @benefit = min(@benefit + blocks / 64, 2 * @building_cost())
+}
+
+fn FreeSpace.building_cost(self) -> Int { building_per_word * @used.words.size }
+
+fn FreeSpace.distance(self, from: Size, to: Size) -> Size {
+  if from <= to { to - from } else { @capacity - from + to }
 }
