@@ -70,8 +70,8 @@ fn Ager.new(plan: Plan) -> Ager {
   Ager { plan, rng, recorder: Recorder.new(plan.capacity, plan.seed), next }
 }
 
-fn Ager.now(self) -> Hour { @recorder.system.volume.age }
-fn Ager.tally(self) -> Tally { @recorder.system.tally }
+fn Ager.now(self) -> Hour { @recorder.system.age }
+fn Ager.tally(self) -> Tally { @recorder.system.layout.tally() }
 fn Ager.has_fullness(self) -> Bool { @plan.target.has_fullness(@tally(), @plan.capacity) }
 
 fn Ager.pass_hour(edit self) {
@@ -124,7 +124,7 @@ data Patience { deleted_early: Size, blocks_written: Size }
 // It's enough to replace the whole volume a few times, and a small one many times, as that's cheap.
 fn Ager.patience(self) -> Patience {
   Patience {
-    deleted_early: 2 * @recorder.system.volume.files.size + 500,
+    deleted_early: 2 * @recorder.system.slots.size + 500,
     blocks_written: @churn.blocks_written + 4 * @plan.capacity + (1 << 20),
   }
 }
@@ -138,11 +138,11 @@ fn Patience.outlasts(self, churn: Churn) -> Bool {
 fn Ager.pick_victim(edit self) -> FileId {
   goal = @plan.target.score
   direction = if target.excess_breaks(@tally(), goal) > 0.0 { 1.0 } else { -1.0 }
-  files = @recorder.system.volume.files
+  files = @recorder.system.slots
   var victim = 0, worst = -F64.infinity()
   for _ in 0..candidates {
     at = @rng.below(files.size)
-    tally = files.value_at(at).tally()
+    tally = volume.tally_of(@recorder.system.layout.extents.extents_of(files.value_at(at)))
     harm = direction * target.excess_breaks(tally, goal) / F64(tally.blocks + 1)
     if harm > worst { (victim, worst) = (files.key_at(at), harm) }
   }

@@ -1,6 +1,6 @@
 import io
 import system { FakeDisk }
-import ./plain { target_of }
+import ./plain { target_of, unpacked }
 import ./plain_aging
 import ./file_system
 
@@ -81,7 +81,7 @@ test "a file may have the longest lifetime that can be written" {
 test "the same seed gives the same volume, and another seed doesn't" {
   plan = plan_for(office, 2000, target_of("50%", "0.9", "0.01"), 100)
   expect run(plan) == run(plan)
-  expect run(plan).volume.files != run(Plan { ..plan, seed: 2 }).volume.files
+  expect unpacked(run(plan).volume).files != unpacked(run(Plan { ..plan, seed: 2 }).volume).files
 }
 
 test "files keep to the mix's weights, sizes and lifetimes" {
@@ -102,7 +102,7 @@ test "files keep to the mix's weights, sizes and lifetimes" {
   expect now == 1000 and small + large == aged.churn.expired
   expect large > 700 and 27 * large < 10 * small < 34 * large
   expect aged.churn.created == aged.churn.expired + aged.volume.files.size
-  expect aged.volume.files.all((_, file) => file.bytes is 5000 | 102_400)
+  expect unpacked(aged.volume).files.all((_, file) => file.bytes is 5000 | 102_400)
 }
 
 table Sample   | text: Str {
@@ -123,7 +123,7 @@ test "any plan's history replays to exactly the same volume" (
   plan = plan_for(sample.text, 2 * Int(size) + 25, goal, Int(hours) % 30 + 1, seed)
   if not plan.has_room_for_mix() { return }
   aged = run(plan)
-  expect history.replay("history", (_, _) => {}) == aged.volume
+  expect unpacked(history.replay("history", (_, _) => {})) == unpacked(aged.volume)
   expect aged.volume.tally() == plain.count_blocks(aged.volume)
 }
 

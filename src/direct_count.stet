@@ -1,6 +1,6 @@
 // What "a direct count of adjacent blocks" means, for the claims. It lists every block of a file
 // and looks at each pair. None of this runs.
-import ./volume { Extent, File, Volume }
+import ./volume { Extent, Volume }
 
 // The numbers of a file's blocks, in the file's order.
 pub spec fn block_list(extents: [Extent]) -> [Int] {
@@ -19,15 +19,15 @@ pub spec fn adjacent_in(blocks: [Int]) -> Int {
 }
 
 pub spec fn used(disk: Volume) -> Int {
-  disk.files.values().sum(file => block_list(file.extents).size)
+  disk.files.sum(slot => block_list(disk.extents.extents_of(slot)).size)
 }
 
 pub spec fn followers(disk: Volume) -> Int {
-  disk.files.values().sum(file => followers_in(block_list(file.extents)))
+  disk.files.sum(slot => followers_in(block_list(disk.extents.extents_of(slot))))
 }
 
 pub spec fn adjacent(disk: Volume) -> Int {
-  disk.files.values().sum(file => adjacent_in(block_list(file.extents)))
+  disk.files.sum(slot => adjacent_in(block_list(disk.extents.extents_of(slot))))
 }
 
 // In a run that's added to a file, all but the first block are adjacent, and that one may be too.

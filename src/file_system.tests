@@ -1,5 +1,6 @@
 import random
 import ./plain
+import ./volume { File }
 
 // The file system as README.md describes it, with an owner for each block and no shortcuts.
 type Model {
@@ -67,7 +68,7 @@ test "any calls give the model's layout, and the running tally is a direct count
   capacity = [1, 10, 100, 512, 1100][rng.below(5)]
   var system = FileSystem.new(capacity, 0), model = Model { is_used: List.filled(capacity, false) }
   for _ in 0..120 {
-    id = max(system.newest_file - rng.below(6), 0)
+    id = max(system.directory.newest - rng.below(6), 0)
     call: Call = match rng.below(10) {
       0 | 1 => :create
       2 => :delete(id)
@@ -76,12 +77,12 @@ test "any calls give the model's layout, and the running tally is a direct count
     }
 
     expect system.refusal_of(call) == model.apply(call)
-    expect system.tally == plain.count_blocks(system.volume)
+    expect system.layout.tally() == plain.count_blocks(system.unmount())
   }
 
-  expect system.free_blocks() == model.is_used.count(used => not used)
-  expect system.volume.files.size == model.blocks.size
-  for id, file in system.volume.files {
+  expect system.layout.free_blocks() == model.is_used.count(used => not used)
+  expect system.unmount().files.size == model.blocks.size
+  for id, file in plain.unpacked(system.unmount()).files {
     expect model.blocks.get(id) == plain.blocks_of(file)
     expect file.bytes == (model.bytes.get(id) else 0)
   }
@@ -90,7 +91,7 @@ test "any calls give the model's layout, and the running tally is a direct count
 fn layout_after(capacity: Int, calls: [Call]) -> List<List<Int>> {
   var system = FileSystem.new(capacity, 0), layout = List<List<Int>>()
   for call in calls { system.apply(call) }
-  system.volume.each_file((_, file) => layout.push(plain.blocks_of(file)))
+  system.unmount().each_file((_, file) => layout.push(plain.blocks_of(file)))
   layout
 }
 
@@ -112,5 +113,5 @@ test "a file knows the hour when it was created" {
   var system = FileSystem.new(1, 0)
   for call in [Call.wait, :wait, :create, :wait] { system.apply(call) }
   disk = system.unmount()
-  expect disk.age == 3 and disk.files.get(1) == File { created: 2 }
+  expect disk.age == 3 and disk.file(1) == File { created: 2 }
 }

@@ -24,7 +24,7 @@ pub fn Recorder.new(capacity: Capacity, seed: u64) -> Recorder {
 
 pub fn Recorder.create(edit self) -> FileId {
   @perform(:create)
-  @system.newest_file
+  @system.directory.newest
 }
 
 pub fn Recorder.append(edit self, file: FileId, bytes: Size) { @perform(:append(file, bytes)) }
@@ -43,13 +43,13 @@ fn Recorder.apply(edit self, call: Call) {
   match call {
     :create => @put_code(:create, 0)
     :wait => @put_code(:wait, 0)
-    :delete(file) => @put_code(:delete, @system.newest_file - file)
+    :delete(file) => @put_code(:delete, @system.directory.newest - file)
     :append(file, bytes) if bytes % block_bytes == 0 => {
-      @put_code(:append_blocks, @system.newest_file - file)
+      @put_code(:append_blocks, @system.directory.newest - file)
       @writer.put(bytes / block_bytes)
     }
     :append(file, bytes) => {
-      @put_code(:append_bytes, @system.newest_file - file)
+      @put_code(:append_bytes, @system.directory.newest - file)
       @writer.put(bytes)
     }
   }
@@ -65,10 +65,12 @@ pub fn Recorder.drain<E>(edit self, write: fn([u8]) fails E) { @writer.drain(wri
 // Passes on the rest of the history, and returns the volume that it leads to.
 pub fn Recorder.finish<E>(take self, write: fn([u8]) fails E) -> Volume {
   @put_code(:end, 0)
-  @writer.put_u64(@system.volume.fingerprint())
   Recorder { system, writer } = take self
-  writer.finish(write)
-  system.unmount()
+  disk = system.unmount()
+  var ending = writer
+  ending.put_u64(disk.fingerprint())
+  ending.finish(write)
+  disk
 }
 
 pub table Mismatch | message: Str {
@@ -82,14 +84,15 @@ pub fn replay<E>(path: Path, observe: fn(Call, FileId) fails E) -> Volume {
   var reader = Reader.open(path, :history)
   capacity = Capacity.of(reader.next()) else fail Damage.bad_number
   var system = FileSystem.new(capacity, reader.next_u64())
-  while read_call(edit reader, system.newest_file) is some(call) {
+  while read_call(edit reader, system.directory.newest) is some(call) {
     system.apply(call) catch _ { fail Mismatch.refused_call }
-    observe(call, system.newest_file)
+    observe(call, system.directory.newest)
   }
 
-  if reader.next_u64() != system.volume.fingerprint() { fail Mismatch.other_layout }
+  disk = system.unmount()
+  if reader.next_u64() != disk.fingerprint() { fail Mismatch.other_layout }
   reader.finish()
-  system.unmount()
+  disk
 }
 
 // Returns none at the end mark.

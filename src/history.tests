@@ -1,14 +1,14 @@
 import io
 import random
 import system { FakeDisk }
-import ./plain
+import ./plain { unpacked }
 
 with Fs, Disk, FileInfo, FileControl = FakeDisk.new()
 
 test "a replay makes the same calls, and gives the same volume" (seed: u64) {
   var rng = random.new(seed), recorder = Recorder.new(60, seed), made = List<Call>()
   for _ in 0..rng.below(200) {
-    id = rng.between(0, recorder.system.newest_file + 1)
+    id = rng.between(0, recorder.system.directory.newest + 1)
     call: Call = match rng.below(6) {
       0 => :create
       1 => :wait
@@ -24,7 +24,7 @@ test "a replay makes the same calls, and gives the same volume" (seed: u64) {
   var contents = List<u8>(), seen = List<Call>()
   recorded = recorder.finish(piece => contents.extend(piece))
   io.save("history", contents)
-  expect replay("history", (call, _) => seen.push(call)) == recorded
+  expect unpacked(replay("history", (call, _) => seen.push(call))) == unpacked(recorded)
   expect seen == made
 }
 
@@ -35,9 +35,9 @@ fn replay_numbers(numbers: [u64]) -> Volume {
 
 test "the format stays as it is" {
   var expected = Volume { capacity: 9, seed: 7, age: 1 }
-  expected.files[1] = volume.File { ..plain.file_at([(0, 2), (3, 1)]), bytes: 8192 + 5 }
-  expect replay_numbers([9, 7, 1, 4, 2, 1, 5, 1, 13, 5, 2, 3, 0, expected.fingerprint()])
-    == expected
+  expected.add(1, volume.File { ..plain.file_at([(0, 2), (3, 1)]), bytes: 8192 + 5 })
+  expect unpacked(replay_numbers([9, 7, 1, 4, 2, 1, 5, 1, 13, 5, 2, 3, 0, expected.fingerprint()]))
+    == unpacked(expected)
 }
 
 test "a history with good checksums and wrong contents is refused" {

@@ -44,7 +44,7 @@ pub fn load(path: Path) -> Volume {
   for _ in 0..file_count {
     id = reader.next()
     if id <= last_id { fail Inconsistency.files_out_of_order }
-    disk.files[id] = read_file(edit reader, capacity, edit used)
+    disk.add(id, read_file(edit reader, capacity, edit used))
     last_id = id
   }
 

@@ -15,8 +15,9 @@ test "a volume reads back" (seed: u64, appends: List<(u8, u16)>) {
   for (file, bytes) in appends { files.apply(:append(1 + file % 4, bytes)) }
   files.apply(:delete(1))
 
-  io.save_with("volume", write => encode(files.volume, write))
-  expect load("volume") == files.volume
+  disk = files.unmount()
+  io.save_with("volume", write => encode(disk, write))
+  expect plain.unpacked(load("volume")) == plain.unpacked(disk)
 }
 
 fn load_numbers(numbers: [u64]) -> Volume {

@@ -138,7 +138,7 @@ fn print_layout(disk: Volume) {
 
 // As with any file, a read stops at the end, and one that starts past it gives nothing.
 fn print_contents(disk: Volume, id: FileId, part: Part) {
-  file = disk.files.get(id) else fail BadInput { message: "the volume has no file {id}" }
+  file = disk.file(id) else fail BadInput { message: "the volume has no file {id}" }
   from = part.offset.bytes
   to = min(from + (part.length?.bytes else file.bytes), file.bytes)
   io.with_stdout(write => contents.generate(disk.seed, id, from, to, write))

@@ -4,13 +4,22 @@ import ./target { Target }
 import ./units { Share }
 import ./volume { Extent, File, Tally, Volume }
 
+// A volume as its users see it, whatever slots its files are in.
+pub data Unpacked { capacity: Int, seed: u64, age: Int, files: Map<Int, File> }
+
+pub fn unpacked(disk: Volume) -> Unpacked {
+  var files = Map<Int, File>()
+  disk.each_file((id, file) => files[id] = file)
+  Unpacked { capacity: disk.capacity, seed: disk.seed, age: disk.age, files }
+}
+
 pub fn blocks_of(file: File) -> List<Int> {
   file.extents.flat_map(extent => List.filled_by(extent.length, at => extent.start + at))
 }
 
 pub fn count_blocks(disk: Volume) -> Tally {
   var total = Tally {}
-  for _, file in disk.files {
+  for _, file in unpacked(disk).files {
     blocks = blocks_of(file)
     for at, block in blocks {
       total.blocks += 1
@@ -30,7 +39,7 @@ pub fn file_at(runs: [(u32, u32)]) -> File {
 
 pub fn volume_of(capacity: Int, files: [File]) -> Volume {
   var disk = Volume { capacity, seed: 1 }
-  for at, file in files { disk.files[at + 1] = file }
+  for at, file in files { disk.add(at + 1, file) }
   disk
 }
 

@@ -29,7 +29,7 @@ type Ager {
   churn: Churn = Churn {},
 }
 
-fn Ager.tally(self) -> Tally { @system.tally }
+fn Ager.tally(self) -> Tally { @system.layout.tally() }
 fn Ager.has_fullness(self) -> Bool { @plan.target.has_fullness(@tally(), @plan.capacity) }
 
 fn Ager.call(edit self, call: Call) {

@@ -1,6 +1,8 @@
 // What a volume holds: its files, and the blocks where each one lies. It holds no file contents.
 import splitmix
 import ./direct_count { adjacent_in, block_list, followers_in }
+import ./directory { Directory }
+import ./extent_table { ExtentTable }
 
 pub const block_bytes = 4096
 pub const max_blocks = (1 << 32) - 1  // Block numbers have 32 bits.
@@ -10,6 +12,9 @@ pub type Capacity = Int where 1 <= it <= max_blocks
 // Files are numbered from 1 as they're created, and no number is used twice.
 pub type FileId = Size
 
+// A file's place in the tables, like an inode number. A deleted file's slot is used again.
+pub type Slot = u32
+
 // Hours of simulated time since the volume was fresh.
 pub type Hour = Size
 
@@ -18,13 +23,37 @@ pub data Extent { start: u32, length: u32 } where length > 0
 
 pub fn Extent.end(self) -> Size { Int(@start) + @length }
 
+// A file, unpacked from the tables.
 pub data File { created: Hour, bytes: Size = 0, extents: List<Extent> = [] }
 
 pub data Volume {
   capacity: Capacity,
   seed: u64,  // decides what the files contain
   age: Hour = 0,
-  files: Map<FileId, File> = Map(),
+  files: List<Slot> = [],  // from the oldest to the newest
+  directory: Directory = Directory.new(),
+  extents: ExtentTable = ExtentTable.new(),
+}
+
+// Adds a file that's newer than all the others.
+pub fn Volume.add(edit self, id: FileId, file: File) {
+  slot = @directory.add(id, file.created)
+  @directory.lengthen(slot, file.bytes)
+  @extents.grow_to(@directory.ids.size)
+  for extent in file.extents { @extents.push(slot, extent) }
+  @files.push(slot)
+}
+
+pub fn Volume.file(self, id: FileId) -> File? {
+  var file = File { created: 0 }
+  @unpack(try @files.first_where(slot => @directory.ids[slot] == id), edit file)
+  file
+}
+
+fn Volume.unpack(self, slot: Slot, edit file: File) {
+  @extents.read(slot, edit file.extents)
+  file.created = @directory.created(slot)
+  file.bytes = @directory.bytes_of(slot, file.extents.sum(extent => Int(extent.length)))
 }
 
 pub fn blocks_for(bytes: Int) -> Int { bytes.ceil_div(block_bytes) }
@@ -53,7 +82,7 @@ pub fn Tally.minus(self, other: Tally) -> Tally {
 }
 
 // Counts the blocks of `extent`, which comes after `earlier` in its file.
-pub fn tally_after(earlier: [Extent], extent: Extent) -> Tally {
+fn tally_after(earlier: [Extent], extent: Extent) -> Tally {
   length = Int(extent.length)
   last = earlier.last()
     else return Tally { blocks: length, followers: length - 1, adjacent: length - 1 }
@@ -62,16 +91,17 @@ pub fn tally_after(earlier: [Extent], extent: Extent) -> Tally {
   Tally { blocks: length, followers: length, adjacent }
 }
 
-pub fn File.tally(self) -> Tally {
-  claim result.is_count_of(block_list(@extents))
+// Counts the blocks of a file that has these extents.
+pub fn tally_of(extents: [Extent]) -> Tally {
+  claim result.is_count_of(block_list(extents))
 
   var total = Tally {}
-  for at, extent in @extents {
+  for at, extent in extents {
     // Counting an extent at a time keeps up with counting a block at a time.
-    invariant total.is_count_of(block_list(@extents[..at]))
+    invariant total.is_count_of(block_list(extents[..at]))
 
-    proof direct_count.adding_a_run(block_list(@extents[..at]), extent.start, extent.length)
-    total = total.plus(tally_after(@extents[..at], extent))
+    proof direct_count.adding_a_run(block_list(extents[..at]), extent.start, extent.length)
+    total = total.plus(tally_after(extents[..at], extent))
   }
 
   total
@@ -88,16 +118,16 @@ pub fn Volume.tally(self) -> Tally {
   claim result.adjacent == direct_count.adjacent(self)
 
   var total = Tally {}
-  for _, file in @files { total = total.plus(file.tally()) }
+  for slot in @files { total = total.plus(tally_of(@extents.extents_of(slot))) }
   total
 }
 
 // Visits the files in the order that they were created.
 pub fn Volume.each_file<E>(self, visit: fn(FileId, File) fails E) {
-  var ids = @files.keys()
-  ids.sort_by_int(id => id)
-  for id in ids {
-    visit(id, @files.get(id) else panic("the ids are the map's own keys"))
+  var file = File { created: 0 }
+  for slot in @files {
+    @unpack(slot, edit file)
+    visit(@directory.ids[slot], file)
   }
 }
 

@@ -1,5 +1,7 @@
 import ./plain { file_at, volume_of }
 
+fn File.tally(self) -> Tally { tally_of(@extents) }
+
 test "a file's first block follows nothing" {
   expect file_at([]).tally() == Tally {}
   expect file_at([(7, 1)]).tally() == Tally { blocks: 1 }

@@ -47,7 +47,7 @@ pub fn write_files(
 fn finish_alone(edit recorder: Recorder, edit file: OpenFile, score: Share, edit rng: Rng) {
   var burst = write_burst(edit recorder, edit file, score, edit rng)
   while file.bytes_left > 0 {
-    var spare = recorder.system.free_blocks() - blocks_for(file.bytes_left)
+    var spare = recorder.system.layout.free_blocks() - blocks_for(file.bytes_left)
     if spare == 0 { return recorder.append(file.id, file.bytes_left) }
 
     temporary = recorder.create()
@@ -72,7 +72,7 @@ fn write_burst(
   if file.bytes_left == 0 { return 0 }
 
   // The length is drawn evenly from 1 to 2 * mean - 1, and rounded.
-  mean = mean_burst(recorder.system.tally, score)
+  mean = mean_burst(recorder.system.layout.tally(), score)
   blocks = (1.5 + 2.0 * (mean - 1.0) * rng.float()).to_int_clamped(1, blocks_for(file.bytes_left))
   bytes = min(blocks * block_bytes, file.bytes_left)
   recorder.append(file.id, bytes)

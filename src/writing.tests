@@ -21,14 +21,13 @@ test "files get exactly their sizes however little is spare, and no temporary fi
   capacity = max(sizes.sum(bytes => blocks_for(bytes)) + spare % 4, 1)
   var recorder = Recorder.new(capacity, 0), rng = random.new(1)
   files = write_files(edit recorder, sizes.map(bytes => Size(bytes)), score, edit rng)
-  expect files.size == sizes.size and recorder.system.volume.files.size == sizes.size
-  for at, id in files {
-    expect recorder.system.volume.files.get(id)?.bytes == Size(sizes[at])
-  }
+  disk = recorder.system.unmount()
+  expect files.size == sizes.size and disk.files.size == sizes.size
+  for at, id in files { expect disk.file(id)?.bytes == Size(sizes[at]) }
 }
 
 test "a single file can be fragmented" {
   var recorder = Recorder.new(2500, 0), rng = random.new(1)
   _ = write_files(edit recorder, [1001 * block_bytes], three_quarters, edit rng)
-  expect 745 <= plain.count_blocks(recorder.system.volume).adjacent <= 755
+  expect 745 <= plain.count_blocks(recorder.system.unmount()).adjacent <= 755
 }

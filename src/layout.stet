@@ -1,0 +1,79 @@
+// Decides where each file's blocks go.
+import ./extent_table { ExtentTable }
+import ./free_space { FreeSpace }
+import ./volume { Capacity, Extent, Slot, Tally }
+
+pub type Layout {
+  pub readonly capacity: Capacity,
+  pub readonly extents: ExtentTable,
+  space: FreeSpace,
+  cursor: Size = 0,          // where the last allocation ended
+  freed: List<Extent> = [],  // scratch space
+
+  // Running totals, so that feedback is cheap. No extent directly follows the one before it.
+  block_count: Int = 0,
+  extent_count: Int = 0,
+  file_count: Int = 0,  // of those that have blocks
+}
+
+pub fn Layout.new(capacity: Capacity) -> Layout {
+  Layout { capacity, extents: ExtentTable.new(), space: FreeSpace.new(capacity) }
+}
+
+pub inline fn Layout.free_blocks(self) -> Int { @capacity - @block_count }
+
+pub inline fn Layout.tally(self) -> Tally {
+  Tally {
+    blocks: @block_count,
+    followers: @block_count - @file_count,
+    adjacent: @block_count - @extent_count,
+  }
+}
+
+pub inline fn Layout.make_slots(edit self, slots: Size) { @extents.grow_to(slots) }
+
+// Gives the file more blocks, directly after its end for as long as they're free there.
+pub simd fn Layout.grow(edit self, slot: Slot, blocks: Size) {
+  require blocks <= @free_blocks()
+
+  @block_count += blocks
+  var wanted = blocks
+  end = @extents.end_of(slot)
+  if end == 0 {
+    @file_count += Int(blocks > 0)
+  } else {
+    in_place = @space.run_at(end, wanted)
+    if in_place > 0 {
+      @occupy(end, in_place)
+      @extents.lengthen_last(slot, u32(in_place))
+      wanted -= in_place
+    }
+  }
+
+  // An extent that falls short fills its whole run, so the next can't continue it.
+  while wanted > 0 {
+    extent = @space.next_fit(@cursor, wanted)
+    @occupy(extent.start, extent.length)
+    @extents.push(slot, extent)
+    @extent_count += 1
+    wanted -= extent.length
+  }
+}
+
+inline fn Layout.occupy(edit self, start: Size, length: Size) {
+  @space.occupy(start, length)
+  @cursor = start + length
+}
+
+// Frees all of these files' blocks.
+pub simd fn Layout.clear_all(edit self, slots: [Slot]) {
+  for slot in slots { @file_count -= Int(@extents.end_of(slot) > 0) }
+
+  @freed.clear()
+  @extents.clear_all(slots, (start, end) => @freed.push(Extent { start, length: end - start }))
+  @space.release_all(@freed)
+  @extent_count -= @freed.size
+  @block_count -= @freed.sum(extent => Int(extent.length))
+}
+
+pub fn Layout.into_extents(take self) -> ExtentTable { take @extents }
