@@ -3,11 +3,13 @@
 //
 // All of it is done by calls on a Recorder, which offers no other way to change the volume.
 import random { Rng }
+import ./calendar { Calendar }
 import ./history { Recorder }
 import ./mix { Draw, Mix }
+import ./roster { Roster }
 import ./target { Target }
 import ./units { Span, million }
-import ./volume { Capacity, FileId, Hour, Tally, Volume, block_bytes, blocks_for }
+import ./volume { Capacity, Hour, Slot, Tally, Volume, block_bytes, blocks_for }
 import ./writing
 
 // The volume fills up over the first quarter of its life.
@@ -15,6 +17,8 @@ const filling_parts = 4
 
 // A file that's deleted early is the worst of this many that are picked at random.
 const candidates = 8
+
+const max_ring_hours = 1 << 16
 
 pub data Plan { capacity: Capacity, mix: Mix, target: Target, span: Span, seed: u64 }
 
@@ -60,14 +64,16 @@ type Ager {
   rng: Rng,
   recorder: Recorder,
   next: Draw,  // It waits until there's room, since drawing again would favor small files.
-  deaths: Map<Hour, List<FileId>> = Map(),  // the files whose lifetimes end in each hour
+  deaths: Calendar,
+  files: Roster = Roster.new(),
   churn: Churn = Churn {},
 }
 
 fn Ager.new(plan: Plan) -> Ager {
   var rng = random.new(plan.seed)
   next = plan.mix.draw(edit rng)
-  Ager { plan, rng, recorder: Recorder.new(plan.capacity, plan.seed), next }
+  deaths = Calendar.new(min(1 << plan.span.hours.bit_width(), max_ring_hours))
+  Ager { plan, rng, recorder: Recorder.new(plan.capacity, plan.seed), next, deaths }
 }
 
 fn Ager.now(self) -> Hour { @recorder.system.age }
@@ -76,13 +82,15 @@ fn Ager.has_fullness(self) -> Bool { @plan.target.has_fullness(@tally(), @plan.c
 
 fn Ager.pass_hour(edit self) {
   @recorder.wait()
-  expired = @deaths.swap_remove(@now()) else []
-  for file in expired {
-    @recorder.delete(file)
-    @churn.expired += 1
-  }
-
+  expired = @deaths.next_hour()
+  @delete_all(expired)
+  @churn.expired += expired.size
   @refill()
+}
+
+fn Ager.delete_all(edit self, slots: [Slot]) {
+  @files.remove_all(slots)
+  @recorder.delete_all(slots)
 }
 
 fn Ager.refill(edit self) {
@@ -108,7 +116,7 @@ fn Ager.settle<E>(edit self, write: fn([u8]) fails E) {
   patience = @patience()
   while not @plan.target.is_met(@tally(), @plan.capacity) and patience.outlasts(@churn) {
     victim = @pick_victim()
-    @recorder.delete(victim)
+    @delete_all([victim])
     @churn.deleted_early += 1
     @refill()
 
@@ -124,7 +132,7 @@ data Patience { deleted_early: Size, blocks_written: Size }
 // It's enough to replace the whole volume a few times, and a small one many times, as that's cheap.
 fn Ager.patience(self) -> Patience {
   Patience {
-    deleted_early: 2 * @recorder.system.slots.size + 500,
+    deleted_early: 2 * @files.slots.size + 500,
     blocks_written: @churn.blocks_written + 4 * @plan.capacity + (1 << 20),
   }
 }
@@ -135,16 +143,15 @@ fn Patience.outlasts(self, churn: Churn) -> Bool {
 
 // Picks a file whose deletion does much to move the score toward its target. There's always one,
 // since any file of the mix fits on an empty volume.
-fn Ager.pick_victim(edit self) -> FileId {
+fn Ager.pick_victim(edit self) -> Slot {
   goal = @plan.target.score
   direction = if target.excess_breaks(@tally(), goal) > 0.0 { 1.0 } else { -1.0 }
-  files = @recorder.system.slots
-  var victim = 0, worst = -F64.infinity()
+  var victim = Slot(0), worst = -F64.infinity()
   for _ in 0..candidates {
-    at = @rng.below(files.size)
-    tally = volume.tally_of(@recorder.system.layout.extents.extents_of(files.value_at(at)))
+    slot = @files.slots[@rng.below(@files.slots.size)]
+    tally = volume.tally_of(@recorder.system.layout.extents.extents_of(slot))
     harm = direction * target.excess_breaks(tally, goal) / F64(tally.blocks + 1)
-    if harm > worst { (victim, worst) = (files.key_at(at), harm) }
+    if harm > worst { (victim, worst) = (slot, harm) }
   }
 
   victim
@@ -172,7 +179,8 @@ fn Ager.create(edit self, batch: [Draw]) {
   files = writing.write_files(edit @recorder, sizes, @plan.target.score, edit @rng)
   for at, draw in batch {
     death = @now() + draw.lifetime_hours
-    if death <= @plan.span.hours { @deaths.get_or_insert(death, []).push(files[at]) }
+    if death <= @plan.span.hours { @deaths.add(files[at], death) }
+    @files.add(files[at])
     @churn.created += 1
     @churn.blocks_written += blocks_for(draw.bytes)
   }

@@ -2,7 +2,7 @@ import io
 import system { FakeDisk }
 import ./plain { target_of, unpacked }
 import ./plain_aging
-import ./file_system
+import ./calls { Call }
 
 with Fs, Disk, FileInfo, FileControl = FakeDisk.new()
 
@@ -129,7 +129,7 @@ test "any plan's history replays to exactly the same volume" (
 
 fn expect_plain_calls(plan: Plan) {
   aged = run(plan)
-  var calls = List<file_system.Call>()
+  var calls = List<Call>()
   _ = history.replay("history", (call, _) => calls.push(call))
   expect (calls, aged.churn) == plain_aging.calls_for(plan)
 }

@@ -2,9 +2,10 @@
 //
 // A history is a number file: the capacity, the seed, the calls, an end mark and the fingerprint of
 // the final layout. It holds no block numbers, so a replay has to work the layout out again.
-import ./file_system { Call, FileSystem }
+import ./calls { Call, Caller }
+import ./file_system { FileSystem }
 import ./number_file { Damage, Reader, Writer }
-import ./volume { Capacity, FileId, Volume, block_bytes }
+import ./volume { Capacity, FileId, Slot, Volume, block_bytes }
 
 // A call's first number has its Code in the low bits. Above them is how many files are newer than
 // the one that it names, which is nearly always few. An append has a second number for its size.
@@ -22,37 +23,36 @@ pub fn Recorder.new(capacity: Capacity, seed: u64) -> Recorder {
   Recorder { system: FileSystem.new(capacity, seed), writer }
 }
 
-pub fn Recorder.create(edit self) -> FileId {
-  @perform(:create)
-  @system.directory.newest
+pub inline fn Recorder.create(edit self) -> Slot {
+  @put_code(:create, 0)
+  @system.create()
 }
 
-pub fn Recorder.append(edit self, file: FileId, bytes: Size) { @perform(:append(file, bytes)) }
-pub fn Recorder.delete(edit self, file: FileId) { @perform(:delete(file)) }
-pub fn Recorder.wait(edit self) { @perform(:wait) }
-
-fn Recorder.perform(edit self, call: Call) {
-  @apply(call) catch _ {
-    panic("aging names only files that exist, and writes only what fits")
+pub inline fn Recorder.append(edit self, slot: Slot, bytes: Size) {
+  if bytes % block_bytes == 0 {
+    @put_code(:append_blocks, @files_newer_than(slot))
+    @writer.put(bytes / block_bytes)
+  } else {
+    @put_code(:append_bytes, @files_newer_than(slot))
+    @writer.put(bytes)
   }
+
+  @system.append(slot, bytes)
 }
 
-// A call that's refused isn't recorded.
-fn Recorder.apply(edit self, call: Call) {
-  @system.apply(call)
-  match call {
-    :create => @put_code(:create, 0)
-    :wait => @put_code(:wait, 0)
-    :delete(file) => @put_code(:delete, @system.directory.newest - file)
-    :append(file, bytes) if bytes % block_bytes == 0 => {
-      @put_code(:append_blocks, @system.directory.newest - file)
-      @writer.put(bytes / block_bytes)
-    }
-    :append(file, bytes) => {
-      @put_code(:append_bytes, @system.directory.newest - file)
-      @writer.put(bytes)
-    }
-  }
+pub fn Recorder.delete_all(edit self, slots: [Slot]) {
+  for slot in slots { @system.prefetch(slot) }
+  for slot in slots { @put_code(:delete, @files_newer_than(slot)) }
+  @system.delete_all(slots)
+}
+
+pub fn Recorder.wait(edit self) {
+  @put_code(:wait, 0)
+  @system.wait()
+}
+
+inline fn Recorder.files_newer_than(self, slot: Slot) -> Size {
+  @system.directory.newest - @system.directory.ids[slot]
 }
 
 inline fn Recorder.put_code(edit self, code: Code, newer_files: Size) {
@@ -83,13 +83,13 @@ pub table Mismatch | message: Str {
 pub fn replay<E>(path: Path, observe: fn(Call, FileId) fails E) -> Volume {
   var reader = Reader.open(path, :history)
   capacity = Capacity.of(reader.next()) else fail Damage.bad_number
-  var system = FileSystem.new(capacity, reader.next_u64())
-  while read_call(edit reader, system.directory.newest) is some(call) {
-    system.apply(call) catch _ { fail Mismatch.refused_call }
-    observe(call, system.directory.newest)
+  var caller = Caller.new(capacity, reader.next_u64())
+  while read_call(edit reader, caller.newest_file()) is some(call) {
+    caller.apply(call) catch _ { fail Mismatch.refused_call }
+    observe(call, caller.newest_file())
   }
 
-  disk = system.unmount()
+  disk = caller.unmount()
   if reader.next_u64() != disk.fingerprint() { fail Mismatch.other_layout }
   reader.finish()
   disk

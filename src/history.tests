@@ -5,6 +5,29 @@ import ./plain { unpacked }
 
 with Fs, Disk, FileInfo, FileControl = FakeDisk.new()
 
+// Returns false, and does nothing, if the file is missing or there's no room.
+fn Recorder.attempt(edit self, call: Call) -> Bool {
+  match call {
+    :create => _ = @create()
+    :wait => @wait()
+    :delete(id) => @delete_all([@slot_of(id) else return false])
+    :append(id, bytes) => {
+      slot = @slot_of(id) else return false
+      if @system.directory.blocks_needed(slot, bytes) > @system.layout.free_blocks() {
+        return false
+      }
+
+      @append(slot, bytes)
+    }
+  }
+
+  true
+}
+
+fn Recorder.slot_of(self, id: FileId) -> Slot? {
+  if id == 0 { none } else { u32(try @system.directory.ids.find(id)) }
+}
+
 test "a replay makes the same calls, and gives the same volume" (seed: u64) {
   var rng = random.new(seed), recorder = Recorder.new(60, seed), made = List<Call>()
   for _ in 0..rng.below(200) {
@@ -17,8 +40,7 @@ test "a replay makes the same calls, and gives the same volume" (seed: u64) {
       else => :append(id, rng.below(40_000))
     }
 
-    recorder.apply(call) catch _ { continue }
-    made.push(call)
+    if recorder.attempt(call) { made.push(call) }
   }
 
   var contents = List<u8>(), seen = List<Call>()

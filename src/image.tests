@@ -1,12 +1,12 @@
 import io
 import system { FakeDisk }
-import ./file_system { FileSystem }
+import ./calls { Caller }
 import ./plain
 
 with Fs, Disk, FileInfo, FileControl = FakeDisk.new()
 
 test "a volume reads back" (seed: u64, appends: List<(u8, u16)>) {
-  var files = FileSystem.new(16 * appends.size + 1, seed)
+  var files = Caller.new(16 * appends.size + 1, seed)
   for _ in 0..4 {
     files.apply(:create)
     files.apply(:wait)

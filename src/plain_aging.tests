@@ -2,7 +2,7 @@
 // works out every burst from the feedback rule, and makes each call by the file's number.
 import random { Rng }
 import ./aging { Churn, Plan }
-import ./file_system { Call, FileSystem }
+import ./calls { Call, Caller }
 import ./mix { Draw }
 import ./volume { FileId, Tally, block_bytes, blocks_for }
 import ./target
@@ -10,7 +10,7 @@ import ./target
 pub fn calls_for(plan: Plan) -> (List<Call>, Churn) {
   var rng = random.new(plan.seed)
   next = plan.mix.draw(edit rng)
-  var ager = Ager { plan, rng, next, system: FileSystem.new(plan.capacity, plan.seed) }
+  var ager = Ager { plan, rng, next, caller: Caller.new(plan.capacity, plan.seed) }
   for _ in 0..plan.span.hours { ager.pass_hour() }
   ager.settle()
   (ager.calls, ager.churn)
@@ -20,7 +20,7 @@ type Ager {
   plan: Plan,
   rng: Rng,
   next: Draw,
-  system: FileSystem,
+  caller: Caller,
   now: Int = 0,
   newest: FileId = 0,
   files: Map<FileId, Tally> = Map(),
@@ -29,12 +29,12 @@ type Ager {
   churn: Churn = Churn {},
 }
 
-fn Ager.tally(self) -> Tally { @system.layout.tally() }
+fn Ager.tally(self) -> Tally { @caller.system.layout.tally() }
 fn Ager.has_fullness(self) -> Bool { @plan.target.has_fullness(@tally(), @plan.capacity) }
 
 fn Ager.call(edit self, call: Call) {
   before = @tally()
-  @system.apply(call)
+  @caller.apply(call)
   @calls.push(call)
   match call {
     :wait => @now += 1

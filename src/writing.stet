@@ -6,7 +6,7 @@
 import random { Rng }
 import ./history { Recorder }
 import ./units { Share, million }
-import ./volume { FileId, Tally, block_bytes, blocks_for }
+import ./volume { Slot, Tally, block_bytes, blocks_for }
 import ./target
 
 const files_at_once = 4
@@ -16,21 +16,21 @@ const files_at_once = 4
 const slack_share = 0.001
 const min_slack_breaks = 2.0
 
-data OpenFile { id: FileId, bytes_left: Size }
+data OpenFile { slot: Slot, bytes_left: Size }
 
-// Creates a file of each size, and returns their numbers. There has to be room for them all.
+// Creates a file of each size, and returns their slots. There has to be room for them all.
 pub fn write_files(
   edit recorder: Recorder,
   sizes: [Size],
   score: Share,
   edit rng: Rng,
-) -> List<FileId> {
-  var files = List<FileId>(), open = Deque<OpenFile>()
+) -> List<Slot> {
+  var files = List<Slot>(), open = Deque<OpenFile>()
   while files.size < sizes.size or open.size > 1 {
     if files.size < sizes.size and open.size < files_at_once {
-      id = recorder.create()
-      open.push_back(OpenFile { id, bytes_left: sizes[files.size] })
-      files.push(id)
+      slot = recorder.create()
+      open.push_back(OpenFile { slot, bytes_left: sizes[files.size] })
+      files.push(slot)
     } else {
       var file = open.pop_front() else panic("at least two files are open")
       write_burst(edit recorder, edit file, score, edit rng)
@@ -48,7 +48,7 @@ fn finish_alone(edit recorder: Recorder, edit file: OpenFile, score: Share, edit
   var burst = write_burst(edit recorder, edit file, score, edit rng)
   while file.bytes_left > 0 {
     var spare = recorder.system.layout.free_blocks() - blocks_for(file.bytes_left)
-    if spare == 0 { return recorder.append(file.id, file.bytes_left) }
+    if spare == 0 { return recorder.append(file.slot, file.bytes_left) }
 
     temporary = recorder.create()
     while file.bytes_left > 0 and spare > 0 {
@@ -58,7 +58,7 @@ fn finish_alone(edit recorder: Recorder, edit file: OpenFile, score: Share, edit
       burst = write_burst(edit recorder, edit file, score, edit rng)
     }
 
-    recorder.delete(temporary)
+    recorder.delete_all([temporary])
   }
 }
 
@@ -75,7 +75,7 @@ fn write_burst(
   mean = mean_burst(recorder.system.layout.tally(), score)
   blocks = (1.5 + 2.0 * (mean - 1.0) * rng.float()).to_int_clamped(1, blocks_for(file.bytes_left))
   bytes = min(blocks * block_bytes, file.bytes_left)
-  recorder.append(file.id, bytes)
+  recorder.append(file.slot, bytes)
   file.bytes_left -= bytes
   blocks
 }

@@ -23,7 +23,9 @@ test "files get exactly their sizes however little is spare, and no temporary fi
   files = write_files(edit recorder, sizes.map(bytes => Size(bytes)), score, edit rng)
   disk = recorder.system.unmount()
   expect files.size == sizes.size and disk.files.size == sizes.size
-  for at, id in files { expect disk.file(id)?.bytes == Size(sizes[at]) }
+  for at, slot in files {
+    expect disk.file(disk.directory.ids[slot])?.bytes == Size(sizes[at])
+  }
 }
 
 test "a single file can be fragmented" {

@@ -58,7 +58,7 @@ fn Model.apply(edit self, call: Call) -> Refusal? {
   none
 }
 
-fn FileSystem.refusal_of(edit self, call: Call) -> Refusal? {
+fn Caller.refusal_of(edit self, call: Call) -> Refusal? {
   @apply(call) catch refusal { return refusal }
   none
 }
@@ -66,9 +66,9 @@ fn FileSystem.refusal_of(edit self, call: Call) -> Refusal? {
 test "any calls give the model's layout, and the running tally is a direct count" (seed: u32) {
   var rng = random.new(seed)
   capacity = [1, 10, 100, 512, 1100][rng.below(5)]
-  var system = FileSystem.new(capacity, 0), model = Model { is_used: List.filled(capacity, false) }
+  var caller = Caller.new(capacity, 0), model = Model { is_used: List.filled(capacity, false) }
   for _ in 0..120 {
-    id = max(system.directory.newest - rng.below(6), 0)
+    id = max(caller.newest_file() - rng.below(6), 0)
     call: Call = match rng.below(10) {
       0 | 1 => :create
       2 => :delete(id)
@@ -76,22 +76,22 @@ test "any calls give the model's layout, and the running tally is a direct count
       else => :append(id, rng.below(capacity * 700))
     }
 
-    expect system.refusal_of(call) == model.apply(call)
-    expect system.layout.tally() == plain.count_blocks(system.unmount())
+    expect caller.refusal_of(call) == model.apply(call)
+    expect caller.system.layout.tally() == plain.count_blocks(caller.unmount())
   }
 
-  expect system.layout.free_blocks() == model.is_used.count(used => not used)
-  expect system.unmount().files.size == model.blocks.size
-  for id, file in plain.unpacked(system.unmount()).files {
+  expect caller.system.layout.free_blocks() == model.is_used.count(used => not used)
+  expect caller.unmount().files.size == model.blocks.size
+  for id, file in plain.unpacked(caller.unmount()).files {
     expect model.blocks.get(id) == plain.blocks_of(file)
     expect file.bytes == (model.bytes.get(id) else 0)
   }
 }
 
 fn layout_after(capacity: Int, calls: [Call]) -> List<List<Int>> {
-  var system = FileSystem.new(capacity, 0), layout = List<List<Int>>()
-  for call in calls { system.apply(call) }
-  system.unmount().each_file((_, file) => layout.push(plain.blocks_of(file)))
+  var caller = Caller.new(capacity, 0), layout = List<List<Int>>()
+  for call in calls { caller.apply(call) }
+  caller.unmount().each_file((_, file) => layout.push(plain.blocks_of(file)))
   layout
 }
 
@@ -110,8 +110,8 @@ test "a write that fits in no hole takes the longest first, and can fill the vol
 }
 
 test "a file knows the hour when it was created" {
-  var system = FileSystem.new(1, 0)
-  for call in [Call.wait, :wait, :create, :wait] { system.apply(call) }
-  disk = system.unmount()
+  var caller = Caller.new(1, 0)
+  for call in [Call.wait, :wait, :create, :wait] { caller.apply(call) }
+  disk = caller.unmount()
   expect disk.age == 3 and disk.file(1) == File { created: 2 }
 }
