@@ -18,8 +18,8 @@ pub type Recorder { pub readonly system: FileSystem, writer: Writer }
 
 pub fn Recorder.new(capacity: Capacity, seed: u64) -> Recorder {
   var writer = Writer.new(:history)
-  writer.put(capacity)
-  writer.put_u64(seed)
+  writer.numbers.put(capacity)
+  writer.numbers.put_u64(seed)
   Recorder { system: FileSystem.new(capacity, seed), writer }
 }
 
@@ -30,11 +30,13 @@ pub inline fn Recorder.create(edit self) -> Slot {
 
 pub inline fn Recorder.append(edit self, slot: Slot, bytes: Size) {
   if bytes % block_bytes == 0 {
-    @put_code(:append_blocks, @files_newer_than(slot))
-    @writer.put(bytes / block_bytes)
+    @writer.numbers.put_pair(
+      first_number(:append_blocks, @files_newer_than(slot)),
+      u64(bytes / block_bytes),
+    )
   } else {
     @put_code(:append_bytes, @files_newer_than(slot))
-    @writer.put(bytes)
+    @writer.numbers.put(bytes)
   }
 
   @system.append(slot, bytes)
@@ -56,7 +58,11 @@ inline fn Recorder.files_newer_than(self, slot: Slot) -> Size {
 }
 
 inline fn Recorder.put_code(edit self, code: Code, newer_files: Size) {
-  @writer.put((newer_files << code_bits) | Int(code))
+  @writer.numbers.put_u64(first_number(code, newer_files))
+}
+
+inline fn first_number(code: Code, newer_files: Size) -> u64 {
+  (u64(newer_files) << code_bits) | u64(Int(code))
 }
 
 // Passes on the part of the history that's ready.
@@ -68,7 +74,7 @@ pub fn Recorder.finish<E>(take self, write: fn([u8]) fails E) -> Volume {
   Recorder { system, writer } = take self
   disk = system.unmount()
   var ending = writer
-  ending.put_u64(disk.fingerprint())
+  ending.numbers.put_u64(disk.fingerprint())
   ending.finish(write)
   disk
 }

@@ -16,17 +16,17 @@ pub table Inconsistency | message: Str {
 // Equal volumes give the same bytes.
 pub fn encode<E>(disk: Volume, write: fn([u8]) fails E) {
   var writer = Writer.new(:volume)
-  writer.put(disk.capacity)
-  writer.put_u64(disk.seed)
-  writer.put(disk.age)
-  writer.put(disk.files.size)
+  writer.numbers.put(disk.capacity)
+  writer.numbers.put_u64(disk.seed)
+  writer.numbers.put(disk.age)
+  writer.numbers.put(disk.files.size)
   disk.each_file((id, file) => {
-    writer.put(id)
-    writer.put(file.created)
-    writer.put(file.bytes)
+    writer.numbers.put(id)
+    writer.numbers.put(file.created)
+    writer.numbers.put(file.bytes)
     for extent in file.extents {
-      writer.put(extent.start)
-      writer.put(extent.length)
+      writer.numbers.put(extent.start)
+      writer.numbers.put(extent.length)
     }
 
     writer.drain(write)

@@ -25,36 +25,94 @@ pub table Damage | message: Str {
   bad_number     | "a number is out of range"
 }
 
-pub type Writer { ready: List<u8>, payload: List<u8> = [], checksum: u32 = 0 }
+// Numbers in LEB128. Their lengths vary too much to predict, so the usual ones take no branch.
+pub type Numbers { buffer: List<u8> = [], size: Size = 0 }
 
-pub fn Writer.new(kind: Kind) -> Writer { Writer { ready: copy kind.first_line.bytes } }
+pub fn Numbers.new() -> Numbers { Numbers {} }
 
-pub inline fn Writer.put(edit self, number: Int) { @put_u64(u64(number)) }
+pub inline fn Numbers.put(edit self, number: Int) { @put_u64(u64(number)) }
 
-pub inline fn Writer.put_u64(edit self, number: u64) {
-  if @payload.size > max_payload_bytes - leb128.max_size { @end_frame() }
-  leb128.put(edit @payload, number)
+pub inline fn Numbers.put_u64(edit self, number: u64) {
+  if number >= 1 << 28 { return @put_long(number) }
+
+  halves = (number & 0x3fff) | ((number >> 14) << 16)
+  digits = (halves & 0x7f_007f) | ((halves & 0x3f80_3f80) << 1)
+  last = Int(number >= 1 << 7) + Int(number >= 1 << 14) + Int(number >= 1 << 21)
+  @put_bytes(u32(digits) | (u32(0x80_8080) >> (24 - 8 * last)), last + 1)
 }
 
-fn Writer.end_frame(edit self) {
-  @checksum = crc.crc32c(@checksum, @payload)
-  @ready.put_le32(u32(@payload.size))
-  @ready.put_le32(@checksum)
-  @ready.extend(@payload)
-  @payload.clear()
+// The same as two calls of `put`, and quicker if the numbers are small.
+pub inline fn Numbers.put_pair(edit self, first: u64, second: u64) {
+  if first >= 1 << 14 or second >= 1 << 7 {
+    @put_u64(first)
+    return @put_u64(second)
+  }
+
+  more = Int(first >= 1 << 7)
+  digits = first + (first & 0x3f80) + u64(more << 7) + (second << (8 + 8 * more))
+  @put_bytes(u32(digits), 2 + more)
 }
+
+inline fn Numbers.put_bytes(edit self, bytes: u32, count: Size) {
+  at = @size
+  if at + 4 > @buffer.size { @buffer.grow_by(4096, 0) }
+  @buffer.store_le32(at, bytes)
+  @size = at + count
+}
+
+fn Numbers.put_long(edit self, number: u64) {
+  var rest = number
+  while rest >= 0x80 {
+    @put_bytes(u32(rest & 0x7f) | 0x80, 1)
+    rest >>= 7
+  }
+
+  @put_bytes(u32(rest), 1)
+}
+
+pub fn Numbers.extend(edit self, more: Numbers) {
+  @buffer.truncate(@size)
+  @buffer.extend(more.buffer[..more.size])
+  @size += more.size
+}
+
+// The first frame's header starts with the file's first line.
+pub type Writer { pub numbers: Numbers = Numbers {}, header: List<u8>, checksum: u32 = 0 }
+
+pub fn Writer.new(kind: Kind) -> Writer { Writer { header: copy kind.first_line.bytes } }
 
 // Passes on the frames that are complete, so that they needn't stay in memory.
-pub fn Writer.drain<E>(edit self, write: fn([u8]) fails E) {
-  if @ready.is_empty() { return }
-  write(@ready)
-  @ready.clear()
-}
+pub fn Writer.drain<E>(edit self, write: fn([u8]) fails E) { @drain_to(max_payload_bytes, write) }
 
 pub fn Writer.finish<E>(take self, write: fn([u8]) fails E) {
-  if not @payload.is_empty() { @end_frame() }
-  @end_frame()
-  @drain(write)
+  @drain_to(0, write)
+  @write_frame(0, 0, write)
+}
+
+// A frame ends once the longest number might not fit.
+fn Writer.drain_to<E>(edit self, most_left: Size, write: fn([u8]) fails E) {
+  if @numbers.size <= most_left { return }
+
+  var from = 0
+  while @numbers.size - from > most_left {
+    var to = min(from + max_payload_bytes - leb128.max_size + 1, @numbers.size)
+    while @numbers.buffer[to - 1] >= 0x80 { to += 1 }
+    @write_frame(from, to, write)
+    from = to
+  }
+
+  @numbers.size -= from
+  @numbers.buffer.copy_items(from, 0, @numbers.size)
+}
+
+fn Writer.write_frame<E>(edit self, from: Size, to: Size, write: fn([u8]) fails E) {
+  payload = @numbers.buffer[from..to]
+  @checksum = crc.crc32c(@checksum, payload)
+  @header.put_le32(u32(payload.size))
+  @header.put_le32(@checksum)
+  write(@header)
+  write(payload)
+  @header.clear()
 }
 
 pub type Reader { input: io.Reader, payload: List<u8> = [], at: Int = 0, checksum: u32 = 0 }
@@ -67,12 +125,26 @@ pub fn Reader.open(path: Path, kind: Kind) -> Reader {
   Reader { input }
 }
 
-pub inline fn Reader.next_u64(edit self) -> u64 {
+pub fn Reader.next_u64(edit self) -> u64 {
   if @at == @payload.size and not @read_frame() { fail Damage.cut_short }
   leb128.read(@payload, edit @at) else fail Damage.bad_number
 }
 
-pub inline fn Reader.next(edit self) -> Size { Size.of(@next_u64()) else fail Damage.bad_number }
+pub inline fn Reader.next(edit self) -> Size {
+  at = @at
+  if at + 4 <= @payload.size {
+    bytes = @payload.load_le32(at)
+    ends = ~bytes & 0x8080_8080
+    if ends != 0 {
+      @at = at + ends.trailing_zeros() / 8 + 1
+      digits = bytes & (ends ^ (ends - 1))
+      halves = (digits & 0x7f_007f) | ((digits & 0x7f00_7f00) >> 1)
+      return (halves & 0x3fff) | ((halves >> 16) << 14)
+    }
+  }
+
+  Size.of(@next_u64()) else fail Damage.bad_number
+}
 
 // Fails unless the file ends here.
 pub fn Reader.finish(take self) {

@@ -43,3 +43,22 @@ test "a file has to be of the right kind, and hold just what's read" {
   expect decoded(encoded(:history, [1, 2]), 1) fails Damage.extra_data
   expect decoded(encoded(:history, [1]) + [0], 1) fails Damage.extra_data
 }
+
+test "numbers of every length are plain LEB128, alone or in pairs" {
+  var numbers = Numbers.new(), expected = List<u8>(), edges = List<u64>()
+  for bits in 0..64 { edges.extend([(u64(1) << bits) - 1, u64(1) << bits]) }
+  for first in edges {
+    for second in edges {
+      numbers.put_u64(second)
+      numbers.put_pair(first, second)
+      for number in [second, first, second] { leb128.put(edit expected, number) }
+    }
+  }
+
+  expect numbers.buffer[..numbers.size] == expected
+
+  io.save("numbers", encoded(:history, edges))
+  var reader = Reader.open("numbers", :history)
+  for number in edges.filter(edge => edge <= 1 << 56) { expect reader.next() == number }
+  expect reader.next() fails Damage.bad_number
+}

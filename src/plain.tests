@@ -47,7 +47,7 @@ pub fn volume_of(capacity: Int, files: [File]) -> Volume {
 pub fn encoded(kind: Kind, numbers: [u64]) -> List<u8> {
   var writer = Writer.new(kind), out = List<u8>()
   for number in numbers {
-    writer.put_u64(number)
+    writer.numbers.put_u64(number)
     writer.drain(piece => out.extend(piece))
   }
 
