@@ -45,7 +45,5 @@ pub fn FileSystem.wait(edit self) { @age += 1 }
 
 pub fn FileSystem.unmount(take self) -> Volume {
   FileSystem { seed, age, directory, layout } = take self
-  capacity = layout.capacity
-  extents = layout.into_extents()
-  Volume { capacity, seed, age, files: directory.slots(), directory, extents }
+  Volume.of(seed, age, directory, layout)
 }

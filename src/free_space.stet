@@ -51,6 +51,28 @@ pub inline fn FreeSpace.run_at(self, start: Size, limit: Size) -> Size {
   @used.next_used(start, start + limit) - start
 }
 
+pub inline fn FreeSpace.has_index(self) -> Bool { @index is not none }
+
+pub inline fn FreeSpace.is_free(self, block: Size) -> Bool {
+  (@used.words[block / 64] >> (block % 64)) % 2 == 0
+}
+
+// Occupies the free blocks from `start` on, up to `limit`, and returns how many there were. There
+// has to be one, and no index.
+pub inline fn FreeSpace.take_short_run_at(edit self, start: Size, limit: Short) -> Size {
+  length = min(@used.window(start).trailing_zeros(), limit)
+  @used.mark(start, start + length, true)
+  length
+}
+
+// Occupies the first place for `length` blocks, if that's soon after `from`. There has to be no
+// index.
+pub inline fn FreeSpace.take_short_run_near(edit self, from: Size, length: Short) -> Size? {
+  start = try @used.find_short_run(from, min(from + nearby_blocks, @capacity), length)
+  @used.mark(start, start + length, true)
+  start
+}
+
 // Finds the first place for `wanted` blocks, from `from` on and then from the volume's start. If
 // there's none, it finds the first of the longest runs instead. Some block has to be free.
 pub inline fn FreeSpace.next_fit(edit self, from: Size, wanted: Size) -> Extent {
@@ -75,11 +97,6 @@ pub inline fn FreeSpace.next_fit(edit self, from: Size, wanted: Size) -> Extent 
 
 // Searches without the index. Returns none if that fails, or if it's time to build the index.
 fn FreeSpace.scan(edit self, from: Size, length: Size) -> Size? {
-  if Short.of(length) is some(short) {
-    nearby = min(from + nearby_blocks, @capacity)
-    if @used.find_short_run(from, nearby, short) is some(start) { return start }
-  }
-
   if @benefit > @building_cost() { return none }
   start = try (@used.find_run(from, length) else @used.find_run(0, length))
   @count_search(@distance(from, start))

@@ -87,22 +87,34 @@ pub table Mismatch | message: Str {
 // Makes a history's calls on a fresh file system. After each, `observe` gets the call and the
 // number of the newest file.
 pub fn replay<E>(path: Path, observe: fn(Call, FileId) fails E) -> Volume {
-  var reader = Reader.open(path, :history)
-  capacity = Capacity.of(reader.next()) else fail Damage.bad_number
-  var caller = Caller.new(capacity, reader.next_u64())
+  (opened, capacity, seed) = open(path)
+  var reader = opened, caller = Caller.new(capacity, seed)
   while read_call(edit reader, caller.newest_file()) is some(call) {
     caller.apply(call) catch _ { fail Mismatch.refused_call }
     observe(call, caller.newest_file())
   }
 
   disk = caller.unmount()
-  if reader.next_u64() != disk.fingerprint() { fail Mismatch.other_layout }
-  reader.finish()
+  check_ending(reader, disk)
   disk
 }
 
+// Returns a reader that's at the first call, the capacity and the seed.
+pub fn open(path: Path) -> (Reader, Capacity, u64) {
+  var reader = Reader.open(path, :history)
+  capacity = Capacity.of(reader.next()) else fail Damage.bad_number
+  seed = reader.next_u64()
+  (reader, capacity, seed)
+}
+
+// Reads what follows the end mark, and fails unless this is the volume that was recorded.
+pub fn check_ending(take reader: Reader, disk: Volume) {
+  if reader.next_u64() != disk.fingerprint() { fail Mismatch.other_layout }
+  reader.finish()
+}
+
 // Returns none at the end mark.
-fn read_call(edit reader: Reader, newest_file: FileId) -> Call? {
+pub inline fn read_call(edit reader: Reader, newest_file: FileId) -> Call? {
   number = reader.next()
   code = Code.all.get(number % (1 << code_bits)) else fail Damage.bad_number
   file = Size.of(newest_file - (number >> code_bits)) else fail Damage.bad_number

@@ -1,4 +1,5 @@
 // Decides where each file's blocks go.
+import ./bitmap { max_short }
 import ./extent_table { ExtentTable }
 import ./free_space { FreeSpace }
 import ./volume { Capacity, Extent, Slot, Tally }
@@ -33,10 +34,32 @@ pub inline fn Layout.tally(self) -> Tally {
 pub inline fn Layout.make_slots(edit self, slots: Size) { @extents.grow_to(slots) }
 
 // Gives the file more blocks, directly after its end for as long as they're free there.
-pub simd fn Layout.grow(edit self, slot: Slot, blocks: Size) {
+pub inline fn Layout.grow(edit self, slot: Slot, blocks: Size) {
   require blocks <= @free_blocks()
 
   @block_count += blocks
+  if not 1 <= blocks <= max_short or @space.has_index() { return @grow_far(slot, blocks) }
+
+  // This is `grow_far` for a few blocks that are found nearby, as most are.
+  var wanted = blocks
+  end = Int(@extents.end_of(slot))
+  if end == 0 {
+    @file_count += 1
+  } else if @space.is_free(end) {
+    in_place = @space.take_short_run_at(end, wanted)
+    @extents.lengthen_last(slot, u32(in_place))
+    @cursor = end + in_place
+    wanted -= in_place
+    if wanted == 0 { return }
+  }
+
+  start = @space.take_short_run_near(@cursor, wanted) else return @add_extents(slot, wanted)
+  @cursor = start + wanted
+  @extent_count += 1
+  @extents.push(slot, Extent { start: u32(start), length: u32(wanted) })
+}
+
+simd fn Layout.grow_far(edit self, slot: Slot, blocks: Size) {
   var wanted = blocks
   end = @extents.end_of(slot)
   if end == 0 {
@@ -50,7 +73,12 @@ pub simd fn Layout.grow(edit self, slot: Slot, blocks: Size) {
     }
   }
 
-  // An extent that falls short fills its whole run, so the next can't continue it.
+  @add_extents(slot, wanted)
+}
+
+// An extent that falls short fills its whole run, so the next can't continue it.
+simd fn Layout.add_extents(edit self, slot: Slot, blocks: Size) {
+  var wanted = blocks
   while wanted > 0 {
     extent = @space.next_fit(@cursor, wanted)
     @occupy(extent.start, extent.length)

@@ -11,6 +11,7 @@ import ./target { Target }
 import ./volume { Capacity, FileId, Volume, block_bytes }
 import ./history
 import ./number_file
+import ./rebuilding
 import ./contents
 import ./timing
 
@@ -112,7 +113,7 @@ fn replay(file: cli.File, out: Path) {
     fail BadInput { message: "the volume would overwrite the history" }
   }
 
-  disk = history.replay(file.path(), (_, _) => {})
+  disk = rebuilding.rebuild(file.path())
   io.save_with(out, write => image.encode(disk, write))
   io.write_stdout(report.describe(disk))
 }

@@ -3,6 +3,7 @@ import splitmix
 import ./direct_count { adjacent_in, block_list, followers_in }
 import ./directory { Directory }
 import ./extent_table { ExtentTable }
+import ./layout { Layout }
 
 pub const block_bytes = 4096
 pub const max_blocks = (1 << 32) - 1  // Block numbers have 32 bits.
@@ -33,6 +34,12 @@ pub data Volume {
   files: List<Slot> = [],  // from the oldest to the newest
   directory: Directory = Directory.new(),
   extents: ExtentTable = ExtentTable.new(),
+}
+
+pub fn Volume.of(seed: u64, age: Hour, take directory: Directory, take layout: Layout) -> Volume {
+  capacity = layout.capacity
+  extents = layout.into_extents()
+  Volume { capacity, seed, age, files: directory.slots(), directory, extents }
 }
 
 // Adds a file that's newer than all the others.
