@@ -3,6 +3,7 @@
 //
 // All of it is done by calls on a Recorder, which offers no other way to change the volume.
 import random { Rng }
+import ./bursts { Bursts }
 import ./calendar { Calendar }
 import ./history { Recorder }
 import ./mix { Draw, Mix }
@@ -64,6 +65,7 @@ type Ager {
   rng: Rng,
   recorder: Recorder,
   next: Draw,  // It waits until there's room, since drawing again would favor small files.
+  bursts: Bursts,
   deaths: Calendar,
   files: Roster = Roster.new(),
   churn: Churn = Churn {},
@@ -72,8 +74,9 @@ type Ager {
 fn Ager.new(plan: Plan) -> Ager {
   var rng = random.new(plan.seed)
   next = plan.mix.draw(edit rng)
+  bursts = Bursts.new(plan.target.score)
   deaths = Calendar.new(min(1 << plan.span.hours.bit_width(), max_ring_hours))
-  Ager { plan, rng, recorder: Recorder.new(plan.capacity, plan.seed), next, deaths }
+  Ager { plan, rng, recorder: Recorder.new(plan.capacity, plan.seed), next, bursts, deaths }
 }
 
 fn Ager.now(self) -> Hour { @recorder.system.age }
@@ -176,7 +179,7 @@ fn Ager.top_up(edit self) {
 
 fn Ager.create(edit self, batch: [Draw]) {
   sizes = batch.map(draw => draw.bytes)
-  files = writing.write_files(edit @recorder, sizes, @plan.target.score, edit @rng)
+  files = writing.write_files(edit @recorder, sizes, edit @bursts, edit @rng)
   for at, draw in batch {
     death = @now() + draw.lifetime_hours
     if death <= @plan.span.hours { @deaths.add(files[at], death) }

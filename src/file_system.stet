@@ -29,6 +29,13 @@ pub inline fn FileSystem.append(edit self, slot: Slot, bytes: Size) {
   @layout.grow(slot, @directory.lengthen(slot, bytes))
 }
 
+// The same as an append of `blocks * block_bytes`, which leaves the last block as full as it was.
+pub inline fn FileSystem.append_blocks(edit self, slot: Slot, blocks: Size) {
+  require @directory.ids[slot] != 0
+
+  @layout.grow(slot, blocks)
+}
+
 pub fn FileSystem.delete_all(edit self, slots: [Slot]) {
   for slot in slots { @directory.remove(slot) }
   @layout.clear_all(slots)

@@ -30,16 +30,23 @@ pub inline fn Recorder.create(edit self) -> Slot {
 
 pub inline fn Recorder.append(edit self, slot: Slot, bytes: Size) {
   if bytes % block_bytes == 0 {
-    @writer.numbers.put_pair(
-      first_number(:append_blocks, @files_newer_than(slot)),
-      u64(bytes / block_bytes),
-    )
+    @put_blocks(slot, bytes / block_bytes)
   } else {
     @put_code(:append_bytes, @files_newer_than(slot))
     @writer.numbers.put(bytes)
   }
 
   @system.append(slot, bytes)
+}
+
+// The same as an append of `blocks * block_bytes`.
+pub inline fn Recorder.append_blocks(edit self, slot: Slot, blocks: Size) {
+  @put_blocks(slot, blocks)
+  @system.append_blocks(slot, blocks)
+}
+
+inline fn Recorder.put_blocks(edit self, slot: Slot, blocks: Size) {
+  @writer.numbers.put_pair(first_number(:append_blocks, @files_newer_than(slot)), u64(blocks))
 }
 
 pub fn Recorder.delete_all(edit self, slots: [Slot]) {

@@ -4,48 +4,84 @@
 // burst of blocks, and the next file's burst lands behind it, so short bursts fragment the files
 // and long ones don't. The length of each burst is set by feedback from the volume's score.
 import random { Rng }
+import ./bursts { Bursts }
 import ./history { Recorder }
-import ./units { Share, million }
-import ./volume { Slot, Tally, block_bytes, blocks_for }
-import ./target
+import ./volume { Slot, block_bytes, blocks_for }
 
 const files_at_once = 4
 
-// Bursts double in length when the volume has this share of breaks too many, and shrink to one
-// block when it has that share too few.
-const slack_share = 0.001
-const min_slack_breaks = 2.0
-
-data OpenFile { slot: Slot, bytes_left: Size }
+data OpenFile { slot: Slot = 0, bytes_left: Size = 0 }
 
 // Creates a file of each size, and returns their slots. There has to be room for them all.
-pub fn write_files(
+pub simd fn write_files(
   edit recorder: Recorder,
   sizes: [Size],
-  score: Share,
+  edit bursts: Bursts,
   edit rng: Rng,
 ) -> List<Slot> {
-  var files = List<Slot>(), open = Deque<OpenFile>()
-  while files.size < sizes.size or open.size > 1 {
-    if files.size < sizes.size and open.size < files_at_once {
-      slot = recorder.create()
-      open.push_back(OpenFile { slot, bytes_left: sizes[files.size] })
-      files.push(slot)
-    } else {
-      var file = open.pop_front() else panic("at least two files are open")
-      write_burst(edit recorder, edit file, score, edit rng)
-      if file.bytes_left > 0 { open.push_back(file) }
-    }
+  var files = List<Slot>(), open = List<OpenFile>()
+  files.reserve(sizes.size)
+  for bytes in sizes.first_items(files_at_once) {
+    open.push(create(edit recorder, bytes, edit files))
   }
 
-  if open.size == 1 { finish_alone(edit recorder, edit open[0], score, edit rng) }
+  var turn = 0
+  if files.size < sizes.size {
+    turn = create_the_rest(edit recorder, sizes, edit files, edit open, edit bursts, edit rng)
+  }
+
+  while open.size > 1 {
+    write_burst(edit recorder, edit open[turn], edit bursts, edit rng)
+    if open[turn].bytes_left == 0 { open.remove(turn) } else { turn += 1 }
+    if turn == open.size { turn = 0 }
+  }
+
+  if open.size == 1 {
+    finish_alone(edit recorder, edit open[0], edit bursts, edit rng)
+  }
+
   files
+}
+
+inline fn create(edit recorder: Recorder, bytes: Size, edit files: List<Slot>) -> OpenFile {
+  slot = recorder.create()
+  files.push(slot)
+  OpenFile { slot, bytes_left: bytes }
+}
+
+// Puts a new file in the place of each one that's finished, until all have been created. Returns
+// whose turn is next. Aging spends most of its time here.
+simd fn create_the_rest(
+  edit recorder: Recorder,
+  sizes: [Size],
+  edit files: List<Slot>,
+  edit open: [OpenFile],
+  edit bursts: Bursts,
+  edit rng: Rng,
+) -> Size {
+  require open.size == files_at_once, files.size < sizes.size
+
+  var turn = 0
+  loop {
+    edit file = open[turn]
+    turn = (turn + 1) % files_at_once
+    write_burst(edit recorder, edit file, edit bursts, edit rng)
+    if file.bytes_left == 0 {
+      file = create(edit recorder, sizes[files.size], edit files)
+      if files.size == sizes.size { return turn }
+    }
+  }
 }
 
 // The batch's last file has no other to take turns with. So a temporary file grows beside it, in
 // whatever space is spare, and is deleted when that runs out or the file is finished.
-fn finish_alone(edit recorder: Recorder, edit file: OpenFile, score: Share, edit rng: Rng) {
-  var burst = write_burst(edit recorder, edit file, score, edit rng)
+simd fn finish_alone(
+  edit recorder: Recorder,
+  edit file: OpenFile,
+  edit bursts: Bursts,
+  edit rng: Rng,
+) {
+  var burst = write_burst(edit recorder, edit file, edit bursts, edit rng)
   while file.bytes_left > 0 {
     var spare = recorder.system.layout.free_blocks() - blocks_for(file.bytes_left)
     if spare == 0 { return recorder.append(file.slot, file.bytes_left) }
@@ -55,7 +91,7 @@ fn finish_alone(edit recorder: Recorder, edit file: OpenFile, score: Share, edit
       gap = min(burst, spare)
       recorder.append(temporary, gap * block_bytes)
       spare -= gap
-      burst = write_burst(edit recorder, edit file, score, edit rng)
+      burst = write_burst(edit recorder, edit file, edit bursts, edit rng)
     }
 
     recorder.delete_all([temporary])
@@ -63,29 +99,23 @@ fn finish_alone(edit recorder: Recorder, edit file: OpenFile, score: Share, edit
 }
 
 // Returns the number of blocks that it wrote.
-fn write_burst(
+inline fn write_burst(
   edit recorder: Recorder,
   edit file: OpenFile,
-  score: Share,
+  edit bursts: Bursts,
   edit rng: Rng,
 ) -> ignorable Size {
   if file.bytes_left == 0 { return 0 }
 
-  // The length is drawn evenly from 1 to 2 * mean - 1, and rounded.
-  mean = mean_burst(recorder.system.layout.tally(), score)
-  blocks = (1.5 + 2.0 * (mean - 1.0) * rng.float()).to_int_clamped(1, blocks_for(file.bytes_left))
-  bytes = min(blocks * block_bytes, file.bytes_left)
-  recorder.append(file.slot, bytes)
-  file.bytes_left -= bytes
+  blocks_left = (file.bytes_left + (block_bytes - 1)) / block_bytes
+  blocks = bursts.draw(recorder.system.layout.tally(), blocks_left, edit rng)
+  if blocks >= blocks_left {
+    recorder.append(file.slot, file.bytes_left)
+    file.bytes_left = 0
+    return blocks_left
+  }
+
+  recorder.append_blocks(file.slot, blocks)
+  file.bytes_left -= blocks * block_bytes
   blocks
-}
-
-// The feedback rule. Bursts of n blocks give a score of 1 - 1/n, and the rest corrects for whatever
-// else moves the score: deletions, small files, and free space that's already in pieces.
-fn mean_burst(tally: Tally, score: Share) -> F64 {
-  if score.millionths == million { return F64(volume.max_blocks) }
-
-  break_share = 1.0 - score.float()
-  slack = max(slack_share * break_share * F64(tally.followers), min_slack_breaks)
-  max((1.0 + target.excess_breaks(tally, score) / slack) / break_share, 1.0)
 }

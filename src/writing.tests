@@ -1,17 +1,7 @@
 import ./plain
+import ./units { Share }
 
 const three_quarters = Share { millionths: 750_000 }
-
-fn burst_at(adjacent: Int) -> F64 {
-  mean_burst(Tally { blocks: million, followers: million, adjacent }, three_quarters)
-}
-
-test "bursts grow when the score is too low, and shrink when it's too high" {
-  expect burst_at(750_000) == 4.0
-  expect burst_at(749_750) == 8.0
-  expect burst_at(750_125) == 2.0
-  expect burst_at(900_000) == 1.0
-}
 
 test "files get exactly their sizes however little is spare, and no temporary file is left" (
   sizes: List<u16>,
@@ -19,8 +9,8 @@ test "files get exactly their sizes however little is spare, and no temporary fi
   spare: u8,
 ) {
   capacity = max(sizes.sum(bytes => blocks_for(bytes)) + spare % 4, 1)
-  var recorder = Recorder.new(capacity, 0), rng = random.new(1)
-  files = write_files(edit recorder, sizes.map(bytes => Size(bytes)), score, edit rng)
+  var recorder = Recorder.new(capacity, 0), bursts = Bursts.new(score), rng = random.new(1)
+  files = write_files(edit recorder, sizes.map(bytes => Size(bytes)), edit bursts, edit rng)
   disk = recorder.system.unmount()
   expect files.size == sizes.size and disk.files.size == sizes.size
   for at, slot in files {
@@ -29,7 +19,7 @@ test "files get exactly their sizes however little is spare, and no temporary fi
 }
 
 test "a single file can be fragmented" {
-  var recorder = Recorder.new(2500, 0), rng = random.new(1)
-  _ = write_files(edit recorder, [1001 * block_bytes], three_quarters, edit rng)
+  var recorder = Recorder.new(2500, 0), bursts = Bursts.new(three_quarters), rng = random.new(1)
+  _ = write_files(edit recorder, [1001 * block_bytes], edit bursts, edit rng)
   expect 745 <= plain.count_blocks(recorder.system.unmount()).adjacent <= 755
 }
