@@ -8,6 +8,7 @@ import ./calendar { Calendar }
 import ./history { Recorder }
 import ./mix { Draw, Mix }
 import ./roster { Roster }
+import ./sampler { Sampler }
 import ./target { Target }
 import ./units { Span, million }
 import ./volume { Capacity, Hour, Slot, Tally, Volume, block_bytes, blocks_for }
@@ -65,6 +66,7 @@ type Ager {
   rng: Rng,
   recorder: Recorder,
   next: Draw,  // It waits until there's room, since drawing again would favor small files.
+  sampler: Sampler,
   bursts: Bursts,
   deaths: Calendar,
   files: Roster = Roster.new(),
@@ -76,7 +78,15 @@ fn Ager.new(plan: Plan) -> Ager {
   next = plan.mix.draw(edit rng)
   bursts = Bursts.new(plan.target.score)
   deaths = Calendar.new(min(1 << plan.span.hours.bit_width(), max_ring_hours))
-  Ager { plan, rng, recorder: Recorder.new(plan.capacity, plan.seed), next, bursts, deaths }
+  Ager {
+    plan,
+    rng,
+    recorder: Recorder.new(plan.capacity, plan.seed),
+    next,
+    sampler: Sampler.new(plan.mix),
+    bursts,
+    deaths,
+  }
 }
 
 fn Ager.now(self) -> Hour { @recorder.system.age }
@@ -97,13 +107,8 @@ fn Ager.delete_all(edit self, slots: [Slot]) {
 }
 
 fn Ager.refill(edit self) {
-  var room = @goal_blocks_now() - @tally().blocks, batch = List<Draw>()
-  while blocks_for(@next.bytes) <= room {
-    room -= blocks_for(@next.bytes)
-    batch.push(@next)
-    @next = @plan.mix.draw(edit @rng)
-  }
-
+  var batch = List<Draw>()
+  @next = @sampler.fill(@next, @goal_blocks_now() - @tally().blocks, edit batch, edit @rng)
   @create(batch)
 }
 

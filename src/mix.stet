@@ -6,9 +6,9 @@ import ./units { ByteCount, Span }
 
 pub data Range { low: Size, high: Size } where low <= high
 
-data Class { bytes: Range, hours: Range }
+pub data Class { bytes: Range, hours: Range }
 
-pub type Mix { classes: List<Class>, weights: List<F64> }
+pub type Mix { pub readonly classes: List<Class>, pub readonly weights: List<F64> }
 
 // A file that's been drawn from the mix, and not yet created.
 pub data Draw { bytes: Size, lifetime_hours: Size }
@@ -96,4 +96,4 @@ fn Range.draw(self, edit rng: Rng) -> Size {
   (F64(@low + 1) * (@log_width() * rng.float()).exp() - 1.0).to_int_clamped(@low, @high)
 }
 
-fn Range.log_width(self) -> F64 { (F64(@high - @low + 1) / F64(@low + 1)).log1p() }
+pub fn Range.log_width(self) -> F64 { (F64(@high - @low + 1) / F64(@low + 1)).log1p() }

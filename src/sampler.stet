@@ -1,0 +1,104 @@
+// Draws many files from a mix at once. They're the very files that `Mix.draw` would give.
+import random { Rng }
+import ./mix { Draw, Mix, Range }
+import ./volume { blocks_for }
+
+// A random number's top bits nearly always tell its class.
+const top_bits = 10
+
+const draws_at_once = 16
+
+// A range, with what `Range.draw` works out on each call.
+data Scale { range: Range, base: F64, log_width: F64 }
+data Scales { bytes: Scale, hours: Scale }
+
+pub type Sampler { weights: List<F64>, classes: List<Scales>, class_by_top_bits: List<u32?> }
+
+pub fn Sampler.new(source: Mix) -> Sampler {
+  var total = 0.0, totals = List<F64>()
+  for weight in source.weights {
+    total += weight
+    totals.push(total)
+  }
+
+  Sampler {
+    weights: source.weights,
+    classes: source.classes.map(class => Scales {
+      bytes: scale_of(class.bytes),
+      hours: scale_of(class.hours),
+    }),
+    class_by_top_bits: List.filled_by(1 << top_bits, top => only_class(totals, top)),
+  }
+}
+
+fn scale_of(range: Range) -> Scale {
+  Scale { range, base: F64(range.low + 1), log_width: range.log_width() }
+}
+
+// The class of all the random numbers with these top bits, unless rounding could matter. It always
+// can if the weights are so tiny that they lose precision.
+fn only_class(totals: [F64], top: Int) -> u32? {
+  step = totals[totals.size - 1] / F64(1 << top_bits)
+  first = totals.partition_point(total => total < (F64(top) - 0.01) * step)
+  last = totals.partition_point(total => total < (F64(top) + 1.01) * step)
+  if first == last and step > 1e-200 { u32(first) } else { none }
+}
+
+// Starting with `first`, adds files to `batch` for as long as they fit in `blocks`. Returns the one
+// that doesn't.
+pub simd fn Sampler.fill(
+  self,
+  first: Draw,
+  blocks: Int,
+  edit batch: List<Draw>,
+  edit rng: Rng,
+) -> Draw {
+  var room = blocks - blocks_for(first.bytes)
+  if room < 0 { return first }
+
+  batch.push(first)
+  var picked = [u32(0); draws_at_once], powers = [0.0; 2 * draws_at_once]
+  loop {
+    var ahead = copy rng
+    for at in 0..draws_at_once {
+      picked[at] = @pick_class(edit ahead)
+      class = @classes[picked[at]]
+      powers[2 * at] = class.bytes.log_width * ahead.float()
+      powers[2 * at + 1] = class.hours.log_width * ahead.float()
+    }
+
+    for at in 0..powers.size { powers[at] = powers[at].exp() }
+
+    for at in 0..draws_at_once {
+      class = @classes[picked[at]]
+      draw = Draw {
+        bytes: class.bytes.at(powers[2 * at]),
+        lifetime_hours: class.hours.at(powers[2 * at + 1]),
+      }
+
+      room -= blocks_for(draw.bytes)
+      if room < 0 {
+        for _ in 0..3 * (at + 1) { _ = rng.next() }  // Each draw takes three numbers.
+        return draw
+      }
+
+      batch.push(draw)
+    }
+
+    rng = ahead
+  }
+}
+
+inline fn Sampler.pick_class(self, edit rng: Rng) -> u32 {
+  before = copy rng
+  @class_by_top_bits[Int(rng.next() >> (64 - top_bits))] else @weigh(before)
+}
+
+fn Sampler.weigh(self, before: Rng) -> u32 {
+  var rng = copy before
+  u32(rng.weighted(@weights) else panic("parse checked the weights"))
+}
+
+inline fn Scale.at(self, power: F64) -> Size {
+  (@base * power - 1.0).to_int_clamped(@range.low, @range.high)
+}
