@@ -44,7 +44,7 @@ pub data Churn {
   deleted_early: Size = 0,
 }
 
-pub data Aged { volume: Volume, churn: Churn }
+pub data Aged { volume: Volume, fingerprint: u64, churn: Churn }
 
 // Passes the history to `write` as it grows. The result may miss the target, so callers judge it.
 pub fn age<E>(plan: Plan, write: fn([u8]) fails E) -> Aged uses nothing {
@@ -58,7 +58,8 @@ pub fn age<E>(plan: Plan, write: fn([u8]) fails E) -> Aged uses nothing {
 
   ager.settle(write)
   Ager { recorder, churn, .. } = take ager
-  Aged { volume: recorder.finish(write), churn }
+  (disk, fingerprint) = recorder.finish(write)
+  Aged { volume: disk, fingerprint, churn }
 }
 
 type Ager {

@@ -36,9 +36,9 @@ pub inline fn Directory.add(edit self, id: FileId, created: Hour) -> Slot {
 // Drops the hours that no file is left from, once they're sure to be most of them.
 fn Directory.add_birth(edit self, birth: Birth) {
   if @births.size > 2 * @ids.size + 100 {
-    var kept = @slots().map(slot => @birth_of(slot))
+    var kept = @ids.filter(id => id != 0).map(id => @birth_index(id)).sorted()
     kept.dedup()
-    @births = kept
+    @births = kept.map(at => @births[at])
   }
 
   @births.push(birth)
@@ -70,21 +70,41 @@ pub fn Directory.bytes_of(self, slot: Slot, blocks: Size) -> Size {
   blocks * block_bytes - @unused[slot]
 }
 
-pub fn Directory.created(self, slot: Slot) -> Hour { @birth_of(slot).hour }
+// Returns the hour when the file was created, and the number where that hour's files stop.
+pub fn Directory.created(self, slot: Slot) -> (Hour, Int) {
+  at = @birth_index(@ids[slot])
+  (@births[at].hour, if at + 1 < @births.size { @births[at + 1].first } else { @newest + 1 })
+}
 
-fn Directory.birth_of(self, slot: Slot) -> Birth {
-  id = @ids[slot]
-  @births[@births.partition_point(birth => birth.first <= id) - 1]
+fn Directory.birth_index(self, id: FileId) -> Int {
+  @births.partition_point(birth => birth.first <= id) - 1
 }
 
 // The slots that have files, from the oldest file to the newest.
+//
+// With a bit for each number that's in use, a file's place is the count of the bits before its own.
+// That takes far less time and memory than a sort. Sparse numbers are done a window at a time.
 pub fn Directory.slots(self) -> List<Slot> {
-  var slots = List<Slot>()
-  for slot, id in @ids {
-    if id != 0 { slots.push(u32(slot)) }
+  var slots = List.filled(@ids.size - @free_slots.size, Slot(0)), placed = 0, first = 1
+  words = @ids.size / 4 + 1
+  while placed < slots.size {
+    var bits = List.filled(words, u64(0)), next_first = @newest
+    end = first + 64 * words
+    for id in @ids {
+      if first <= id < end { bits[(id - first) / 64] |= u64(1) << ((id - first) % 64) }
+      if id >= end { next_first = min(next_first, id) }
+    }
+
+    placed_before = bits.map(word => u32(replace(edit placed, placed + word.count_ones())))
+    for slot, id in @ids {
+      if not first <= id < end { continue }
+      (word, bit) = ((id - first) / 64, (id - first) % 64)
+      slots[placed_before[word] + (bits[word] & ((u64(1) << bit) - 1)).count_ones()] = u32(slot)
+    }
+
+    first = next_first
   }
 
-  slots.sort_by_int(slot => @ids[slot])
   slots
 }
 

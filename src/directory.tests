@@ -15,7 +15,17 @@ test "files keep their hours, and deleted ones take up no room" {
     if id % 301 > 1 { directory.remove(slot) }
   }
 
-  expect directory.slots().map(slot => Int(directory.created(slot)))
+  expect directory.slots().map(slot => Int(directory.created(slot).0))
     == [0, 150, 151, 301, 301, 451, 452]
   expect directory.ids.size == 8 and directory.births.size < 120
+}
+
+test "slots come in the order of their files' numbers" (steps: List<(u8, Bool)>) {
+  var directory = Directory.new(), expected = List<Slot>()
+  for (gap, removes) in steps {
+    expected.push(directory.add(directory.newest + 1 + gap, 0))
+    if removes { directory.remove(expected.remove(gap % expected.size)) }
+  }
+
+  expect directory.slots() == expected
 }

@@ -89,6 +89,7 @@ fn ExtentTable.push_far(edit self, slot: Slot, extent: Extent) {
 
 pub fn ExtentTable.extents_of(self, slot: Slot) -> List<Extent> {
   var extents = List<Extent>()
+  extents.reserve(steps_per_record + 1)
   @read(slot, edit extents)
   extents
 }
@@ -96,13 +97,18 @@ pub fn ExtentTable.extents_of(self, slot: Slot) -> List<Extent> {
 // Replaces `extents` with the file's.
 pub fn ExtentTable.read(self, slot: Slot, edit extents: List<Extent>) {
   extents.clear()
-  var record = @heads[slot]
-  if record.end == 0 { return }
+  head = @heads[slot]
+  if head.end == 0 { return }
 
-  loop {
-    record.each_backward((start, end) => extents.push(Extent { start, length: end - start }))
-    if record.earlier == 0 { break }
-    record = @spilled[record.earlier - 1]
+  head.each_backward((start, end) => extents.push(Extent { start, length: end - start }))
+  var earlier = head.earlier
+  while earlier > 0 {
+    page = @spilled[page_start(earlier - 1)..earlier]
+    earlier = page[0].earlier
+    if earlier > 0 { prefetch_page(@spilled, earlier - 1) }
+    for record in reverse page {
+      record.each_backward((start, end) => extents.push(Extent { start, length: end - start }))
+    }
   }
 
   extents.reverse()
@@ -124,7 +130,7 @@ pub inline fn ExtentTable.clear_all(edit self, slots: [Slot], visit: fn(u32, u32
 
   while next < @free_pages.size {
     last = @free_pages[next]
-    first = last - last % records_per_page
+    first = page_start(last)
     earlier = @spilled[first].earlier
     if earlier > 0 { queue_page(edit @free_pages, @spilled, earlier - 1) }
     for record in @spilled[first..last + 1] { record.each_backward(visit) }
@@ -135,11 +141,22 @@ pub inline fn ExtentTable.clear_all(edit self, slots: [Slot], visit: fn(u32, u32
 
 pub inline fn ExtentTable.prefetch(self, slot: Slot) { @heads.prefetch(slot) }
 
+pub inline fn ExtentTable.prefetch_spilled(self, slot: Slot) {
+  earlier = @heads[slot].earlier
+  if earlier > 0 { prefetch_page(@spilled, earlier - 1) }
+}
+
 inline fn queue_page(edit queue: List<u32>, spilled: [Record], last: u32) {
-  spilled.prefetch(last - last % records_per_page)
-  spilled.prefetch(last)
+  prefetch_page(spilled, last)
   queue.push(last)
 }
+
+inline fn prefetch_page(spilled: [Record], last: u32) {
+  spilled.prefetch(page_start(last))
+  spilled.prefetch(last)
+}
+
+inline fn page_start(record: u32) -> u32 { record - record % records_per_page }
 
 inline fn Record.each_backward(self, visit: fn(u32, u32)) {
   var start = @start, end = @end, at = Int(@step_count)

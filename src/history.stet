@@ -75,15 +75,16 @@ inline fn first_number(code: Code, newer_files: Size) -> u64 {
 // Passes on the part of the history that's ready.
 pub fn Recorder.drain<E>(edit self, write: fn([u8]) fails E) { @writer.drain(write) }
 
-// Passes on the rest of the history, and returns the volume that it leads to.
-pub fn Recorder.finish<E>(take self, write: fn([u8]) fails E) -> Volume {
+// Passes on the rest of the history, and returns the volume that it leads to, and its fingerprint.
+pub fn Recorder.finish<E>(take self, write: fn([u8]) fails E) -> (Volume, u64) {
   @put_code(:end, 0)
   Recorder { system, writer } = take self
   disk = system.unmount()
+  fingerprint = disk.fingerprint()
   var ending = writer
-  ending.numbers.put_u64(disk.fingerprint())
+  ending.numbers.put_u64(fingerprint)
   ending.finish(write)
-  disk
+  (disk, fingerprint)
 }
 
 pub table Mismatch | message: Str {
@@ -115,9 +116,12 @@ pub fn open(path: Path) -> (Reader, Capacity, u64) {
 }
 
 // Reads what follows the end mark, and fails unless this is the volume that was recorded.
-pub fn check_ending(take reader: Reader, disk: Volume) {
-  if reader.next_u64() != disk.fingerprint() { fail Mismatch.other_layout }
+// Returns its fingerprint.
+pub fn check_ending(take reader: Reader, disk: Volume) -> ignorable u64 {
+  recorded = reader.next_u64()
+  if recorded != disk.fingerprint() { fail Mismatch.other_layout }
   reader.finish()
+  recorded
 }
 
 // Returns none at the end mark.

@@ -44,7 +44,7 @@ test "a replay makes the same calls, and gives the same volume" (seed: u64) {
   }
 
   var contents = List<u8>(), seen = List<Call>()
-  recorded = recorder.finish(piece => contents.extend(piece))
+  (recorded, _) = recorder.finish(piece => contents.extend(piece))
   io.save("history", contents)
   expect unpacked(replay("history", (call, _) => seen.push(call))) == unpacked(recorded)
   expect seen == made

@@ -4,8 +4,8 @@
 // files from oldest to newest. Each has its number, the hour when it was created, its size in
 // bytes, and the start and length of as many extents as that size takes.
 import ./bitmap { Bitmap }
-import ./number_file { Damage, Reader, Writer }
-import ./volume { Capacity, Extent, File, Volume }
+import ./number_file { Damage, Numbers, Reader, Writer }
+import ./volume { Capacity, Extent, File, Slot, Volume }
 
 pub table Inconsistency | message: Str {
   files_out_of_order    | "its files are out of order"
@@ -20,19 +20,27 @@ pub fn encode<E>(disk: Volume, write: fn([u8]) fails E) {
   writer.numbers.put_u64(disk.seed)
   writer.numbers.put(disk.age)
   writer.numbers.put(disk.files.size)
-  disk.each_file((id, file) => {
-    writer.numbers.put(id)
-    writer.numbers.put(file.created)
-    writer.numbers.put(file.bytes)
-    for extent in file.extents {
-      writer.numbers.put(extent.start)
-      writer.numbers.put(extent.length)
-    }
-
-    writer.drain(write)
-  })
+  disk.map_parts(
+    part => encode_files(disk, part),
+    numbers => {
+      writer.numbers.extend(numbers)
+      writer.drain(write)
+    },
+  )
 
   writer.finish(write)
+}
+
+fn encode_files(disk: Volume, part: [Slot]) -> Numbers {
+  var numbers = Numbers.new()
+  disk.each_file_in(part, (id, file) => {
+    numbers.put(id)
+    numbers.put(file.created)
+    numbers.put(file.bytes)
+    for extent in file.extents { numbers.put_pair(extent.start, extent.length) }
+  })
+
+  numbers
 }
 
 pub fn load(path: Path) -> Volume {

@@ -42,7 +42,7 @@ fn run(command: Command) -> u8 {
     :age(request) => if not age(request).is_success { return exit_target_missed }
     :replay(file, request) => replay(file, request.out.path())
     :calls(file) => print_calls(file)
-    :inspect(file) => io.write_stdout(report.describe(image.load(file.path())))
+    :inspect(file) => inspect(image.load(file.path()))
     :list(file) => print_layout(image.load(file.path()))
     :cat(file, id, part) => print_contents(image.load(file.path()), id, part)
   }
@@ -113,10 +113,12 @@ fn replay(file: cli.File, out: Path) {
     fail BadInput { message: "the volume would overwrite the history" }
   }
 
-  disk = rebuilding.rebuild(file.path())
+  (disk, fingerprint) = rebuilding.rebuild(file.path())
   io.save_with(out, write => image.encode(disk, write))
-  io.write_stdout(report.describe(disk))
+  io.write_stdout(report.describe(disk, fingerprint))
 }
+
+fn inspect(disk: Volume) { io.write_stdout(report.describe(disk, disk.fingerprint())) }
 
 fn print_calls(file: cli.File) {
   io.with_stdout(write => {

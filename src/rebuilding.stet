@@ -27,7 +27,8 @@ type Batch {
 
 type Failure = unreadable(io.Error) | damaged(Damage) | refused
 
-pub fn rebuild(path: Path, calls_per_batch: Size = 1 << 14) -> Volume {
+// Returns the volume and its fingerprint.
+pub fn rebuild(path: Path, calls_per_batch: Size = 1 << 14) -> (Volume, u64) {
   require calls_per_batch > 0
 
   (reader, capacity, seed) = history.open(path)
@@ -42,8 +43,8 @@ pub fn rebuild(path: Path, calls_per_batch: Size = 1 << 14) -> Volume {
 
   Decoder { reader: rest, age, directory, .. } = take decoder
   disk = Volume.of(seed, age, directory, layout)
-  history.check_ending(rest, disk)
-  disk
+  fingerprint = history.check_ending(rest, disk)
+  (disk, fingerprint)
 }
 
 simd fn lay_out(edit layout: Layout, batch: Batch) {

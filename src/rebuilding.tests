@@ -34,9 +34,9 @@ test "any history gives the volume that was recorded" (seed: u64, batch: u8) {
   }
 
   var contents = List<u8>()
-  recorded = recorder.finish(piece => contents.extend(piece))
+  (recorded, _) = recorder.finish(piece => contents.extend(piece))
   io.save("history", contents)
-  expect unpacked(rebuild("history", Int(batch) + 1)) == unpacked(recorded)
+  expect unpacked(rebuild("history", Int(batch) + 1).0) == unpacked(recorded)
 }
 
 test "a bad history is refused for its first fault, as in a plain replay" (seed: u32, batch: u8) {
@@ -61,6 +61,6 @@ test "a bad history is refused for its first fault, as in a plain replay" (seed:
   var rng = random.new(seed), numbers: List<u64> = [9, 7, 1, 1]
   for _ in 0..rng.below(12) { numbers.extend(pieces[rng.below(pieces.size)]) }
   io.save("history", plain.encoded(:history, numbers))
-  expect outcome_of(() => rebuild("history", batch % 9 + 1))
+  expect outcome_of(() => rebuild("history", batch % 9 + 1).0)
     == outcome_of(() => history.replay("history", (_, _) => {}))
 }

@@ -6,7 +6,7 @@ import ./direct_count
 import ./target { Ratio, Target }
 import ./timing { Drive, Timing }
 import ./units
-import ./volume { Volume, block_bytes }
+import ./volume { Tally, Volume, block_bytes }
 
 pub data Report { text: Text, is_success: Bool }
 
@@ -33,7 +33,7 @@ pub fn judge(aged: Aged, goal: Target) -> Report {
   fullness_verdict = met_text(goal.has_fullness(tally, disk.capacity))
   score_verdict = met_text(goal.has_score(tally))
 
-  var text = describe(disk)
+  var text = figures(disk, tally, aged.fingerprint)
   text += row("churn", churn_text(aged))
   text += row("target", "fullness {goal.fullness} +/- {goal.tolerance}: {fullness_verdict}")
   text += row("target", "layout score {goal.score} +/- {goal.tolerance}: {score_verdict}")
@@ -41,8 +41,9 @@ pub fn judge(aged: Aged, goal: Target) -> Report {
   Report { text, is_success }
 }
 
-pub fn describe(disk: Volume) -> Text {
-  tally = disk.tally()
+pub fn describe(disk: Volume, fingerprint: u64) -> Text { figures(disk, disk.tally(), fingerprint) }
+
+fn figures(disk: Volume, tally: Tally, fingerprint: u64) -> Text {
   fullness = ratio_text(target.fullness(tally, disk.capacity))
   score = ratio_text(target.score(tally))
 
@@ -53,11 +54,10 @@ pub fn describe(disk: Volume) -> Text {
     "layout score",
     "{score} ({tally.adjacent} of {tally.followers} blocks with a predecessor)",
   )
-  for drive in Drive.all {
-    text += row(drive.title, timing_text(drive.time_volume(disk)))
-  }
+  timings = timing.time_volume(disk)
+  for drive in Drive.all { text += row(drive.title, timing_text(timings[Int(drive)])) }
 
-  text + row("fingerprint", disk.fingerprint().hex(16))
+  text + row("fingerprint", fingerprint.hex(16))
 }
 
 fn timing_text(total: Timing) -> Text {

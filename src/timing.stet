@@ -1,6 +1,6 @@
 // How long it would take to read each file from start to end, with nothing cached. The times come
 // from models of drives, so they're the same on every machine.
-import ./volume { Capacity, File, Volume, block_bytes }
+import ./volume { Capacity, File, Slot, Volume, block_bytes }
 
 pub table Drive | title: Str  | bytes_per_second: F64 {
   hard_disk     | "hard disk" | 150e6
@@ -18,7 +18,7 @@ const typical_distance = 1.0 / 3.0
 // Seconds to read files where they lie, and if each were in one piece, as on a fresh volume.
 pub data Timing { aged: F64 = 0.0, fresh: F64 = 0.0 }
 
-pub fn Drive.time_file(self, file: File, capacity: Capacity) -> Timing {
+inline fn Drive.time_file(self, file: File, capacity: Capacity) -> Timing {
   if file.bytes == 0 { return Timing {} }
 
   fresh = @access_seconds(typical_distance) + @transfer_seconds(volume.blocks_for(file.bytes))
@@ -30,23 +30,43 @@ pub fn Drive.time_file(self, file: File, capacity: Capacity) -> Timing {
   Timing { aged, fresh }
 }
 
-pub fn Drive.time_volume(self, disk: Volume) -> Timing {
-  var total = Timing {}
-  disk.each_file((_, file) => {
-    timing = @time_file(file, disk.capacity)
-    total.aged += timing.aged
-    total.fresh += timing.fresh
-  })
+// A timing for each drive, in the order of `Drive.all`.
+pub type Timings = [Timing; 2]
 
-  total
+// The files' times are added in order, since that decides how the sums are rounded.
+pub fn time_volume(disk: Volume) -> Timings {
+  var totals = [Timing {}; 2]
+  disk.map_parts(
+    part => time_files(disk, part),
+    files => {
+      for timings in files {
+        for drive, timing in timings {
+          totals[drive].aged += timing.aged
+          totals[drive].fresh += timing.fresh
+        }
+      }
+    },
+  )
+
+  totals
 }
 
-fn Drive.transfer_seconds(self, blocks: Int) -> F64 {
+fn time_files(disk: Volume, part: [Slot]) -> List<Timings> {
+  var files = List<Timings>()
+  disk.each_file_in(part, (_, file) => files.push(timings_of(file, disk.capacity)))
+  files
+}
+
+fn timings_of(file: File, capacity: Capacity) -> Timings {
+  [Drive.hard_disk.time_file(file, capacity), Drive.flash.time_file(file, capacity)]
+}
+
+inline fn Drive.transfer_seconds(self, blocks: Int) -> F64 {
   F64(blocks * block_bytes) / @bytes_per_second
 }
 
 // The time to start reading somewhere else. The distance is a share of the volume.
-fn Drive.access_seconds(self, distance: F64) -> F64 {
+inline fn Drive.access_seconds(self, distance: F64) -> F64 {
   match self {
     :flash => flash_request_seconds
     :hard_disk => {
@@ -57,7 +77,7 @@ fn Drive.access_seconds(self, distance: F64) -> F64 {
 }
 
 // The gap is negative for a jump backward. A short gap ahead is quicker to read through.
-fn Drive.jump_seconds(self, gap: Int, capacity: Capacity) -> F64 {
+inline fn Drive.jump_seconds(self, gap: Int, capacity: Capacity) -> F64 {
   access = @access_seconds(F64(gap.abs()) / F64(capacity))
   if gap < 0 { access } else { min(access, @transfer_seconds(gap)) }
 }
@@ -68,13 +88,31 @@ pub fn write_csv<E>(disk: Volume, write: fn([u8]) fails E) {
   for drive in Drive.all { write(",{drive.name}_aged_us,{drive.name}_fresh_us") }
   write("\n")
 
-  disk.each_file((id, file) => {
-    write("{id},{file.bytes},{file.extents.size}")
-    for drive in Drive.all {
-      timing = drive.time_file(file, disk.capacity)
-      write(",{(timing.aged * 1e6).to_fixed(0)},{(timing.fresh * 1e6).to_fixed(0)}")
+  disk.map_parts(part => csv_rows(disk, part), rows => write(rows))
+}
+
+fn csv_rows(disk: Volume, part: [Slot]) -> List<u8> {
+  var rows = List<u8>()
+  disk.each_file_in(part, (id, file) => {
+    rows.extend_number(id, 10)
+    add_cell(edit rows, file.bytes)
+    add_cell(edit rows, file.extents.size)
+    for timing in timings_of(file, disk.capacity) {
+      add_cell(edit rows, microseconds(timing.aged))
+      add_cell(edit rows, microseconds(timing.fresh))
     }
 
-    write("\n")
+    rows.push('\n')
   })
+
+  rows
+}
+
+inline fn add_cell(edit row: List<u8>, number: Int) {
+  row.push(',')
+  row.extend_number(number, 10)
+}
+
+inline fn microseconds(seconds: F64) -> Int {
+  (seconds * 1e6).round().to_int() else panic("even the largest file is read in a few years")
 }

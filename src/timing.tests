@@ -22,7 +22,7 @@ test "times that were worked out by hand" {
     "5,8192,2,25471,13304,176,96",
   ]
 
-  total = Drive.flash.time_volume(disk)
+  total = time_volume(disk)[Int(Drive.flash)]
   expect total.aged.to_fixed(6) == "0.000562" and total.fresh.to_fixed(6) == "0.000386"
 }
 

@@ -1,4 +1,5 @@
 // What a volume holds: its files, and the blocks where each one lies. It holds no file contents.
+import parallel
 import splitmix
 import ./direct_count { adjacent_in, block_list, followers_in }
 import ./directory { Directory }
@@ -52,15 +53,10 @@ pub fn Volume.add(edit self, id: FileId, file: File) {
 }
 
 pub fn Volume.file(self, id: FileId) -> File? {
-  var file = File { created: 0 }
-  @unpack(try @files.first_where(slot => @directory.ids[slot] == id), edit file)
-  file
-}
-
-fn Volume.unpack(self, slot: Slot, edit file: File) {
-  @extents.read(slot, edit file.extents)
-  file.created = @directory.created(slot)
-  file.bytes = @directory.bytes_of(slot, file.extents.sum(extent => Int(extent.length)))
+  at = try @files.find_where(slot => @directory.ids[slot] == id)
+  var found: File? = none
+  @each_file_in(@files[at..at + 1], (_, file) => found = file)
+  found
 }
 
 pub fn blocks_for(bytes: Int) -> Int { bytes.ceil_div(block_bytes) }
@@ -124,31 +120,70 @@ pub fn Volume.tally(self) -> Tally {
   claim result.followers == direct_count.followers(self)
   claim result.adjacent == direct_count.adjacent(self)
 
-  var total = Tally {}
-  for slot in @files { total = total.plus(tally_of(@extents.extents_of(slot))) }
-  total
+  parallel.reduce(
+    @files,
+    Tally {},
+    (total, slot) => total.plus(tally_of(@extents.extents_of(slot))),
+    (earlier, later) => earlier.plus(later),
+  )
 }
 
 // Visits the files in the order that they were created.
-pub fn Volume.each_file<E>(self, visit: fn(FileId, File) fails E) {
-  var file = File { created: 0 }
-  for slot in @files {
-    @unpack(slot, edit file)
-    visit(@directory.ids[slot], file)
+pub fn Volume.each_file<E>(self, visit: fn(FileId, File) fails E) { @each_file_in(@files, visit) }
+
+// Visits a part of `files`.
+pub inline fn Volume.each_file_in<E>(self, part: [Slot], visit: fn(FileId, File) fails E) {
+  for slot in part {
+    @directory.prefetch(slot)
+    @extents.prefetch(slot)
+  }
+
+  for slot in part { @extents.prefetch_spilled(slot) }
+
+  var file = File { created: 0 }, next_hours_first = 0
+  for slot in part {
+    id = @directory.ids[slot]
+    if id >= next_hours_first { (file.created, next_hours_first) = @directory.created(slot) }
+    @extents.read(slot, edit file.extents)
+    file.bytes = @directory.bytes_of(slot, file.extents.sum(extent => Int(extent.length)))
+    visit(id, file)
+  }
+}
+
+const files_per_part = 256
+const parts_at_once = 32
+
+// Works on the parts of `files` on all cores, and passes on the results in order.
+pub inline fn Volume.map_parts<R, E>(self, work: pure fn([Slot]) -> R, add: fn(R) fails E) {
+  for group in @files.chunks(parts_at_once * files_per_part) {
+    for result in parallel.map(group.chunks(files_per_part).list(), part => work(part)) {
+      add(result)
+    }
   }
 }
 
 // A hash of which blocks each file has, to tell two layouts apart.
 pub fn Volume.fingerprint(self) -> u64 {
   var hash = u64(@capacity)
-  @each_file((id, file) => {
-    hash = hash_in(hash_in(hash, u64(id)), u64(file.bytes))
-    for extent in file.extents {
-      hash = hash_in(hash, (u64(extent.start) << 32) | extent.length)
-    }
-  })
+  @map_parts(
+    part => @numbers_to_hash(part),
+    numbers => {
+      for number in numbers { hash = hash_in(hash, number) }
+    },
+  )
 
   hash
+}
+
+fn Volume.numbers_to_hash(self, part: [Slot]) -> List<u64> {
+  var numbers = List<u64>()
+  @each_file_in(part, (id, file) => {
+    numbers.push(u64(id))
+    numbers.push(u64(file.bytes))
+    for extent in file.extents { numbers.push((u64(extent.start) << 32) | extent.length) }
+  })
+
+  numbers
 }
 
 fn hash_in(hash: u64, number: u64) -> u64 { splitmix.mix((hash +% splitmix.increment) ^ number) }
