@@ -46,23 +46,7 @@ pub data Churn {
 
 pub data Aged { volume: Volume, fingerprint: u64, churn: Churn }
 
-// Passes the history to `write` as it grows. The result may miss the target, so callers judge it.
-pub fn age<E>(plan: Plan, write: fn([u8]) fails E) -> Aged uses nothing {
-  require plan.has_room_for_mix()
-
-  var ager = Ager.new(plan)
-  for _ in 0..plan.span.hours {
-    ager.pass_hour()
-    ager.recorder.drain(write)
-  }
-
-  ager.settle(write)
-  Ager { recorder, churn, .. } = take ager
-  (disk, fingerprint) = recorder.finish(write)
-  Aged { volume: disk, fingerprint, churn }
-}
-
-type Ager {
+pub type Ager {
   plan: Plan,
   rng: Rng,
   recorder: Recorder,
@@ -72,9 +56,12 @@ type Ager {
   deaths: Calendar,
   files: Roster = Roster.new(),
   churn: Churn = Churn {},
+  patience: Patience? = none,  // none until the time is up
 }
 
-fn Ager.new(plan: Plan) -> Ager {
+pub fn Ager.new(plan: Plan) -> Ager {
+  require plan.has_room_for_mix()
+
   var rng = random.new(plan.seed)
   next = plan.mix.draw(edit rng)
   bursts = Bursts.new(plan.target.score)
@@ -88,6 +75,42 @@ fn Ager.new(plan: Plan) -> Ager {
     bursts,
     deaths,
   }
+}
+
+// Ages the volume until about this much more of the history is ready, and returns that. Returns
+// none once it's time to call `finish`.
+pub fn Ager.advance(edit self, bytes: Size) -> List<u8>? uses nothing {
+  var piece = List<u8>()
+  while piece.size < bytes and @step() { @recorder.drain(more => piece.extend(more)) }
+  if piece.is_empty() { none } else { piece }
+}
+
+// Passes on the rest of the history. The result may miss the target, so callers judge it.
+pub fn Ager.finish<E>(take self, write: fn([u8]) fails E) -> Aged uses nothing {
+  (recorder, churn) = @into_results()
+  (disk, fingerprint) = recorder.finish(write)
+  Aged { volume: disk, fingerprint, churn }
+}
+
+// Frees all the rest before the volume is put in order.
+fn Ager.into_results(take self) -> (Recorder, Churn) { (take @recorder, @churn) }
+
+// Returns false if there was nothing left to do.
+fn Ager.step(edit self) -> Bool {
+  if @now() < @plan.span.hours {
+    @pass_hour()
+  } else if @patience is some(patience) {
+    if @plan.target.is_met(@tally(), @plan.capacity) or not patience.outlasts(@churn) {
+      return false
+    }
+
+    @replace_a_file()
+  } else {
+    @top_up()
+    @patience = @new_patience()
+  }
+
+  true
 }
 
 fn Ager.now(self) -> Hour { @recorder.system.age }
@@ -118,28 +141,23 @@ fn Ager.goal_blocks_now(self) -> Int {
   @plan.goal_blocks().mul_div(min(@now(), filling_hours), filling_hours, :floor) else never
 }
 
-// When the time is up, replaces files until both targets are met, or that seems hopeless. The clock
-// has stopped, so `deaths` isn't read again.
-fn Ager.settle<E>(edit self, write: fn([u8]) fails E) {
-  @top_up()
-  patience = @patience()
-  while not @plan.target.is_met(@tally(), @plan.capacity) and patience.outlasts(@churn) {
-    victim = @pick_victim()
-    @delete_all([victim])
-    @churn.deleted_early += 1
-    @refill()
+// When the time is up, files are replaced until both targets are met, or that seems hopeless. The
+// clock has stopped, so `deaths` isn't read again.
+fn Ager.replace_a_file(edit self) {
+  victim = @pick_victim()
+  @delete_all([victim])
+  @churn.deleted_early += 1
+  @refill()
 
-    // Topping up favors small files, so it's done only when it has to be.
-    if not @has_fullness() { @top_up() }
-    @recorder.drain(write)
-  }
+  // Topping up favors small files, so it's done only when it has to be.
+  if not @has_fullness() { @top_up() }
 }
 
 // The totals at which settling gives up.
 data Patience { deleted_early: Size, blocks_written: Size }
 
 // It's enough to replace the whole volume a few times, and a small one many times, as that's cheap.
-fn Ager.patience(self) -> Patience {
+fn Ager.new_patience(self) -> Patience {
   Patience {
     deleted_early: 2 * @files.slots.size + 500,
     blocks_written: @churn.blocks_written + 4 * @plan.capacity + (1 << 20),

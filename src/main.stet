@@ -1,8 +1,10 @@
 // agevol: gives a simulated file system years of wear.
 import cli
+import cores
+import file_changes
 import io
 import system
-import ./aging { Plan }
+import ./aging { Aged, Ager, Plan }
 import ./image
 import ./mix { Mix }
 import ./options { Age, Command, Part }
@@ -18,6 +20,9 @@ import ./timing
 const exit_success: u8 = 0
 const exit_target_missed: u8 = 1
 const exit_error: u8 = 2
+
+const piece_bytes = 3 << 16
+const bytes_per_sync = 4 << 20
 
 // An input that can't be used.
 type BadInput { message: Text }
@@ -57,9 +62,7 @@ fn age(request: Age) -> Report {
   _lock = io.lock("{folder}/")
   remove_old_results(folder, request.mix.path())
 
-  var aged: aging.Aged? = none
-  io.save_with("{folder}/history", write => aged = aging.age(plan, write))
-  finished = take aged else panic("save_with calls its closure, or fails")
+  finished = age_and_save_history(plan, "{folder}/history")
   io.save_with("{folder}/volume", write => image.encode(finished.volume, write))
   io.save_with("{folder}/timings.csv", write => timing.write_csv(finished.volume, write))
 
@@ -67,6 +70,30 @@ fn age(request: Age) -> Report {
   io.save("{folder}/report.txt", verdict.text)
   io.write_stdout(verdict.text)
   verdict
+}
+
+// One core ages the volume while another writes. That one syncs as it goes, so that little is left
+// to wait for at the end.
+fn age_and_save_history(plan: Plan, path: Path) -> Aged {
+  var aged: Aged? = none
+  file_changes.save_by_writer(path, (edit out) => {
+    (written, ager) = cores.fold_stream(
+      Ager.new(plan),
+      (edit source) => source.advance(piece_bytes),
+      :in_order,
+      out.take(),
+      (take piece) => piece,
+      (edit file, take piece) => {
+        file.add(piece)
+        if file.position() % bytes_per_sync < piece.size { file.sync() }
+      },
+    )
+
+    out = written
+    aged = ager.finish(piece => out.add(piece))
+  })
+
+  take aged else panic("save_by_writer calls its closure, or fails")
 }
 
 // The report is removed first and saved last. So however a run ends, the folder never mixes two
