@@ -77,12 +77,12 @@ pub fn Ager.new(plan: Plan) -> Ager {
   }
 }
 
-// Ages the volume until about this much more of the history is ready, and returns that. Returns
-// none once it's time to call `finish`.
-pub fn Ager.advance(edit self, bytes: Size) -> List<u8>? uses nothing {
-  var piece = List<u8>()
+// Ages the volume until about this much more of the history is ready, and replaces `piece` with
+// that. Returns false, with nothing in `piece`, once it's time to call `finish`.
+pub fn Ager.advance(edit self, bytes: Size, edit piece: List<u8>) -> Bool uses nothing {
+  piece.clear()
   while piece.size < bytes and @step() { @recorder.drain(more => piece.extend(more)) }
-  if piece.is_empty() { none } else { piece }
+  not piece.is_empty()
 }
 
 // Passes on the rest of the history. The result may miss the target, so callers judge it.

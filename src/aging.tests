@@ -14,8 +14,8 @@ fn plan_for(mix_text: Str, capacity: Int, goal: Target, hours: Int, seed: u64 = 
 
 // Leaves the history in the file "history".
 fn run(plan: Plan) -> Aged {
-  var contents = List<u8>(), ager = Ager.new(plan)
-  while ager.advance(1) is some(piece) { contents.extend(piece) }
+  var contents = List<u8>(), ager = Ager.new(plan), ready = List<u8>()
+  while ager.advance(1, edit ready) { contents.extend(ready) }
   aged = ager.finish(piece => contents.extend(piece))
   io.save("history", contents)
   aged

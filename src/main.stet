@@ -1,6 +1,5 @@
 // agevol: gives a simulated file system years of wear.
 import cli
-import cores
 import file_changes
 import io
 import system
@@ -21,8 +20,7 @@ const exit_success: u8 = 0
 const exit_target_missed: u8 = 1
 const exit_error: u8 = 2
 
-const piece_bytes = 3 << 16
-const bytes_per_sync = 4 << 20
+const piece_bytes = 900_000
 
 // An input that can't be used.
 type BadInput { message: Text }
@@ -72,24 +70,17 @@ fn age(request: Age) -> Report {
   verdict
 }
 
-// One core ages the volume while another writes. That one syncs as it goes, so that little is left
-// to wait for at the end.
+// One core ages the volume while another writes.
 fn age_and_save_history(plan: Plan, path: Path) -> Aged {
   var aged: Aged? = none
   file_changes.save_by_writer(path, (edit out) => {
-    (written, ager) = cores.fold_stream(
-      Ager.new(plan),
-      (edit source) => source.advance(piece_bytes),
-      :in_order,
-      out.take(),
-      (take piece) => piece,
-      (edit file, take piece) => {
-        file.add(piece)
-        if file.position() % bytes_per_sync < piece.size { file.sync() }
-      },
+    var ager = Ager.new(plan), pieces = List<List<u8>>.filled(2, [])
+    _ = pieces.pipeline(
+      Int.max_value(),
+      (_, edit piece) => ager.advance(piece_bytes, edit piece),
+      (_, edit piece) => out.add(piece),
     )
 
-    out = written
     aged = ager.finish(piece => out.add(piece))
   })
 
