@@ -125,7 +125,7 @@ pub inline fn ExtentTable.clear_all(edit self, slots: [Slot], visit: fn(u32, u32
     if head.end == 0 { continue }
     if head.earlier > 0 { queue_page(edit @free_pages, @spilled, head.earlier - 1) }
     head.each_backward(visit)
-    head = Record {}
+    (head.start, head.end, head.earlier, head.step_count) = (0, 0, 0, 0)
   }
 
   while next < @free_pages.size {

@@ -3,6 +3,7 @@
 // While most searches end near where they began, the bitmap alone is quickest. Once they go far, an
 // index pays for its upkeep. So the index is built and dropped as the work changes, and the answers
 // are the same either way.
+import hint
 import ./bitmap { Bitmap, Short }
 import ./run_index { RunIndex }
 import ./volume { Capacity, Extent }
@@ -40,10 +41,16 @@ pub simd fn FreeSpace.release_all(edit self, extents: [Extent]) {
   if @benefit == 0 { @index = none }
 
   if edit @index is some(index) {
-    for extent in extents { index.release(edit @used, extent.start, extent.end()) }
+    index.release_all(edit @used, extents)
   } else {
     for extent in extents { @used.mark(extent.start, extent.end(), false) }
   }
+}
+
+// Starts to load what releasing an extent that ends here will read.
+pub inline fn FreeSpace.prefetch(self, end: Size) {
+  @used.words.prefetch(end / 64)
+  if @index is some(index) { index.prefetch(end) }
 }
 
 // Returns how many blocks in a row are free from `start` on, counting no further than `limit`.
@@ -73,30 +80,32 @@ pub inline fn FreeSpace.take_short_run_near(edit self, from: Size, length: Short
   start
 }
 
-// Finds the first place for `wanted` blocks, from `from` on and then from the volume's start. If
-// there's none, it finds the first of the longest runs instead. Some block has to be free.
-pub inline fn FreeSpace.next_fit(edit self, from: Size, wanted: Size) -> Extent {
+// Occupies the first place for `wanted` blocks, from `from` on and then from the volume's start. If
+// there's none, it takes the first of the longest runs instead. Some block has to be free.
+pub inline fn FreeSpace.take_next_fit(edit self, from: Size, wanted: Size) -> Extent {
   require wanted > 0
 
   if @index is none {
     if @scan(from, wanted) is some(start) {
+      @used.mark(start, start + wanted, true)
       return Extent { start: u32(start), length: u32(wanted) }
     }
 
     @build_index()
   }
 
-  index = @index else panic("the index was just built")
-  length = min(wanted, index.longest_run())
-  start = index.find_run(@used, from, length)
-    else index.find_run(@used, 0, length)
-    else panic("the longest run is somewhere")
-  @count_search(if length < wanted { @capacity } else { @distance(from, start) })
-  Extent { start: u32(start), length: u32(length) }
+  edit index = @index else panic("the index was just built")
+  extent = index.take_next_fit(edit @used, from, wanted)
+  if extent.start != from or extent.length < wanted {
+    @count_search(if extent.length < wanted { @capacity } else { @distance(from, extent.start) })
+  }
+
+  extent
 }
 
 // Searches without the index. Returns none if that fails, or if it's time to build the index.
 fn FreeSpace.scan(edit self, from: Size, length: Size) -> Size? {
+  hint.no_inline()
   if @benefit > @building_cost() { return none }
   start = try (@used.find_run(from, length) else @used.find_run(0, length))
   @count_search(@distance(from, start))
@@ -104,6 +113,7 @@ fn FreeSpace.scan(edit self, from: Size, length: Size) -> Size? {
 }
 
 fn FreeSpace.build_index(edit self) {
+  hint.no_inline()
   @index = RunIndex.of(@used)
   @benefit = @building_cost()
 }

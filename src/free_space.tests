@@ -21,6 +21,17 @@ fn plain_fit(runs: [Int], from: Int, wanted: Int) -> Extent? {
   extent_at(try (ahead else runs.find_where(run => run >= length)), length)
 }
 
+fn FreeSpace.next_fit(self, from: Int, wanted: Int) -> Extent {
+  var trial = copy self
+  trial.take_next_fit(from, wanted)
+}
+
+fn expect_fresh_index(space: FreeSpace) {
+  var settled = copy space
+  settled.release_all([])
+  if settled.index is some(index) { expect index == RunIndex.of(space.used) }
+}
+
 type Indexing = always | adaptive
 
 test "searches agree with a look at every block" (seed: u32, indexing: Indexing) {
@@ -43,13 +54,19 @@ test "searches agree with a look at every block" (seed: u32, indexing: Indexing)
     }
 
     is_used[start..start + length].fill(not was_used)
-    if space.index is some(index) { expect index == RunIndex.of(space.used) }
+    expect_fresh_index(space)
 
     runs = plain_runs(is_used)
-    from = rng.between(0, blocks)
+    from = if rng.chance(0.3) { start + length } else { rng.between(0, blocks) }
     wanted = rng.between(1, 1 << rng.below(13))
     expect space.run_at(from, wanted) == min(runs[from], wanted)
-    if plain_fit(runs, from, wanted) is some(fit) { expect space.next_fit(from, wanted) == fit }
+    if plain_fit(runs, from, wanted) is some(fit) {
+      expect space.next_fit(from, wanted) == fit
+      if rng.chance(0.3) {
+        _ = space.take_next_fit(from, wanted)
+        is_used[fit.start..fit.end()].fill(true)
+      }
+    }
   }
 }
 
@@ -63,8 +80,8 @@ test "a run that crosses many words is found if it fits exactly" {
 
 test "the index is built when searches go far, and dropped when they stop" {
   var space = FreeSpace.new(100_000)
-  space.occupy(0, 99_999)
-  for _ in 0..10 { expect space.next_fit(0, 1) == extent_at(99_999, 1) }
+  space.occupy(0, 99_990)
+  for at in 99_990..100_000 { expect space.take_next_fit(0, 1) == extent_at(at, 1) }
   expect space.index is not none
 
   space.release_all(List.filled_by(1000, at => extent_at(2 * at, 1)))

@@ -43,9 +43,7 @@ pub inline fn Layout.grow(edit self, slot: Slot, blocks: Size) {
   // This is `grow_far` for a few blocks that are found nearby, as most are.
   var wanted = blocks
   end = Int(@extents.end_of(slot))
-  if end == 0 {
-    @file_count += 1
-  } else if @space.is_free(end) {
+  if (end > 0) & @space.is_free(end) {
     in_place = @space.take_short_run_at(end, wanted)
     @extents.lengthen_last(slot, u32(in_place))
     @cursor = end + in_place
@@ -53,8 +51,9 @@ pub inline fn Layout.grow(edit self, slot: Slot, blocks: Size) {
     if wanted == 0 { return }
   }
 
-  start = @space.take_short_run_near(@cursor, wanted) else return @add_extents(slot, wanted)
+  start = @space.take_short_run_near(@cursor, wanted) else return @grow_far(slot, wanted)
   @cursor = start + wanted
+  @file_count += Int(end == 0)
   @extent_count += 1
   @extents.push(slot, Extent { start: u32(start), length: u32(wanted) })
 }
@@ -67,30 +66,21 @@ simd fn Layout.grow_far(edit self, slot: Slot, blocks: Size) {
   } else {
     in_place = @space.run_at(end, wanted)
     if in_place > 0 {
-      @occupy(end, in_place)
+      @space.occupy(end, in_place)
+      @cursor = end + in_place
       @extents.lengthen_last(slot, u32(in_place))
       wanted -= in_place
     }
   }
 
-  @add_extents(slot, wanted)
-}
-
-// An extent that falls short fills its whole run, so the next can't continue it.
-simd fn Layout.add_extents(edit self, slot: Slot, blocks: Size) {
-  var wanted = blocks
+  // An extent that falls short fills its whole run, so the next can't continue it.
   while wanted > 0 {
-    extent = @space.next_fit(@cursor, wanted)
-    @occupy(extent.start, extent.length)
+    extent = @space.take_next_fit(@cursor, wanted)
+    @cursor = extent.end()
     @extents.push(slot, extent)
     @extent_count += 1
     wanted -= extent.length
   }
-}
-
-inline fn Layout.occupy(edit self, start: Size, length: Size) {
-  @space.occupy(start, length)
-  @cursor = start + length
 }
 
 // Frees all of these files' blocks.
@@ -98,7 +88,11 @@ pub simd fn Layout.clear_all(edit self, slots: [Slot]) {
   for slot in slots { @file_count -= Int(@extents.end_of(slot) > 0) }
 
   @freed.clear()
-  @extents.clear_all(slots, (start, end) => @freed.push(Extent { start, length: end - start }))
+  @extents.clear_all(slots, (start, end) => {
+    @space.prefetch(end)
+    @freed.push(Extent { start, length: end - start })
+  })
+
   @space.release_all(@freed)
   @extent_count -= @freed.size
   @block_count -= @freed.sum(extent => Int(extent.length))

@@ -41,7 +41,8 @@ pub inline fn MaxTree.raise(edit self, position: Size, number: u32) {
   var at = position
   for start in @level_starts {
     edit largest = @rows[start + at / row_size][at % row_size]
-    largest = max(largest, number)
+    if largest >= number { return }
+    largest = number
     at /= row_size
   }
 }
@@ -52,14 +53,15 @@ pub inline fn MaxTree.lower(edit self, position: Size, number: u32) {
   for start in @level_starts {
     edit row = @rows[start + at / row_size]
     others = largest_except(row, at % row_size)
-    row[at % row_size] = largest
+    if replace(edit row[at % row_size], largest) <= others { return }
     largest = max(largest, others)
     at /= row_size
   }
 }
 
-// Returns the first position, from `from` on, whose number is at least `least`.
-pub inline fn MaxTree.find(self, from: Size, least: u32) -> Size? {
+// Returns the first position, from `from` on, whose number is at least `least`. If that's in a
+// later row, `on_row` gets the row's first position before it's read.
+pub inline fn MaxTree.find(self, from: Size, least: u32, on_row: fn(Size)) -> Size? {
   require least > 0
 
   var at = from, level = 0
@@ -76,6 +78,7 @@ pub inline fn MaxTree.find(self, from: Size, least: u32) -> Size? {
   }
 
   for start in reverse @level_starts[..level] {
+    if start == 0 { on_row(at * row_size) }
     at = at * row_size + at_least(@rows[start + at], least).trailing_zeros()
   }
 

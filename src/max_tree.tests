@@ -12,7 +12,7 @@ test "searches agree with a plain list" (seed: u32) {
     numbers[at] = number
 
     (from, least) = (rng.between(0, size), u32.max_value() >> rng.below(32))
-    expect tree.find(from, least).map(found => found - from)
+    expect tree.find(from, least, _ => {}).map(found => found - from)
       == numbers[from..].find_where(found => found >= least)
     expect tree.get(at) == number and numbers.max() == tree.largest()
   }
