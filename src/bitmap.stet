@@ -8,6 +8,8 @@ const all_bits = u64.max_value()
 // The longest run that the functions for short runs take.
 pub const max_short = 16
 
+const nearby_blocks = 4096
+
 pub type Short = Int where 1 <= it <= max_short
 
 pub fn Bitmap.new(blocks: Size) -> Bitmap {
@@ -57,11 +59,11 @@ pub inline fn Bitmap.next_used(self, from: Size, to: Size) -> Size {
 }
 
 // Returns the first block, from `from` on, where `length` blocks in a row are free. It gives up
-// once it has tried all those before `to`.
-pub inline fn Bitmap.find_short_run(self, from: Size, to: Size, length: Short) -> Size? {
+// after `nearby_blocks`.
+pub inline fn Bitmap.find_nearby_run(self, from: Size, length: Short) -> Size? {
   shifts = shifts_for[length]
   var at = from
-  while at < to {
+  while at < from + nearby_blocks and at / 64 + 1 < @words.size {
     var starts = ~@window(at)
     for step in 0..4 { starts &= starts >> shifts[step] }
     if starts != 0 { return at + starts.trailing_zeros() }

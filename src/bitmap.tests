@@ -19,12 +19,12 @@ test "searches agree with a list of flags" (marks: List<(Block, Block, Bool)>, a
 test "a run is found wherever it lies, if it's long enough" {
   length = each(1, 2, 3, 7, 15, 16, 17, 33, 63, 64, 65)
   for start in 0..=blocks - length {
-    var bitmap = Bitmap.new(blocks)
-    bitmap.mark(0, blocks, true)
+    var bitmap = Bitmap.new(2 * blocks)
+    bitmap.mark(0, 2 * blocks, true)
     bitmap.mark(start, start + length, false)
     expect bitmap.find_run(0, length) == start and bitmap.find_run(0, length + 1) is none
-    if length <= max_short { expect bitmap.find_short_run(0, blocks, length) == start }
-    if length < max_short { expect bitmap.find_short_run(0, blocks, length + 1) is none }
+    if length <= max_short { expect bitmap.find_nearby_run(0, length) == start }
+    if length < max_short { expect bitmap.find_nearby_run(0, length + 1) is none }
   }
 }
 

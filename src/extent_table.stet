@@ -3,6 +3,7 @@
 // A record has one extent in full, and steps that lead back from it to a few earlier ones. Each
 // file has a head record, with its last extent. When that fills up, it's spilled to a page of older
 // records, and starts afresh.
+import hint
 import ./volume { Extent, Slot }
 
 const steps_per_record = 9
@@ -46,24 +47,25 @@ pub inline fn ExtentTable.lengthen_last(edit self, slot: Slot, blocks: u32) {
 
 pub inline fn ExtentTable.push(edit self, slot: Slot, extent: Extent) {
   edit head = @heads[slot]
-  gap = Int(extent.start) - head.end
-  length = Int(head.end) - head.start
-  if head.end > 0 {
-    if not (0 <= gap <= max_gap
-        and length <= max_near_length
-        and head.step_count < steps_per_record) {
-      return @push_far(slot, extent)
-    }
 
-    head.steps[head.step_count] = u16((gap << length_bits) + length)
-    head.step_count += 1
+  // A file's first extent writes a step that isn't counted, which saves a branch.
+  steps = Int(head.end > 0)
+  gap = (Int(extent.start) - head.end) & -steps
+  length = Int(head.end) - head.start
+  if not (0 <= gap <= max_gap
+      and 0 <= length <= max_near_length
+      and head.step_count < steps_per_record) {
+    return @push_far(slot, extent)
   }
 
+  head.steps[head.step_count] = u16((gap << length_bits) + length)
+  head.step_count += u16(steps)
   head.start = extent.start
   head.end = extent.start + extent.length
 }
 
 fn ExtentTable.push_far(edit self, slot: Slot, extent: Extent) {
+  hint.no_inline()
   edit head = @heads[slot]
   length = head.end - head.start
   if length <= max_gap and head.step_count + 3 <= steps_per_record {

@@ -8,9 +8,6 @@ import ./bitmap { Bitmap, Short }
 import ./run_index { RunIndex }
 import ./volume { Capacity, Extent }
 
-// A search for a short run goes this far before it counts as a long search.
-const nearby_blocks = 2048
-
 // What the index costs, as the number of words that could be scanned in the same time.
 const upkeep_per_extent = 16
 const building_per_word = 4
@@ -75,7 +72,8 @@ pub inline fn FreeSpace.take_short_run_at(edit self, start: Size, limit: Short) 
 // Occupies the first place for `length` blocks, if that's soon after `from`. There has to be no
 // index.
 pub inline fn FreeSpace.take_short_run_near(edit self, from: Size, length: Short) -> Size? {
-  start = try @used.find_short_run(from, min(from + nearby_blocks, @capacity), length)
+  @used.words.prefetch(from / 64 + 32)
+  start = try @used.find_nearby_run(from, length)
   @used.mark(start, start + length, true)
   start
 }

@@ -142,3 +142,10 @@ pub inline fn read_call(edit reader: Reader, newest_file: FileId) -> Call? {
     }
   }
 }
+
+// Reads the commonest call, if it's next: an append of a few whole blocks to one of the newest
+// files. Returns how many files are newer, and the blocks.
+pub inline fn read_short_append(edit reader: Reader) -> (u16, u8)? {
+  (number, blocks) = try reader.next_pair_if((1 << code_bits) - 1, u8(Int(Code.append_blocks)))
+  (number >> code_bits, blocks)
+}

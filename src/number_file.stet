@@ -146,6 +146,19 @@ pub inline fn Reader.next(edit self) -> Size {
   Size.of(@next_u64()) else fail Damage.bad_number
 }
 
+// Reads two numbers of the sizes that `put_pair` is quick for, if that's what comes next and the
+// first one's low bits are as given. It leaves a frame's first and last numbers to `next`.
+pub inline fn Reader.next_pair_if(edit self, mask: u8, low_bits: u8) -> (u16, u8)? {
+  at = @at
+  bytes = try @payload.le32(at)
+  more = (bytes >> 7) & 1
+  rest = bytes >> Int(8 * more)
+  if (bytes & mask) != low_bits or (rest & 0x8080) != 0 { return none }
+
+  @at = at + 2 + more
+  (u16((bytes & 0x7f) | (more * ((rest & 0x7f) << 7))), u8.wrap(rest >> 8))
+}
+
 // Fails unless the file ends here.
 pub fn Reader.finish(take self) {
   if @at < @payload.size or @read_frame() or @input.fill(1) > 0 { fail Damage.extra_data }

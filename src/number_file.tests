@@ -62,3 +62,16 @@ test "numbers of every length are plain LEB128, alone or in pairs" {
   for number in edges.filter(edge => edge <= 1 << 56) { expect reader.next() == number }
   expect reader.next() fails Damage.bad_number
 }
+
+test "a pair is read only if it's small and has the low bits" {
+  first = each(4, 5, 124, 132, 16_380, 16_388)
+  second = each(0, 127, 128)
+  io.save("numbers", encoded(:history, [0, u64(first), u64(second), 1 << 20]))
+  var reader = Reader.open("numbers", :history)
+  expect reader.next() == 0  // This loads the frame.
+  if first % 8 == 4 and first < 16_384 and second < 128 {
+    expect reader.next_pair_if(7, 4) == (u16(first), u8(second)) and reader.next() == 1 << 20
+  } else {
+    expect reader.next_pair_if(7, 4) is none and reader.next() == first
+  }
+}

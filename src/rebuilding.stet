@@ -4,6 +4,7 @@
 // directory, and tells the other, a batch at a time, which slots grow and which are cleared.
 // `history.replay` is the plain way, and gives the same volume or the same failure.
 import cores
+import hint
 import io
 import ./directory { Directory }
 import ./file_index { FileIndex }
@@ -99,6 +100,13 @@ fn Decoder.next_batch(edit self, calls: Size) -> Batch? {
 
 simd fn Decoder.decode(edit self, calls: Size, edit batch: Batch) {
   for _ in 0..calls {
+    if history.read_short_append(edit @reader) is some((newer_files, blocks)) {
+      id = FileId.of(@directory.newest - newer_files) else fail Damage.bad_number
+      slot = @slot_of(id, edit batch)
+      batch.growths.push(Growth { slot, blocks })
+      continue
+    }
+
     call = history.read_call(edit @reader, @directory.newest) else {
       @has_ended = true
       return
@@ -106,8 +114,7 @@ simd fn Decoder.decode(edit self, calls: Size, edit batch: Batch) {
 
     match call {
       :append(id, bytes) => {
-        if not @deleted.is_empty() { @end_round(edit batch) }
-        slot = @index.find(@directory.ids, id) else fail Mismatch.refused_call
+        slot = @slot_of(id, edit batch)
         blocks = u32.of(@directory.lengthen(slot, bytes)) else fail Mismatch.refused_call
         batch.growths.push(Growth { slot, blocks })
       }
@@ -122,7 +129,13 @@ simd fn Decoder.decode(edit self, calls: Size, edit batch: Batch) {
   }
 }
 
+inline fn Decoder.slot_of(edit self, id: FileId, edit batch: Batch) -> Slot {
+  if not @deleted.is_empty() { @end_round(edit batch) }
+  @index.find(@directory.ids, id) else fail Mismatch.refused_call
+}
+
 fn Decoder.end_round(edit self, edit batch: Batch) {
+  hint.no_inline()
   @index.prefetch(@directory.ids, @deleted)
   for id in @deleted {
     slot = @index.remove(@directory.ids, id) else fail Mismatch.refused_call
