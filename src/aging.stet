@@ -202,6 +202,8 @@ fn Ager.top_up(edit self) {
 }
 
 fn Ager.create(edit self, batch: [Draw]) {
+  if batch.is_empty() { return }
+
   sizes = batch.map(draw => draw.bytes)
   files = writing.write_files(edit @recorder, sizes, edit @bursts, edit @rng)
   for at, draw in batch {

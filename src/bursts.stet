@@ -3,6 +3,7 @@
 // The feedback rule divides twice, and each burst would wait for that and for the burst before it.
 // But the rule's answer changes slowly. So it's bounded for all the tallies near the current one,
 // and only worked out exactly for a draw that the bounds don't decide.
+import hint
 import random { Rng }
 import ./units { Share, million }
 import ./volume { Tally }
@@ -14,7 +15,7 @@ const slack_share = 0.001
 const min_slack_breaks = 2.0
 
 // How far the excess breaks, and as a share the followers, may move before the bounds are renewed.
-const excess_margin = 6.0
+const excess_margin = 6
 const followers_margin = 1024
 
 // The bounds are fixed-point numbers of blocks. Up to `max_bounded`, a float is far more precise.
@@ -24,24 +25,23 @@ const max_bounded = 1e6
 
 pub type Bursts {
   score: Share,
-  goal: F64,  // the score again
 
-  // The bounds hold within the margins of these.
-  excess: F64 = F64.infinity(),
-  followers: Size = 0,
+  // The bounds hold in these ranges. The excess is exact here, in millionths of a break.
+  least_excess: Int = 1,
+  most_excess: Int = 0,
+  least_followers: Size = 0,
   most_followers: Size = 0,
 
   least_spread: u64 = 0,
   doubt: u64 = 0,  // how much longer a burst may be than `least_spread` makes it
 }
 
-pub fn Bursts.new(score: Share) -> Bursts { Bursts { score, goal: score.float() } }
+pub fn Bursts.new(score: Share) -> Bursts { Bursts { score } }
 
 // Returns the blocks in the next burst. If that's `enough` or more, it may return any such number.
 pub inline fn Bursts.draw(edit self, tally: Tally, enough: Size, edit rng: Rng) -> Size {
-  excess = @goal * F64(tally.followers) - F64(tally.adjacent)
-  if (excess - @excess).abs() > excess_margin
-      or not @followers <= tally.followers <= @most_followers {
+  if not (@least_excess <= @exact_excess(tally) <= @most_excess
+      and @least_followers <= tally.followers <= @most_followers) {
     @renew(tally)
   }
 
@@ -52,16 +52,25 @@ pub inline fn Bursts.draw(edit self, tally: Tally, enough: Size, edit rng: Rng) 
   exact_burst(tally, @score, F64(bits >> 11) / F64(1 << 53))
 }
 
+inline fn Bursts.exact_excess(self, tally: Tally) -> Int {
+  @score.millionths * tally.followers - million * tally.adjacent
+}
+
 // The rule rises with the excess, and goes one way with the followers, even as it's rounded. So
 // it's least and greatest at corners.
 fn Bursts.renew(edit self, tally: Tally) {
-  @excess = target.excess_breaks(tally, @score)
-  @followers = tally.followers
+  hint.no_inline()
+  @least_excess = @exact_excess(tally) - excess_margin * million
+  @most_excess = @exact_excess(tally) + excess_margin * million
+  @least_followers = tally.followers
   @most_followers = tally.followers + tally.followers / followers_margin + 64
 
-  (low, high) = (@excess - 1.01 * excess_margin, @excess + 1.01 * excess_margin)
-  least = min(spread(low, @followers, @score), spread(low, @most_followers, @score))
-  most = max(spread(high, @followers, @score), spread(high, @most_followers, @score))
+  // The rule's own excess is rounded, by far less than the 0.01 that's added for it.
+  excess = target.excess_breaks(tally, @score)
+  margin = F64(excess_margin) + 0.01
+  (low, high) = (excess - margin, excess + margin)
+  least = min(spread(low, @least_followers, @score), spread(low, @most_followers, @score))
+  most = max(spread(high, @least_followers, @score), spread(high, @most_followers, @score))
   @least_spread = fixed_point(min(least, max_bounded))
   @doubt = if most > max_bounded { one } else { fixed_point(most) - @least_spread + 4 }
 }

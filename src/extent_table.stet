@@ -33,6 +33,8 @@ pub type ExtentTable {
 
 pub fn ExtentTable.new() -> ExtentTable { ExtentTable {} }
 
+pub fn ExtentTable.record_count(self) -> Size { @heads.size + @spilled.size }
+
 // Adds empty files until there are at least this many slots.
 pub inline fn ExtentTable.grow_to(edit self, slots: Size) {
   while @heads.size < slots { @heads.push(Record {}) }
@@ -107,7 +109,7 @@ pub fn ExtentTable.read(self, slot: Slot, edit extents: List<Extent>) {
   while earlier > 0 {
     page = @spilled[page_start(earlier - 1)..earlier]
     earlier = page[0].earlier
-    if earlier > 0 { prefetch_page(@spilled, earlier - 1) }
+    prefetch_page(@spilled, Int(earlier) - 1)
     for record in reverse page {
       record.each_backward((start, end) => extents.push(Extent { start, length: end - start }))
     }
@@ -144,8 +146,7 @@ pub inline fn ExtentTable.clear_all(edit self, slots: [Slot], visit: fn(u32, u32
 pub inline fn ExtentTable.prefetch(self, slot: Slot) { @heads.prefetch(slot) }
 
 pub inline fn ExtentTable.prefetch_spilled(self, slot: Slot) {
-  earlier = @heads[slot].earlier
-  if earlier > 0 { prefetch_page(@spilled, earlier - 1) }
+  prefetch_page(@spilled, Int(@heads[slot].earlier) - 1)
 }
 
 inline fn queue_page(edit queue: List<u32>, spilled: [Record], last: u32) {
@@ -153,8 +154,8 @@ inline fn queue_page(edit queue: List<u32>, spilled: [Record], last: u32) {
   queue.push(last)
 }
 
-inline fn prefetch_page(spilled: [Record], last: u32) {
-  spilled.prefetch(page_start(last))
+inline fn prefetch_page(spilled: [Record], last: Int) {
+  spilled.prefetch(last & -records_per_page)
   spilled.prefetch(last)
 }
 

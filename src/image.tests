@@ -16,7 +16,9 @@ test "a volume reads back" (seed: u64, appends: List<(u8, u16)>) {
   files.apply(:delete(1))
 
   disk = files.unmount()
-  io.save_with("volume", write => encode(disk, write))
+  var contents = List<u8>()
+  encode(disk, piece => contents.extend(piece))
+  io.save("volume", contents)
   expect plain.unpacked(load("volume")) == plain.unpacked(disk)
 }
 

@@ -12,9 +12,9 @@ pub type Layout {
   freed: List<Extent> = [],  // scratch space
 
   // Running totals, so that feedback is cheap. No extent directly follows the one before it.
-  block_count: Int = 0,
-  extent_count: Int = 0,
-  file_count: Int = 0,  // of those that have blocks
+  block_count: u32 = 0,
+  extent_count: u32 = 0,
+  file_count: u32 = 0,  // of those that have blocks
 }
 
 pub fn Layout.new(capacity: Capacity) -> Layout {
@@ -37,7 +37,7 @@ pub inline fn Layout.make_slots(edit self, slots: Size) { @extents.grow_to(slots
 pub inline fn Layout.grow(edit self, slot: Slot, blocks: Size) {
   require blocks <= @free_blocks()
 
-  @block_count += blocks
+  @block_count += u32(blocks)
   if not 1 <= blocks <= max_short or @space.has_index() { return @grow_far(slot, blocks) }
 
   // This is `grow_far` for a few blocks that are found nearby, as most are.
@@ -53,7 +53,7 @@ pub inline fn Layout.grow(edit self, slot: Slot, blocks: Size) {
 
   start = @space.take_short_run_near(@cursor, wanted) else return @grow_far(slot, wanted)
   @cursor = start + wanted
-  @file_count += Int(end == 0)
+  @file_count += u32(Int(end == 0))
   @extent_count += 1
   @extents.push(slot, Extent { start: u32(start), length: u32(wanted) })
 }
@@ -62,7 +62,7 @@ simd fn Layout.grow_far(edit self, slot: Slot, blocks: Size) {
   var wanted = blocks
   end = @extents.end_of(slot)
   if end == 0 {
-    @file_count += Int(blocks > 0)
+    @file_count += u32(Int(blocks > 0))
   } else {
     in_place = @space.run_at(end, wanted)
     if in_place > 0 {
@@ -85,7 +85,7 @@ simd fn Layout.grow_far(edit self, slot: Slot, blocks: Size) {
 
 // Frees all of these files' blocks.
 pub simd fn Layout.clear_all(edit self, slots: [Slot]) {
-  for slot in slots { @file_count -= Int(@extents.end_of(slot) > 0) }
+  for slot in slots { @file_count -= u32(Int(@extents.end_of(slot) > 0)) }
 
   @freed.clear()
   @extents.clear_all(slots, (start, end) => {
@@ -94,8 +94,8 @@ pub simd fn Layout.clear_all(edit self, slots: [Slot]) {
   })
 
   @space.release_all(@freed)
-  @extent_count -= @freed.size
-  @block_count -= @freed.sum(extent => Int(extent.length))
+  @extent_count -= u32(@freed.size)
+  @block_count -= u32(@freed.sum(extent => Int(extent.length)))
 }
 
 pub fn Layout.into_extents(take self) -> ExtentTable { take @extents }

@@ -20,7 +20,7 @@ const exit_success: u8 = 0
 const exit_target_missed: u8 = 1
 const exit_error: u8 = 2
 
-const piece_bytes = 900_000
+const piece_bytes = 450_000
 
 // An input that can't be used.
 type BadInput { message: Text }
@@ -61,8 +61,8 @@ fn age(request: Age) -> Report {
   remove_old_results(folder, request.mix.path())
 
   finished = age_and_save_history(plan, "{folder}/history")
-  io.save_with("{folder}/volume", write => image.encode(finished.volume, write))
-  io.save_with("{folder}/timings.csv", write => timing.write_csv(finished.volume, write))
+  save_volume(finished.volume, "{folder}/volume")
+  save_timings(finished.volume, "{folder}/timings.csv")
 
   verdict = report.judge(finished, plan.target)
   io.save("{folder}/report.txt", verdict.text)
@@ -85,6 +85,21 @@ fn age_and_save_history(plan: Plan, path: Path) -> Aged {
   })
 
   take aged else panic("save_by_writer calls its closure, or fails")
+}
+
+fn save_volume(disk: Volume, path: Path) {
+  // A Writer can write while other cores encode, but only `save_with` accepts /dev/null.
+  if io.stat(path) is some(found) and found.kind != :file {
+    var contents = List<u8>()
+    image.encode(disk, piece => contents.extend(piece))
+    return io.save_with(path, write => write(contents))
+  }
+
+  file_changes.save_by_writer(path, (edit out) => image.encode(disk, piece => out.add(piece)))
+}
+
+fn save_timings(disk: Volume, path: Path) {
+  file_changes.save_by_writer(path, (edit out) => timing.write_csv(disk, rows => out.add(rows)))
 }
 
 // The report is removed first and saved last. So however a run ends, the folder never mixes two
@@ -132,7 +147,7 @@ fn replay(file: cli.File, out: Path) {
   }
 
   (disk, fingerprint) = rebuilding.rebuild(file.path())
-  io.save_with(out, write => image.encode(disk, write))
+  save_volume(disk, out)
   io.write_stdout(report.describe(disk, fingerprint))
 }
 

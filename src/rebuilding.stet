@@ -29,7 +29,7 @@ type Batch {
 type Failure = unreadable(io.Error) | damaged(Damage) | refused
 
 // Returns the volume and its fingerprint.
-pub fn rebuild(path: Path, calls_per_batch: Size = 1 << 14) -> (Volume, u64) {
+pub fn rebuild(path: Path, calls_per_batch: Size = 1 << 13) -> (Volume, u64) {
   require calls_per_batch > 0
 
   (reader, capacity, seed) = history.open(path)

@@ -59,7 +59,7 @@ pub fn Volume.file(self, id: FileId) -> File? {
   found
 }
 
-pub fn blocks_for(bytes: Int) -> Int { bytes.ceil_div(block_bytes) }
+pub inline fn blocks_for(bytes: Size) -> Int { (bytes + (block_bytes - 1)) / block_bytes }
 
 // Counts of the blocks in some files. The layout score is `adjacent / followers`.
 pub data Tally {
@@ -129,7 +129,9 @@ pub fn Volume.tally(self) -> Tally {
 }
 
 // Visits the files in the order that they were created.
-pub fn Volume.each_file<E>(self, visit: fn(FileId, File) fails E) { @each_file_in(@files, visit) }
+pub fn Volume.each_file<E>(self, visit: fn(FileId, File) fails E) {
+  for part in @files.chunks(@files_per_part()) { @each_file_in(part, visit) }
+}
 
 // Visits a part of `files`.
 pub inline fn Volume.each_file_in<E>(self, part: [Slot], visit: fn(FileId, File) fails E) {
@@ -150,16 +152,31 @@ pub inline fn Volume.each_file_in<E>(self, part: [Slot], visit: fn(FileId, File)
   }
 }
 
-const files_per_part = 256
-const parts_at_once = 32
+const records_per_part = 1024
+const parts_at_once = 16
+
+// Parts have fewer files if those have many extents, so that little is unpacked at once.
+fn Volume.files_per_part(self) -> Size {
+  records_per_part * @files.size / (@extents.record_count() + 1) + 1
+}
 
 // Works on the parts of `files` on all cores, and passes on the results in order.
-pub inline fn Volume.map_parts<R, E>(self, work: pure fn([Slot]) -> R, add: fn(R) fails E) {
-  for group in @files.chunks(parts_at_once * files_per_part) {
-    for result in parallel.map(group.chunks(files_per_part).list(), part => work(part)) {
-      add(result)
-    }
-  }
+pub inline fn Volume.map_parts<R: Owned, E>(
+  self,
+  work: pure fn([Slot]) -> R,
+  add: nonblocking fn(R) fails E,
+) {
+  parts = @files.chunks(@files_per_part()).list()
+  var buffers = List.filled_by(2, _ => List<R>())
+  _ = buffers.pipeline(
+    parts.size.ceil_div(parts_at_once),
+    (group, edit results) => {
+      results.clear()
+      results = parallel.map(parts.chunk_up_to(group, parts_at_once), part => work(part))
+      true
+    },
+    (_, edit results) => for result in results { add(result) },
+  )
 }
 
 // A hash of which blocks each file has, to tell two layouts apart.

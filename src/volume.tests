@@ -31,3 +31,10 @@ test "moving a block, or giving it to another file, changes the fingerprint" {
   ]
   expect Set.of(layouts.map(disk => disk.fingerprint())).size == layouts.size
 }
+
+test "parts come in order, however many there are" {
+  disk = volume_of(9, List.filled(each(0, 1, 40_000), file_at([])))
+  var slots = List<Slot>()
+  disk.map_parts(part => part.list(), part => slots.extend(part))
+  expect slots == disk.files
+}

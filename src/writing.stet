@@ -107,7 +107,7 @@ inline fn write_burst(
 ) -> ignorable Size {
   if file.bytes_left == 0 { return 0 }
 
-  blocks_left = (file.bytes_left + (block_bytes - 1)) / block_bytes
+  blocks_left = blocks_for(file.bytes_left)
   blocks = bursts.draw(recorder.system.layout.tally(), blocks_left, edit rng)
   if blocks >= blocks_left {
     recorder.append(file.slot, file.bytes_left)

@@ -12,6 +12,10 @@ grep -q '^result  *success$' report
 "$PROGRAM" replay aged/history --out again > /dev/null
 cmp again aged/volume
 
+# A history can come through a pipe, and be checked without saving its volume.
+cat aged/history | "$PROGRAM" replay /dev/stdin --out /dev/null > replayed
+head -n 7 report | cmp - replayed
+
 # A count of single blocks gives the reported figures, and they're within tolerance.
 "$PROGRAM" list aged/volume > layout
 awk '{
