@@ -3,8 +3,10 @@ import random { Rng }
 import ./mix { Draw, Mix, Range }
 import ./volume { blocks_for }
 
-// A random number's top bits nearly always tell its class.
+// A random number's top bits nearly always tell its class. These many are looked up in a table,
+// and if that leaves a doubt, these many are searched for.
 const top_bits = 10
+const searched_bits = 22
 
 const draws_at_once = 16
 
@@ -12,7 +14,12 @@ const draws_at_once = 16
 data Scale { range: Range, base: F64, log_width: F64 }
 data Scales { bytes: Scale, hours: Scale }
 
-pub type Sampler { weights: List<F64>, classes: List<Scales>, class_by_top_bits: List<u32?> }
+pub type Sampler {
+  weights: List<F64>,
+  totals: List<F64>,
+  classes: List<Scales>,
+  class_by_top_bits: List<u32?>,
+}
 
 pub fn Sampler.new(source: Mix) -> Sampler {
   var total = 0.0, totals = List<F64>()
@@ -23,11 +30,12 @@ pub fn Sampler.new(source: Mix) -> Sampler {
 
   Sampler {
     weights: source.weights,
+    totals,
     classes: source.classes.map(class => Scales {
       bytes: scale_of(class.bytes),
       hours: scale_of(class.hours),
     }),
-    class_by_top_bits: List.filled_by(1 << top_bits, top => only_class(totals, top)),
+    class_by_top_bits: List.filled_by(1 << top_bits, top => only_class(totals, top, top_bits)),
   }
 }
 
@@ -36,12 +44,12 @@ fn scale_of(range: Range) -> Scale {
 }
 
 // The class of all the random numbers with these top bits, unless rounding could matter. It always
-// can if the weights are so tiny that they lose precision.
-fn only_class(totals: [F64], top: Int) -> u32? {
-  step = totals[totals.size - 1] / F64(1 << top_bits)
+// can if the weights are so tiny that they lose precision, or so many that their errors add up.
+fn only_class(totals: [F64], top: Int, bits: Int) -> u32? {
+  step = totals[totals.size - 1] / F64(1 << bits)
   first = totals.partition_point(total => total < (F64(top) - 0.01) * step)
   last = totals.partition_point(total => total < (F64(top) + 1.01) * step)
-  if first == last and step > 1e-200 { u32(first) } else { none }
+  if first == last and step > 1e-200 and totals.size < 1 << (44 - bits) { u32(first) } else { none }
 }
 
 // Starting with `first`, adds files to `batch` for as long as they fit in `blocks`. Returns the one
@@ -96,6 +104,10 @@ inline fn Sampler.pick_class(self, edit rng: Rng) -> u32 {
 
 fn Sampler.weigh(self, before: Rng) -> u32 {
   var rng = copy before
+  top = Int(rng.next() >> (64 - searched_bits))
+  if only_class(@totals, top, searched_bits) is some(class) { return class }
+
+  rng = before
   u32(rng.weighted(@weights) else panic("parse checked the weights"))
 }
 
