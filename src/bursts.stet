@@ -14,7 +14,8 @@ import ./target
 const slack_share = 0.001
 const min_slack_breaks = 2.0
 
-// How far the excess breaks, and as a share the followers, may move before the bounds are renewed.
+// The bounds are renewed when the excess moves by more than this many breaks, or the followers grow
+// by one part in this many.
 const excess_margin = 6
 const followers_margin = 1024
 

@@ -120,12 +120,32 @@ pub fn Volume.tally(self) -> Tally {
   claim result.followers == direct_count.followers(self)
   claim result.adjacent == direct_count.adjacent(self)
 
-  parallel.reduce(
-    @files,
-    Tally {},
-    (total, slot) => total.plus(tally_of(@extents.extents_of(slot))),
-    (earlier, later) => earlier.plus(later),
-  )
+  tally_files(@extents, @files)
+}
+
+const files_per_count = 2048
+
+fn tally_files(extents: ExtentTable, files: [Slot]) -> Tally {
+  claim result.blocks == files.sum(slot => block_list(extents.extents_of(slot)).size)
+  claim result.followers == files.sum(slot => followers_in(block_list(extents.extents_of(slot))))
+  claim result.adjacent == files.sum(slot => adjacent_in(block_list(extents.extents_of(slot))))
+
+  if files.size > files_per_count {
+    half = files.size / 2
+    (earlier, later) = parallel.both_complete(
+      () => tally_files(extents, files[..half]),
+      () => tally_files(extents, files[half..]),
+    )
+
+    prove files == files[..half] + files[half..]
+    return earlier.plus(later)
+  }
+
+  for slot in files { extents.prefetch(slot) }
+
+  var total = Tally {}
+  for slot in files { total = total.plus(tally_of(extents.extents_of(slot))) }
+  total
 }
 
 // Visits the files in the order that they were created.

@@ -38,3 +38,8 @@ test "parts come in order, however many there are" {
   disk.map_parts(part => part.list(), part => slots.extend(part))
   expect slots == disk.files
 }
+
+test "a volume of many files is counted in halves, with the same result" {
+  disk = volume_of(9, List.filled(5001, file_at([(0, 2), (3, 1)])))
+  expect disk.tally() == Tally { blocks: 15_003, followers: 10_002, adjacent: 5001 }
+}
