@@ -3,7 +3,6 @@
 // The feedback rule divides twice, and each burst would wait for that and for the burst before it.
 // But the rule's answer changes slowly. So it's bounded for all the tallies near the current one,
 // and only worked out exactly for a draw that the bounds don't decide.
-import hint
 import random { Rng }
 import ./units { Share, million }
 import ./volume { Tally }
@@ -60,7 +59,6 @@ inline fn Bursts.exact_excess(self, tally: Tally) -> Int {
 // The rule rises with the excess, and goes one way with the followers, even as it's rounded. So
 // it's least and greatest at corners.
 fn Bursts.renew(edit self, tally: Tally) {
-  hint.no_inline()
   @least_excess = @exact_excess(tally) - excess_margin * million
   @most_excess = @exact_excess(tally) + excess_margin * million
   @least_followers = tally.followers

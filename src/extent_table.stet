@@ -3,7 +3,6 @@
 // A record has one extent in full, and steps that lead back from it to a few earlier ones. Each
 // file has a head record, with its last extent. When that fills up, it's spilled to a page of older
 // records, and starts afresh.
-import hint
 import ./volume { Extent, Slot }
 
 const steps_per_record = 9
@@ -67,7 +66,6 @@ pub inline fn ExtentTable.push(edit self, slot: Slot, extent: Extent) {
 }
 
 fn ExtentTable.push_far(edit self, slot: Slot, extent: Extent) {
-  hint.no_inline()
   edit head = @heads[slot]
   length = head.end - head.start
   if length <= max_gap and head.step_count + 3 <= steps_per_record {

@@ -3,7 +3,6 @@
 // While most searches end near where they began, the bitmap alone is quickest. Once they go far, an
 // index pays for its upkeep. So the index is built and dropped as the work changes, and the answers
 // are the same either way.
-import hint
 import ./bitmap { Bitmap, Short }
 import ./run_index { RunIndex }
 import ./volume { Capacity, Extent }
@@ -103,7 +102,6 @@ pub inline fn FreeSpace.take_next_fit(edit self, from: Size, wanted: Size) -> Ex
 
 // Searches without the index. Returns none if that fails, or if it's time to build the index.
 fn FreeSpace.scan(edit self, from: Size, length: Size) -> Size? {
-  hint.no_inline()
   if @benefit > @building_cost() { return none }
   start = try (@used.find_run(from, length) else @used.find_run(0, length))
   @count_search(@distance(from, start))
@@ -111,7 +109,6 @@ fn FreeSpace.scan(edit self, from: Size, length: Size) -> Size? {
 }
 
 fn FreeSpace.build_index(edit self) {
-  hint.no_inline()
   @index = RunIndex.of(@used)
   @benefit = @building_cost()
 }

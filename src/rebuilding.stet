@@ -4,7 +4,6 @@
 // directory, and tells the other, a batch at a time, which slots grow and which are cleared.
 // `history.replay` is the plain way, and gives the same volume or the same failure.
 import cores
-import hint
 import io
 import ./directory { Directory }
 import ./file_index { FileIndex }
@@ -135,7 +134,6 @@ inline fn Decoder.slot_of(edit self, id: FileId, edit batch: Batch) -> Slot {
 }
 
 fn Decoder.end_round(edit self, edit batch: Batch) {
-  hint.no_inline()
   @index.prefetch(@directory.ids, @deleted)
   for id in @deleted {
     slot = @index.remove(@directory.ids, id) else fail Mismatch.refused_call
