@@ -8,7 +8,7 @@ trap 'rm -r "$out"' EXIT
 
 while read -r expected mix options; do
   rm -f "$out"/*
-  TIMEFORMAT="%2R s to age $mix $options"
+  TIMEFORMAT="%2R s to age $mix ${options//%/%%}"
   time "$PROGRAM" age --mix "mixes/$mix.mix" $options --out "$out" > /dev/null
   TIMEFORMAT="%2R s to replay it"
   time "$PROGRAM" replay "$out/history" --out "$out/again" > /dev/null
