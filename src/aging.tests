@@ -79,9 +79,14 @@ test "a file may have the longest lifetime that can be written" {
   expect aged.churn == Churn { created: 50, blocks_written: 50 }
 }
 
+fn results_of(plan: Plan) -> (plain.Unpacked, u64, Churn, List<u8>) {
+  aged = run(plan)
+  (unpacked(aged.volume), aged.fingerprint, aged.churn, io.read("history"))
+}
+
 test "the same seed gives the same volume, and another seed doesn't" {
   plan = plan_for(office, 2000, target_of("50%", "0.9", "0.01"), 100)
-  expect run(plan) == run(plan)
+  expect results_of(plan) == results_of(plan)
   expect unpacked(run(plan).volume).files != unpacked(run(Plan { ..plan, seed: 2 }).volume).files
 }
 

@@ -6,14 +6,14 @@ test "extents read back as plain lists would give them" (seed: u32) {
   for _ in 0..400 {
     slot = u32(rng.below(3))
     if rng.chance(0.01) {
-      var cleared = List<(u32, u32)>(), expected = List<(u32, u32)>()
+      var cleared = List<Extent>(), expected = List<(u32, u32)>()
       slots = [slot, (slot + 1) % 3]
-      packed.clear_all(slots, (start, end) => cleared.push((start, end - start)))
+      packed.clear_all(slots, edit cleared, _ => {})
       for at in slots {
         expected += lists[at].take().map(extent => (extent.start, extent.length))
       }
 
-      expect cleared.sorted() == expected.sorted()
+      expect cleared.map(extent => (extent.start, extent.length)).sorted() == expected.sorted()
     }
 
     is_odd = rng.chance(0.2)
@@ -28,12 +28,12 @@ test "extents read back as plain lists would give them" (seed: u32) {
 }
 
 test "a cleared file's pages are used again" {
-  var packed = ExtentTable.new()
+  var packed = ExtentTable.new(), freed = List<Extent>()
   packed.grow_to(1)
   for _ in 0..5 {
     for at in 0..90 { packed.push(0, Extent { start: u32(2 * at), length: 1 }) }
-    packed.clear_all([0], (_, _) => {})
+    packed.clear_all([0], edit freed, _ => {})
   }
 
-  expect packed.spilled.size == 2 * records_per_page
+  expect packed.pages.record_count() == 2 * extent_pages.records_per_page
 }

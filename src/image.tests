@@ -28,8 +28,8 @@ fn load_numbers(numbers: [u64]) -> Volume {
 }
 
 test "the format stays as it is" {
-  expect load_numbers([9, 1, 0, 2, 1, 0, 12_288, 7, 2, 0, 1, 2, 0, 0])
-    == plain.volume_of(9, [plain.file_at([(7, 2), (0, 1)]), plain.file_at([])])
+  expect plain.unpacked(load_numbers([9, 1, 0, 2, 1, 0, 12_288, 7, 2, 0, 1, 2, 0, 0]))
+    == plain.unpacked(plain.volume_of(9, [plain.file_at([(7, 2), (0, 1)]), plain.file_at([])]))
 }
 
 test "an image with good checksums and an impossible layout is refused" {

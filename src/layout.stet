@@ -87,12 +87,7 @@ simd fn Layout.grow_far(edit self, slot: Slot, blocks: Size) {
 pub simd fn Layout.clear_all(edit self, slots: [Slot]) {
   for slot in slots { @file_count -= u32(Int(@extents.end_of(slot) > 0)) }
 
-  @freed.clear()
-  @extents.clear_all(slots, (start, end) => {
-    @space.prefetch(end)
-    @freed.push(Extent { start, length: end - start })
-  })
-
+  @extents.clear_all(slots, edit @freed, end => @space.prefetch(end))
   @space.release_all(@freed)
   @extent_count -= u32(@freed.size)
   @block_count -= u32(@freed.sum(extent => Int(extent.length)))
