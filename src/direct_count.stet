@@ -8,6 +8,11 @@ pub spec fn block_list(extents: [Extent]) -> [Int] {
   block_list(extents[..extents.size - 1]) + range_list(last.start, last.start + last.length)
 }
 
+// The blocks of the file in this slot, given every slot's extents.
+pub spec fn blocks_of(stored: [List<Extent>], slot: Int) -> [Int] {
+  if 0 <= slot < stored.size { block_list(stored[slot]) } else { [] }
+}
+
 // How many of these blocks have a predecessor.
 pub spec fn followers_in(blocks: [Int]) -> Int { max(blocks.size - 1, 0) }
 
@@ -19,15 +24,15 @@ pub spec fn adjacent_in(blocks: [Int]) -> Int {
 }
 
 pub spec fn used(disk: Volume) -> Int {
-  disk.files.sum(slot => block_list(disk.extents.extents_of(slot)).size)
+  disk.files.sum(slot => blocks_of(disk.extents.stored, slot).size)
 }
 
 pub spec fn followers(disk: Volume) -> Int {
-  disk.files.sum(slot => followers_in(block_list(disk.extents.extents_of(slot))))
+  disk.files.sum(slot => followers_in(blocks_of(disk.extents.stored, slot)))
 }
 
 pub spec fn adjacent(disk: Volume) -> Int {
-  disk.files.sum(slot => adjacent_in(block_list(disk.extents.extents_of(slot))))
+  disk.files.sum(slot => adjacent_in(blocks_of(disk.extents.stored, slot)))
 }
 
 // In a run that's added to a file, all but the first block are adjacent, and that one may be too.

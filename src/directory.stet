@@ -1,4 +1,6 @@
 // All that's known of each file, apart from where its blocks lie.
+part proofs/directory
+
 import ./volume { FileId, Hour, Slot, block_bytes }
 
 // The files from this number on were created in this hour, up to the next Birth's.
@@ -13,12 +15,48 @@ pub type Directory {
   free_slots: List<Slot> = [],
   births: List<Birth> = [],
 }
+  claim are_distinct(@ids) and every id in @ids { id <= @newest }
 
-pub fn Directory.new() -> Directory { Directory {} }
+  // The free slots are those with no file, once each.
+  claim @free_slots.size == @ids.count(id => id == 0)
+  claim every slot in @free_slots { @ids.get(slot) == 0 }
+  claim every at, slot in @free_slots {
+    every before in 0..at { @free_slots[before] != slot }
+  }
+
+// Whether no two slots have the same file.
+spec fn are_distinct(ids: [FileId]) -> Bool {
+  every slot, id in ids {
+    every before in 0..slot { id == 0 or ids[before] != id }
+  }
+}
+
+// Whether `slots` has each file exactly once, from the oldest to the newest, and nothing else.
+pub spec fn lists_each_file(ids: [FileId], slots: [Slot]) -> Bool {
+  (every slot in slots { slot < ids.size and ids[slot] != 0 })
+    and (every slot, id in ids {
+      id == 0 or any listed in slots { listed == slot }
+    })
+    and every at, slot in slots {
+      every before in 0..at { ids[slots[before]] < ids[slot] }
+    }
+}
+
+pub fn Directory.new() -> Directory {
+  claim result.ids.is_empty() and result.newest == 0
+
+  Directory {}
+}
 
 // Adds an empty file.
 pub inline fn Directory.add(edit self, id: FileId, created: Hour) -> Slot {
   require id > @newest
+  claim @newest == id
+  claim if result < old @ids.size {
+    (old @ids)[result] == 0 and @ids == (old @ids).with_item_at(result, id)
+  } else {
+    result == old @ids.size and @ids == old @ids + [id]
+  }
 
   @newest = id
   if @births.last()?.hour != created { @add_birth(Birth { first: id, hour: created }) }
@@ -35,6 +73,8 @@ pub inline fn Directory.add(edit self, id: FileId, created: Hour) -> Slot {
 
 // Drops the hours that no file is left from, once they're sure to be most of them.
 fn Directory.add_birth(edit self, birth: Birth) {
+  claim @ids == old @ids and @newest == old @newest
+
   if @births.size > 2 * @ids.size + 100 {
     var kept = @ids.filter(id => id != 0).map(id => @birth_index(id)).sorted()
     kept.dedup()
@@ -46,6 +86,7 @@ fn Directory.add_birth(edit self, birth: Birth) {
 
 pub inline fn Directory.remove(edit self, slot: Slot) {
   require @ids[slot] != 0
+  claim @ids == (old @ids).with_item_at(slot, 0) and @newest == old @newest
 
   @ids[slot] = 0
   @free_slots.push(slot)
@@ -85,27 +126,73 @@ fn Directory.birth_index(self, id: FileId) -> Int {
 // With a bit for each number that's in use, a file's place is the count of the bits before its own.
 // That takes far less time and memory than a sort. Sparse numbers are done a window at a time.
 pub fn Directory.slots(self) -> List<Slot> {
+  claim lists_each_file(@ids, result)
+
   var slots = List.filled(@ids.size - @free_slots.size, Slot(0)), placed = 0, first = 1
   words = @ids.size / 4 + 1
+  proof all_are_ranked(@ids, @newest + 1)
   while placed < slots.size {
-    var bits = List.filled(words, u64(0)), next_first = @newest
-    end = first + 64 * words
-    for id in @ids {
-      if first <= id < end { bits[(id - first) / 64] |= u64(1) << ((id - first) % 64) }
-      if id >= end { next_first = min(next_first, id) }
+    invariant slots.size == rank(@ids, @newest + 1) and first >= 1
+    invariant placed == rank(@ids, first) and are_placed(@ids, slots, first)
+
+    (bits, next_first) = @numbers_in_use(first, words)
+    var placed_before = List<u32>()
+    placed_before.reserve(words)
+    for at, word in bits {
+      invariant placed == rank(@ids, first + 64 * at) and placed_before.size == at
+      invariant every before in 0..at { placed_before[before] == rank(@ids, first + 64 * before) }
+
+      proof ones_give_rank(@ids, word, first + 64 * at, 64)
+      placed_before.push(u32(placed))
+      placed += word.count_ones()
     }
 
-    placed_before = bits.map(word => u32(replace(edit placed, placed + word.count_ones())))
+    end = first + 64 * words
     for slot, id in @ids {
+      invariant slots.size == rank(@ids, @newest + 1)
+      invariant every other, number in @ids {
+        if 0 < number < (if other < slot { end } else { first }) { is_placed(@ids, slots, other) }
+      }
+
       if not first <= id < end { continue }
       (word, bit) = ((id - first) / 64, (id - first) % 64)
-      slots[placed_before[word] + (bits[word] & ((u64(1) << bit) - 1)).count_ones()] = u32(slot)
+      place = placed_before[word] + (bits[word] & ((u64(1) << bit) - 1)).count_ones()
+      prove place == rank(@ids, id) by { ones_give_rank(@ids, bits[word], first + 64 * word, bit) }
+      proof ranks_differ(@ids, slot)
+      slots[place] = u32(slot)
     }
 
+    proof count_same(@ids, id => 0 < id < end, id => 0 < id < next_first)
     first = next_first
   }
 
+  proof placing_lists_each_file(@ids, slots, first, @newest + 1)
   slots
+}
+
+// Returns a bit for each number from `first` on, and where the next such window should start.
+fn Directory.numbers_in_use(self, first: Int, words: Size) -> (List<u64>, Int) {
+  proved require first >= 1
+  claim result.0.size == words and every at, word in result.0 { shows(word, @ids, first + 64 * at) }
+  claim result.1 >= 1 and every id in @ids { (id < result.1) == (id < first + 64 * words) }
+
+  var bits = List.filled(words, u64(0)), next_first = @newest + 1
+  end = first + 64 * words
+  for slot, id in @ids {
+    invariant bits.size == words
+      and every at, word in bits { shows(word, @ids[..slot], first + 64 * at) }
+    invariant min(end, @newest + 1) <= next_first
+    invariant every before in 0..slot { @ids[before] < end or @ids[before] >= next_first }
+
+    if first <= id < end {
+      proof set_bit_if(bits[(id - first) / 64], (id - first) % 64, true)
+      bits[(id - first) / 64] |= u64(1) << ((id - first) % 64)
+    }
+
+    if id >= end { next_first = min(next_first, id) }
+  }
+
+  (bits, next_first)
 }
 
 pub inline fn Directory.prefetch(self, slot: Slot) {

@@ -56,7 +56,7 @@ fn replay_numbers(numbers: [u64]) -> Volume {
 }
 
 test "the format stays as it is" {
-  var expected = Volume { capacity: 9, seed: 7, age: 1 }
+  var expected = Volume.empty(capacity: 9, seed: 7, age: 1)
   expected.add(1, volume.File { ..plain.file_at([(0, 2), (3, 1)]), bytes: 8192 + 5 })
   expect unpacked(replay_numbers([9, 7, 1, 4, 2, 1, 5, 1, 13, 5, 2, 3, 0, expected.fingerprint()]))
     == unpacked(expected)

@@ -47,7 +47,7 @@ pub fn load(path: Path) -> Volume {
   var reader = Reader.open(path, :volume)
   capacity = Capacity.of(reader.next()) else fail Damage.bad_number
   seed = reader.next_u64()
-  var disk = Volume { capacity, seed, age: reader.next() }, used = Bitmap.new(capacity), last_id = 0
+  var disk = Volume.empty(capacity, seed, reader.next()), used = Bitmap.new(capacity), last_id = 0
   file_count = reader.next()
   for _ in 0..file_count {
     id = reader.next()

@@ -38,7 +38,7 @@ pub fn file_at(runs: [(u32, u32)]) -> File {
 }
 
 pub fn volume_of(capacity: Int, files: [File]) -> Volume {
-  var disk = Volume { capacity, seed: 1 }
+  var disk = Volume.empty(capacity, seed: 1, age: 0)
   for at, file in files { disk.add(at + 1, file) }
   disk
 }

@@ -1,8 +1,8 @@
 // What a volume holds: its files, and the blocks where each one lies. It holds no file contents.
 import parallel
 import splitmix
-import ./direct_count { adjacent_in, block_list, followers_in }
-import ./directory { Directory }
+import ./direct_count { adjacent_in, block_list, blocks_of, followers_in }
+import ./directory { Directory, lists_each_file }
 import ./extent_table { ExtentTable }
 import ./layout { Layout }
 
@@ -28,13 +28,19 @@ pub fn Extent.end(self) -> Size { Int(@start) + @length }
 // A file, unpacked from the tables.
 pub data File { created: Hour, bytes: Size = 0, extents: List<Extent> = [] }
 
-pub data Volume {
-  capacity: Capacity,
-  seed: u64,  // decides what the files contain
-  age: Hour = 0,
-  files: List<Slot> = [],  // from the oldest to the newest
-  directory: Directory = Directory.new(),
-  extents: ExtentTable = ExtentTable.new(),
+pub type Volume {
+  pub readonly capacity: Capacity,
+  pub readonly seed: u64,  // decides what the files contain
+  pub readonly age: Hour,
+  pub readonly files: List<Slot> = [],
+  pub readonly directory: Directory,
+  pub readonly extents: ExtentTable,
+}
+  // Whatever counts, lists or saves `files` sees each of the volume's files exactly once.
+  claim lists_each_file(@directory.ids, @files)
+
+pub fn Volume.empty(capacity: Capacity, seed: u64, age: Hour) -> Volume {
+  Volume { capacity, seed, age, directory: Directory.new(), extents: ExtentTable.new() }
 }
 
 pub fn Volume.of(seed: u64, age: Hour, take directory: Directory, take layout: Layout) -> Volume {
@@ -126,9 +132,9 @@ pub fn Volume.tally(self) -> Tally {
 const files_per_count = 2048
 
 fn tally_files(extents: ExtentTable, files: [Slot]) -> Tally {
-  claim result.blocks == files.sum(slot => block_list(extents.extents_of(slot)).size)
-  claim result.followers == files.sum(slot => followers_in(block_list(extents.extents_of(slot))))
-  claim result.adjacent == files.sum(slot => adjacent_in(block_list(extents.extents_of(slot))))
+  claim result.blocks == files.sum(slot => blocks_of(extents.stored, slot).size)
+  claim result.followers == files.sum(slot => followers_in(blocks_of(extents.stored, slot)))
+  claim result.adjacent == files.sum(slot => adjacent_in(blocks_of(extents.stored, slot)))
 
   if files.size > files_per_count {
     half = files.size / 2
