@@ -4,7 +4,10 @@ test "searches agree with a plain list" (seed: u32) {
   var rng = random.new(seed)
   size = [1, 15, 16, 17, 255, 256, 700][rng.below(7)]
   var numbers = List.filled_by(size, _ => u32(rng.below(5)))
-  var tree = MaxTree.filled_by(size, at => numbers[at]), at = 0
+  var draft = Draft.zeros(size)
+  for position, number in numbers { draft.set(position, number) }
+
+  var tree = draft.build(), at = 0
   for _ in 0..50 {
     if rng.chance(0.5) { at = rng.below(size) }
     number = u32.max_value() >> rng.below(32)

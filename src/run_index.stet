@@ -4,7 +4,7 @@
 // length of the longest run whose end is there. Only one of those runs can be as long as a word, so
 // the index knows the length of every long run, and the bitmap soon gives that of a short one.
 import ./bitmap { Bitmap, run_starts }
-import ./max_tree { MaxTree }
+import ./max_tree { Draft, MaxTree }
 import ./volume { Extent }
 
 // A run whose blocks are being used in order, from `first` on. Those in `start..end` are left, and
@@ -15,17 +15,16 @@ data OpenRun { skipped: Size = 0, first: Size = 0, start: Size = 0, end: Size = 
 pub type RunIndex { longest: MaxTree, open: OpenRun = OpenRun {} }
 
 pub fn RunIndex.of(used: Bitmap) -> RunIndex {
-  var start = 0
-  longest = MaxTree.filled_by(used.words.size, index => {
-    word = used.words[index]
-    if word == 0 { return 0 }
+  var start = 0, longest = Draft.zeros(used.words.size)
+  for index, word in used.words {
+    if word == 0 { continue }
 
     first_run = 64 * index + word.trailing_zeros() - start
     start = 64 * index + 64 - word.leading_zeros()
-    u32(max(first_run, longest_inside(word)))
-  })
+    longest.set(index, u32(max(first_run, longest_inside(word))))
+  }
 
-  RunIndex { longest }
+  RunIndex { longest: longest.build() }
 }
 
 // Marks the free blocks in `from..to` as used.
