@@ -78,6 +78,15 @@ pub inline fn Bitmap.window(self, at: Size) -> u64 {
   shift_pair(@words[at / 64 + 1], @words[at / 64], at % 64)
 }
 
+// The bits of the 64 blocks before `end`, some of which would lie before the volume's start.
+pub inline fn Bitmap.window_before_start(self, end: Size) -> u64 {
+  require end < 64
+  claim is_window(result, @blocks, end - 64)
+
+  proof high_bits(0)
+  shift_pair(@words[0], all_bits, end)
+}
+
 inline fn shift_pair(high: u64, low: u64, shift: Int) -> u64 {
   require 0 <= shift < 64
   claim every bit in 0..64 {

@@ -5,6 +5,7 @@
 // are the same either way.
 import ./bitmap { Bitmap, Short }
 import ./run_index { RunIndex }
+import ./runs { Blocks }
 import ./volume { Capacity, Extent }
 
 // What the index costs, as the number of words that could be scanned in the same time.
@@ -17,13 +18,20 @@ pub type FreeSpace {
   index: RunIndex? = none,
   benefit: Int = 0,  // the scanning that an index saved lately, or would have, less its upkeep
 }
+  claim if @index is some(index) { index.describes(@used.blocks) }
+
+pub spec fn FreeSpace.blocks(self) -> Blocks { @used.blocks }
 
 pub fn FreeSpace.new(capacity: Capacity) -> FreeSpace {
+  claim result.blocks() == Blocks.fresh(capacity)
+
   FreeSpace { capacity, used: Bitmap.new(capacity) }
 }
 
-// The blocks have to be free.
 pub inline fn FreeSpace.occupy(edit self, start: Size, length: Size) {
+  proved require 0 < length <= @blocks().run(start)
+  claim @blocks() == (old self).blocks().marked(start, start + length, true)
+
   if edit @index is some(index) {
     index.occupy(edit @used, start, start + length)
   } else {
@@ -31,8 +39,10 @@ pub inline fn FreeSpace.occupy(edit self, start: Size, length: Size) {
   }
 }
 
-// The blocks have to be in use.
 pub simd fn FreeSpace.release_all(edit self, extents: [Extent]) {
+  proved require @blocks().can_release(extents)
+  claim @blocks().is_release_of((old self).blocks(), extents)
+
   @benefit = max(@benefit - upkeep_per_extent * extents.size, 0)
   if @benefit == 0 { @index = none }
 
@@ -51,26 +61,43 @@ pub inline fn FreeSpace.prefetch(self, end: Size) {
 
 // Returns how many blocks in a row are free from `start` on, counting no further than `limit`.
 pub inline fn FreeSpace.run_at(self, start: Size, limit: Size) -> Size {
+  claim result == min(@blocks().run(start), limit)
+
   @used.next_used(start, start + limit) - start
 }
 
 pub inline fn FreeSpace.has_index(self) -> Bool { @index is not none }
 
 pub inline fn FreeSpace.is_free(self, block: Size) -> Bool {
+  claim result == not @blocks().is_used(block)
+
   (@used.words[block / 64] >> (block % 64)) % 2 == 0
 }
 
-// Occupies the free blocks from `start` on, up to `limit`, and returns how many there were. There
-// has to be one, and no index.
+// Occupies the free blocks from `start` on, up to `limit`, and returns how many there were.
 pub inline fn FreeSpace.take_short_run_at(edit self, start: Size, limit: Short) -> Size {
-  length = min(@used.window(start).trailing_zeros(), limit)
+  proved require not @has_index() and not @blocks().is_used(start)
+  claim result == min((old self).blocks().run(start), limit) and not @has_index()
+  claim @blocks() == (old self).blocks().marked(start, start + result, true)
+
+  window = @used.window(start)
+  proof bitmap.edges_of_window(window, @blocks(), start)
+  length = min(window.trailing_zeros(), limit)
   @used.mark(start, start + length, true)
   length
 }
 
-// Occupies the first place for `length` blocks, if that's soon after `from`. There has to be no
-// index.
+// Occupies the first place for `length` blocks, if that's soon after `from`.
 pub inline fn FreeSpace.take_short_run_near(edit self, from: Size, length: Short) -> Size? {
+  spec before = (old self).blocks()
+  proved require not @has_index()
+  claim if result is some(start) {
+    before.is_first_fit(from, length, start)
+      and @blocks() == before.marked(start, start + length, true)
+  } else {
+    @blocks() == before
+  }
+
   @used.words.prefetch(from / 64 + 32)
   start = try @used.find_nearby_run(from, length)
   @used.mark(start, start + length, true)
@@ -78,9 +105,11 @@ pub inline fn FreeSpace.take_short_run_near(edit self, from: Size, length: Short
 }
 
 // Occupies the first place for `wanted` blocks, from `from` on and then from the volume's start. If
-// there's none, it takes the first of the longest runs instead. Some block has to be free.
+// there's none, it takes the first of the longest runs instead. It panics if no block is free.
 pub inline fn FreeSpace.take_next_fit(edit self, from: Size, wanted: Size) -> Extent {
   require wanted > 0
+  claim (old self).blocks().is_next_fit(from, wanted, result.start, result.length)
+  claim @blocks() == (old self).blocks().marked(result.start, result.end(), true)
 
   if @index is none {
     if @scan(from, wanted) is some(start) {
@@ -102,6 +131,8 @@ pub inline fn FreeSpace.take_next_fit(edit self, from: Size, wanted: Size) -> Ex
 
 // Searches without the index. Returns none if that fails, or if it's time to build the index.
 fn FreeSpace.scan(edit self, from: Size, length: Size) -> Size? {
+  proved require length > 0
+
   if @benefit > @building_cost() { return none }
   start = try (@used.find_run(from, length) else @used.find_run(0, length))
   @count_search(@distance(from, start))

@@ -1,4 +1,5 @@
 // What the claims mean by a run of free blocks, with a flag for each block. None of this runs.
+import ./volume { Extent }
 
 pub spec data Blocks { used: List<Bool> }
 
@@ -60,6 +61,70 @@ pub spec fn Blocks.has_no_fit(self, from: Int, to: Int, length: Int) -> Bool {
 
 pub spec fn Blocks.is_first_fit(self, from: Int, length: Int, start: Int) -> Bool {
   from <= start and @run(start) >= length and @has_no_fit(from, start, length)
+}
+
+// Whether this is the first place for `wanted` blocks, from `from` on and then from the volume's
+// start, or if there's none, the first of the longest runs.
+pub spec fn Blocks.is_next_fit(self, from: Int, wanted: Int, start: Int, length: Int) -> Bool {
+  0 < length <= wanted
+    and (length == wanted or @has_no_fit(0, @size(), length + 1))
+    and (@is_first_fit(from, length, start)
+      or @has_no_fit(from, @size(), length) and @is_first_fit(0, length, start))
+}
+
+// How many of these extents have the block.
+pub spec fn uses_in(extents: [Extent], block: Int) -> Int {
+  extents.sum(extent => Int(extent.has(block)))
+}
+
+pub spec fn Blocks.has_in_use(self, extent: Extent) -> Bool {
+  extent.end() <= @size() and every block in extent.start..extent.end() { @is_used(block) }
+}
+
+// Whether these extents have only used blocks of the volume, and have none twice.
+pub spec fn Blocks.can_release(self, extents: [Extent]) -> Bool {
+  every block: Size {
+    uses_in(extents, block) <= Int(block < @size() and @is_used(block))
+  }
+}
+
+// Whether the only change is that these extents' blocks are free.
+pub spec fn Blocks.is_release_of(self, before: Blocks, extents: [Extent]) -> Bool {
+  @size() == before.size() and every block in 0..@size() {
+    @is_used(block) == (before.is_used(block) and uses_in(extents, block) == 0)
+  }
+}
+
+pub proof fn releasing_the_next(before: Blocks, now: Blocks, extents: [Extent], done: Int) {
+  require 0 <= done < extents.size, before.can_release(extents)
+  require now.is_release_of(before, extents[..done])
+
+  spec extent = extents[done]
+  claim now.has_in_use(extent)
+  claim now.marked(extent.start, extent.end(), false).is_release_of(before, extents[..done + 1])
+
+  prove extents == extents[..done] + [extent] + extents[done + 1..]
+  prove every block in extent.start..extent.end() {
+    uses_in(extents, block) > uses_in(extents[..done], block)
+  }
+
+  prove uses_in(extents, extent.end() - 1) > 0
+}
+
+pub proof fn same_flags(one: Blocks, other: Blocks) {
+  require one.size() == other.size()
+  require every block in 0..one.size() { one.is_used(block) == other.is_used(block) }
+  claim one == other
+
+  prove every block in 0..one.size() { one.used[block] == other.used[block] } by {
+    prove one.is_used(block) == other.is_used(block)
+  }
+}
+
+pub proof fn marking_nothing(blocks: Blocks, at: Int, is_used: Bool) {
+  claim blocks.marked(at, at, is_used) == blocks
+
+  same_flags(blocks.marked(at, at, is_used), blocks)
 }
 
 pub proof fn same_run(blocks: Blocks, from: Int, to: Int) {

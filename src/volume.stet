@@ -24,6 +24,7 @@ pub type Hour = Size
 pub data Extent { start: u32, length: u32 } where length > 0
 
 pub fn Extent.end(self) -> Size { Int(@start) + @length }
+pub spec fn Extent.has(self, block: Int) -> Bool { @start <= block < @start + @length }
 
 // A file, unpacked from the tables.
 pub data File { created: Hour, bytes: Size = 0, extents: List<Extent> = [] }
