@@ -1,5 +1,6 @@
 // What "a direct count of adjacent blocks" means, for the claims. It lists every block of a file
 // and looks at each pair. None of this runs.
+import ./runs { uses_in }
 import ./volume { Extent, Volume }
 
 // The numbers of a file's blocks, in the file's order.
@@ -11,6 +12,13 @@ pub spec fn block_list(extents: [Extent]) -> [Int] {
 // The blocks of the file in this slot, given every slot's extents.
 pub spec fn blocks_of(stored: [List<Extent>], slot: Int) -> [Int] {
   if 0 <= slot < stored.size { block_list(stored[slot]) } else { [] }
+}
+
+// How many times the block appears in all the files together.
+pub spec fn uses(stored: [List<Extent>], block: Int) -> Int {
+  claim result >= 0
+
+  stored.sum(file => uses_in(file, block))
 }
 
 // How many of these blocks have a predecessor.

@@ -112,13 +112,15 @@ pub fn ExtentTable.read(self, slot: Slot, edit extents: List<Extent>) {
 }
 
 // Empties the files, and replaces `freed` with their extents, in any order. `on_end` is told where
-// each one ends.
+// each one ends. Returns how many of the files had any.
 pub inline fn ExtentTable.clear_all(
   edit self,
   slots: [Slot],
   edit freed: List<Extent>,
   on_end: fn(u32),
-) {
+) -> ignorable Size {
+  spec had_extents = (old @stored).sum(file => Int(file.size > 0))
+  claim result == had_extents - @stored.sum(file => Int(file.size > 0))
   claim is_cleared(old @stored, @stored, slots)
   claim every extent: Extent {
     copies(old @stored, extent) == copies(@stored, extent) + freed.count_of(extent)
@@ -126,7 +128,9 @@ pub inline fn ExtentTable.clear_all(
 
   freed.clear()
   queue_start = @pages.free_count()
+  var emptied = 0
   for done, slot in slots {
+    invariant emptied == had_extents - @stored.sum(file => Int(file.size > 0))
     invariant is_packing_of(@stored, @heads, @pages) and @pages.queue_start() == queue_start
     invariant is_cleared(old @stored, @stored, slots[..done])
     invariant every extent: Extent {
@@ -139,10 +143,12 @@ pub inline fn ExtentTable.clear_all(
     if head.earlier > 0 { @pages.queue(head.earlier, proof_only(slot)) }
     head.unpack_backward(edit freed, on_end)
     head.clear()
+    emptied += 1
     @stored = proof_only(@stored.with_item_at(slot, []))
   }
 
   @pages.free_queued(queue_start, edit freed, on_end)
+  emptied
 }
 
 // Whether the only change is that these slots were emptied.

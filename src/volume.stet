@@ -121,6 +121,12 @@ spec fn Tally.is_count_of(self, blocks: [Int]) -> Bool {
   @blocks == blocks.size and @followers == followers_in(blocks) and @adjacent == adjacent_in(blocks)
 }
 
+pub spec fn Tally.is_count_of_all(self, files: [List<Extent>]) -> Bool {
+  @blocks == files.sum(file => block_list(file).size)
+    and @followers == files.sum(file => followers_in(block_list(file)))
+    and @adjacent == files.sum(file => adjacent_in(block_list(file)))
+}
+
 // Counts afresh from where the blocks lie. Every score that's reported comes from here.
 pub fn Volume.tally(self) -> Tally {
   claim result.blocks == direct_count.used(self)
