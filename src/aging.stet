@@ -176,7 +176,7 @@ fn Ager.pick_victim(edit self) -> Slot {
   var victim = Slot(0), worst = -F64.infinity()
   for _ in 0..candidates {
     slot = @files.slots[@rng.below(@files.slots.size)]
-    tally = volume.tally_of(@recorder.system.layout.files.extents.extents_of(slot))
+    tally = volume.tally_of(@recorder.system.layout.extents_of(slot))
     harm = direction * target.excess_breaks(tally, goal) / F64(tally.blocks + 1)
     if harm > worst { (victim, worst) = (slot, harm) }
   }

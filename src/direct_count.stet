@@ -43,6 +43,47 @@ pub spec fn adjacent(disk: Volume) -> Int {
   disk.files.sum(slot => adjacent_in(blocks_of(disk.extents.stored, slot)))
 }
 
+proof fn file_has(file: [Extent], block: Int) {
+  claim block_list(file).count_of(block) == uses_in(file, block)
+
+  if file.last() is some(last) {
+    file_has(file[..file.size - 1], block)
+    range_has(last.start, last.end(), block)
+  }
+}
+
+proof fn range_has(from: Int, to: Int, block: Int) {
+  decreases to - from
+  claim range_list(from, to).count_of(block) == Int(from <= block < to)
+
+  if from < to {
+    range_has(from, to - 1, block)
+    prove range_list(from, to) == range_list(from, to - 1) + [to - 1]
+  }
+}
+
+// A block has a use if some file has it, and if it has just one, no other file does.
+pub proof fn owners_of(stored: [List<Extent>], block: Int) {
+  claim (uses(stored, block) > 0)
+    == any slot in 0..stored.size { blocks_of(stored, slot).has(block) }
+  claim if uses(stored, block) <= 1 {
+    every slot in 0..stored.size {
+      every other in 0..slot {
+        not (blocks_of(stored, slot).has(block) and blocks_of(stored, other).has(block))
+      }
+    }
+  }
+
+  if stored.last() is some(last) {
+    spec earlier = stored[..stored.size - 1]
+    owners_of(earlier, block)
+    file_has(last, block)
+    prove uses(stored, block) == uses(earlier, block) + uses_in(last, block)
+    prove blocks_of(stored, earlier.size).has(block) == (uses_in(last, block) > 0)
+    prove every slot in 0..earlier.size { blocks_of(stored, slot) == blocks_of(earlier, slot) }
+  }
+}
+
 // In a run that's added to a file, all but the first block are adjacent, and that one may be too.
 pub proof fn adding_a_run(blocks: [Int], start: Int, length: Int) {
   require length >= 1

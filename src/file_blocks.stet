@@ -18,6 +18,7 @@ pub type FileBlocks {
   claim @extent_count == @extents.stored.sum(file => file.size)
   claim @file_count == @extents.stored.sum(file => Int(file.size > 0))
   claim every file in @extents.stored { breaks_at_each_extent(file) }
+  claim every slot, file in @extents.stored { slot <= Slot.max_value() or file.is_empty() }
 
 // Whether no extent directly follows the one before it.
 spec fn breaks_at_each_extent(file: [Extent]) -> Bool {

@@ -44,7 +44,7 @@ pub fn FileSystem.delete_all(edit self, slots: [Slot]) {
 // Says that the file will be deleted soon, which changes nothing.
 pub inline fn FileSystem.prefetch(self, slot: Slot) {
   @directory.prefetch(slot)
-  @layout.files.extents.prefetch(slot)
+  @layout.prefetch(slot)
 }
 
 // Lets an hour pass.
