@@ -1,7 +1,7 @@
 // What "a direct count of adjacent blocks" means, for the claims. It lists every block of a file
 // and looks at each pair. None of this runs.
 import ./runs { uses_in }
-import ./volume { Extent, Volume }
+import ./volume { Extent, Slot, Volume }
 
 // The numbers of a file's blocks, in the file's order.
 pub spec fn block_list(extents: [Extent]) -> [Int] {
@@ -81,6 +81,34 @@ pub proof fn owners_of(stored: [List<Extent>], block: Int) {
     prove uses(stored, block) == uses(earlier, block) + uses_in(last, block)
     prove blocks_of(stored, earlier.size).has(block) == (uses_in(last, block) > 0)
     prove every slot in 0..earlier.size { blocks_of(stored, slot) == blocks_of(earlier, slot) }
+  }
+}
+
+// Whether the list has no slot twice, and leaves out none that has blocks.
+spec fn covers(slots: [Slot], stored: [List<Extent>]) -> Bool {
+  (every slot, file in stored {
+    file.is_empty() or any listed in slots { listed == slot }
+  })
+    and every at, slot in slots {
+      every before in 0..at { slots[before] != slot }
+    }
+}
+
+// Counting such a list's files is the same as counting every slot's.
+pub proof fn counting_by_slots(stored: [List<Extent>], slots: [Slot]) {
+  require covers(slots, stored)
+  decreases slots.size
+  claim slots.sum(slot => blocks_of(stored, slot).size) == stored.sum(file => block_list(file).size)
+  claim slots.sum(slot => followers_in(blocks_of(stored, slot)))
+    == stored.sum(file => followers_in(block_list(file)))
+  claim slots.sum(slot => adjacent_in(blocks_of(stored, slot)))
+    == stored.sum(file => adjacent_in(block_list(file)))
+
+  if slots.last() is some(last) {
+    spec earlier = slots[..slots.size - 1]
+    spec others = if last < stored.size { stored.with_item_at(last, []) } else { stored }
+    counting_by_slots(others, earlier)
+    prove every slot in earlier { blocks_of(others, slot) == blocks_of(stored, slot) }
   }
 }
 

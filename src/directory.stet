@@ -1,6 +1,7 @@
 // All that's known of each file, apart from where its blocks lie.
 part proofs/directory
 
+import ./plain_system { PlainDirectory }
 import ./volume { FileId, Hour, Slot, block_bytes }
 
 // The files from this number on were created in this hour, up to the next Birth's.
@@ -16,6 +17,7 @@ pub type Directory {
   births: List<Birth> = [],
 }
   claim are_distinct(@ids) and every id in @ids { id <= @newest }
+  claim @unused.size == @ids.size
 
   // The free slots are those with no file, once each.
   claim @free_slots.size == @ids.count(id => id == 0)
@@ -42,8 +44,22 @@ pub spec fn lists_each_file(ids: [FileId], slots: [Slot]) -> Bool {
     }
 }
 
+pub spec fn Directory.plain(self) -> PlainDirectory {
+  PlainDirectory { newest: @newest, ids: @ids, unused: @unused, free_slots: @free_slots }
+}
+
+pub spec fn Directory.has_file(self, slot: Slot) -> Bool { slot < @ids.size and @ids[slot] != 0 }
+
+pub spec fn Directory.ids_in(self, slots: [Slot]) -> [FileId] {
+  slots.map(slot => @ids.get(slot) else 0)
+}
+
+pub proof fn Directory.finding(self, slot: Slot) {
+  claim if @has_file(slot) { @plain().slot_of(@ids[slot]) == slot }
+}
+
 pub fn Directory.new() -> Directory {
-  claim result.ids.is_empty() and result.newest == 0
+  claim result.plain() == PlainDirectory {}
 
   Directory {}
 }
@@ -51,7 +67,7 @@ pub fn Directory.new() -> Directory {
 // Adds an empty file.
 pub inline fn Directory.add(edit self, id: FileId, created: Hour) -> Slot {
   require id > @newest
-  claim @newest == id
+  claim @plain() == (old self).plain().with_file(id)
   claim if result < old @ids.size {
     (old @ids)[result] == 0 and @ids == (old @ids).with_item_at(result, id)
   } else {
@@ -73,7 +89,7 @@ pub inline fn Directory.add(edit self, id: FileId, created: Hour) -> Slot {
 
 // Drops the hours that no file is left from, once they're sure to be most of them.
 fn Directory.add_birth(edit self, birth: Birth) {
-  claim @ids == old @ids and @newest == old @newest
+  claim @plain() == (old self).plain()
 
   if @births.size > 2 * @ids.size + 100 {
     var kept = @ids.filter(id => id != 0).map(id => @birth_index(id)).sorted()
@@ -86,7 +102,7 @@ fn Directory.add_birth(edit self, birth: Birth) {
 
 pub inline fn Directory.remove(edit self, slot: Slot) {
   require @ids[slot] != 0
-  claim @ids == (old @ids).with_item_at(slot, 0) and @newest == old @newest
+  claim @plain() == (old self).plain().without(slot)
 
   @ids[slot] = 0
   @free_slots.push(slot)
@@ -100,6 +116,8 @@ pub inline fn Directory.blocks_needed(self, slot: Slot, bytes: Size) -> Size {
 // Returns the blocks that are needed.
 pub inline fn Directory.lengthen(edit self, slot: Slot, bytes: Size) -> ignorable Size {
   require @ids[slot] != 0
+  claim @plain() == (old self).plain().lengthened(slot, bytes)
+  claim result == (old self).plain().blocks_needed(slot, bytes)
 
   blocks = @blocks_needed(slot, bytes)
   @unused[slot] = u16((@unused[slot] - bytes).floor_mod(block_bytes))

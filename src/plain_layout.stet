@@ -31,6 +31,10 @@ pub spec fn PlainLayout.grown(self, slot: Slot, wanted: Int) -> PlainLayout {
   decreases wanted
   claim if wanted == 0 { identical(result, self) }
 
+  // No block that a file has is ever moved or taken away.
+  claim every other: Slot { other == slot or result.file(other) == @file(other) }
+  claim @file(slot).is_prefix_of(result.file(slot))
+
   if wanted <= 0 { return self }
   (start, length) = @next_run(slot, wanted)
   if length <= 0 { return self }  // The volume is full.

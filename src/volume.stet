@@ -127,11 +127,15 @@ pub spec fn Tally.is_count_of_all(self, files: [List<Extent>]) -> Bool {
     and @adjacent == files.sum(file => adjacent_in(block_list(file)))
 }
 
+pub spec fn Tally.is_count_of_volume(self, disk: Volume) -> Bool {
+  @blocks == direct_count.used(disk)
+    and @followers == direct_count.followers(disk)
+    and @adjacent == direct_count.adjacent(disk)
+}
+
 // Counts afresh from where the blocks lie. Every score that's reported comes from here.
 pub fn Volume.tally(self) -> Tally {
-  claim result.blocks == direct_count.used(self)
-  claim result.followers == direct_count.followers(self)
-  claim result.adjacent == direct_count.adjacent(self)
+  claim result.is_count_of_volume(self)
 
   tally_files(@extents, @files)
 }
