@@ -108,6 +108,8 @@ pub inline fn Directory.remove(edit self, slot: Slot) {
   @free_slots.push(slot)
 }
 
+pub inline fn Directory.files_newer_than(self, slot: Slot) -> Size { @newest - @ids[slot] }
+
 // How many more blocks the file needs, to hold this many more bytes.
 pub inline fn Directory.blocks_needed(self, slot: Slot, bytes: Size) -> Size {
   (bytes + (block_bytes - 1 - @unused[slot])) / block_bytes

@@ -2,9 +2,12 @@
 //
 // A history is a number file: the capacity, the seed, the calls, an end mark and the fingerprint of
 // the final layout. It holds no block numbers, so a replay has to work the layout out again.
+import ./call_coding { adding_a_call, is_call, leads_to, records }
 import ./calls { Call, Caller }
 import ./file_system { FileSystem }
+import ./number_coding { bytes_for }
 import ./number_file { Damage, Reader, Writer }
+import ./plain_system { PlainSystem, deletions, outcome }
 import ./volume { Capacity, FileId, Slot, Volume, block_bytes }
 
 // A call's first number has its Code in the low bits. Above them is how many files are newer than
@@ -13,76 +16,153 @@ import ./volume { Capacity, FileId, Slot, Volume, block_bytes }
 type Code = end | create | wait | delete | append_blocks | append_bytes
 const code_bits = 3
 
+// The history so far.
+type Journal {
+  writer: Writer,
+  capacity: ProofOnly<Capacity>,
+  numbers: ProofOnly<List<u64>>,
+  calls: ProofOnly<List<Call>> = proof_only([]),
+}
+  claim @writer.payloads() == bytes_for(@numbers) and records(@numbers, @capacity, @calls)
+
+inline fn Journal.put(edit self, first: u64, call: ProofOnly<Call>) {
+  proved require is_call([first], outcome(@calls).directory.newest, call)
+  claim @has_added(old self, call)
+
+  @writer.numbers.put_u64(first)
+  proof adding_a_call(@numbers, @capacity, @calls, [first], call)
+  (@numbers, @calls) = (proof_only(@numbers + [first]), proof_only(@calls + [call]))
+}
+
+// An append of whole blocks usually has a pair of small numbers.
+inline fn Journal.put_append(
+  edit self,
+  code: Code,
+  newer_files: Size,
+  size: u64,
+  call: ProofOnly<Call>,
+) {
+  spec numbers = [first_number(code, newer_files), size]
+  proved require is_call(numbers, outcome(@calls).directory.newest, call)
+  claim @has_added(old self, call)
+
+  if code == :append_blocks {
+    @writer.numbers.put_pair(first_number(code, newer_files), size)
+  } else {
+    @writer.numbers.put_u64(first_number(code, newer_files))
+    @writer.numbers.put_u64(size)
+  }
+
+  proof adding_a_call(@numbers, @capacity, @calls, numbers, call)
+  (@numbers, @calls) = (proof_only(@numbers + numbers), proof_only(@calls + [call]))
+}
+
+spec fn Journal.has_added(self, before: Journal, call: Call) -> Bool {
+  @calls == before.calls + [call]
+    and outcome(@calls) == outcome(before.calls).after_call(call)
+    and @capacity == before.capacity
+}
+
 // A fresh file system that can't be changed without its history saying so.
-pub type Recorder { pub readonly system: FileSystem, writer: Writer }
+pub type Recorder { pub readonly system: FileSystem, journal: Journal }
+  claim @system.plain() == outcome(@journal.calls) and @system.layout.capacity == @journal.capacity
 
 pub fn Recorder.new(capacity: Capacity, seed: u64) -> Recorder {
   var writer = Writer.new(:history)
   writer.numbers.put(capacity)
   writer.numbers.put_u64(seed)
-  Recorder { system: FileSystem.new(capacity, seed), writer }
+  journal = Journal {
+    writer,
+    capacity: proof_only(capacity),
+    numbers: proof_only([u64(capacity), seed]),
+  }
+
+  Recorder { system: FileSystem.new(capacity, seed), journal }
 }
 
 pub inline fn Recorder.create(edit self) -> Slot {
-  @put_code(:create, 0)
+  claim @journal.calls == old @journal.calls + [Call.create]
+
+  @journal.put(first_number(:create, 0), proof_only(:create))
   @system.create()
 }
 
 pub inline fn Recorder.append(edit self, slot: Slot, bytes: Size) {
-  if bytes % block_bytes == 0 {
-    @put_blocks(slot, bytes / block_bytes)
-  } else {
-    @put_code(:append_bytes, @files_newer_than(slot))
-    @writer.numbers.put(bytes)
-  }
+  spec call = Call.append((old self).id_in(slot), bytes)
+  claim @journal.calls == old @journal.calls + [call]
 
+  newer_files = @system.directory.files_newer_than(slot)
   @system.append(slot, bytes)
+  if bytes % block_bytes == 0 {
+    @journal.put_append(:append_blocks, newer_files, u64(bytes / block_bytes), proof_only(call))
+  } else {
+    @journal.put_append(:append_bytes, newer_files, u64(bytes), proof_only(call))
+  }
 }
 
-// The same as an append of `blocks * block_bytes`.
 pub inline fn Recorder.append_blocks(edit self, slot: Slot, blocks: Size) {
-  @put_blocks(slot, blocks)
-  @system.append_blocks(slot, blocks)
-}
+  spec call = Call.append((old self).id_in(slot), blocks * block_bytes)
+  claim @journal.calls == old @journal.calls + [call]
 
-inline fn Recorder.put_blocks(edit self, slot: Slot, blocks: Size) {
-  @writer.numbers.put_pair(first_number(:append_blocks, @files_newer_than(slot)), u64(blocks))
+  newer_files = @system.directory.files_newer_than(slot)
+  @system.append_blocks(slot, blocks)
+  @journal.put_append(:append_blocks, newer_files, u64(blocks), proof_only(call))
 }
 
 pub fn Recorder.delete_all(edit self, slots: [Slot]) {
+  spec ids = (old @system.directory).ids_in(slots)
+  claim @journal.calls == old @journal.calls + deletions(ids)
+
   for slot in slots { @system.prefetch(slot) }
-  for slot in slots { @put_code(:delete, @files_newer_than(slot)) }
+  for done, slot in slots {
+    invariant @journal.calls == old @journal.calls + deletions(ids[..done])
+    invariant outcome(@journal.calls).directory.newest == @system.directory.newest
+    invariant @journal.capacity == old @journal.capacity
+
+    @journal.put(
+      first_number(:delete, @system.directory.files_newer_than(slot)),
+      proof_only(:delete(ids[done])),
+    )
+  }
+
+  proof plain_system.calling_in_turn(PlainSystem {}, old @journal.calls, deletions(ids))
   @system.delete_all(slots)
 }
 
 pub fn Recorder.wait(edit self) {
-  @put_code(:wait, 0)
+  claim @journal.calls == old @journal.calls + [Call.wait]
+
+  @journal.put(first_number(:wait, 0), proof_only(:wait))
   @system.wait()
 }
 
-inline fn Recorder.files_newer_than(self, slot: Slot) -> Size {
-  @system.directory.newest - @system.directory.ids[slot]
-}
-
-inline fn Recorder.put_code(edit self, code: Code, newer_files: Size) {
-  @writer.numbers.put_u64(first_number(code, newer_files))
-}
+spec fn Recorder.id_in(self, slot: Slot) -> FileId { @system.directory.ids.get(slot) else 0 }
 
 inline fn first_number(code: Code, newer_files: Size) -> u64 {
+  claim result == 8 * newer_files + Int(code)
+
   (u64(newer_files) << code_bits) | u64(Int(code))
 }
 
 // Passes on the part of the history that's ready.
-pub fn Recorder.drain<E>(edit self, write: fn([u8]) fails E) { @writer.drain(write) }
+pub fn Recorder.drain(edit self, write: fn([u8])) { @journal.writer.drain(write) }
 
 // Passes on the rest of the history, and returns the volume that it leads to, and its fingerprint.
 pub fn Recorder.finish<E>(take self, write: fn([u8]) fails E) -> (Volume, u64) {
-  @put_code(:end, 0)
-  Recorder { system, writer } = take self
+  claim if succeeds {
+    any Writer.finish(writer, _) returned _ { leads_to(writer.payloads(), result.0) }
+  }
+
+  spec (numbers, calls) = (@journal.numbers + [first_number(:end, 0)], @journal.calls)
+  Recorder { system, journal } = take self
   disk = system.unmount()
   fingerprint = disk.fingerprint()
-  var ending = writer
+  var ending = take journal.writer
+  ending.numbers.put_u64(first_number(:end, 0))
   ending.numbers.put_u64(fingerprint)
+  prove ending.payloads() == bytes_for(numbers + [fingerprint])
+  proof number_coding.numbers_read_back(numbers + [fingerprint])
+  proof call_coding.ending_a_history(ending.payloads(), numbers, fingerprint, calls, disk)
   ending.finish(write)
   (disk, fingerprint)
 }
