@@ -13,6 +13,7 @@ pub type Refusal = no_such_file | no_space
 
 // Makes calls on a fresh file system, one at a time.
 pub type Caller { pub readonly system: FileSystem, slots: Map<FileId, Slot> = Map() }
+  claim every id, slot in @slots { id != 0 and @system.directory.ids.get(slot) == id }
 
 pub fn Caller.new(capacity: Capacity, seed: u64) -> Caller {
   Caller { system: FileSystem.new(capacity, seed) }
@@ -22,6 +23,10 @@ pub fn Caller.newest_file(self) -> FileId { @system.directory.newest }
 pub fn Caller.unmount(take self) -> Volume { (take @system).unmount() }
 
 pub fn Caller.apply(edit self, call: Call) {
+  spec before = (old @system).plain()
+  claim @system.plain() == if succeeds { before.after_call(call) } else { before }
+  claim @system.layout.capacity == old @system.layout.capacity
+
   match call {
     :create => {
       slot = @system.create()

@@ -58,6 +58,14 @@ pub proof fn Directory.finding(self, slot: Slot) {
   claim if @has_file(slot) { @plain().slot_of(@ids[slot]) == slot }
 }
 
+pub proof fn Directory.appending_whole_blocks(self, slot: Slot, blocks: Size) {
+  require @has_file(slot)
+  claim @plain().blocks_needed(slot, blocks * block_bytes) == blocks
+  claim @plain().lengthened(slot, blocks * block_bytes) == @plain()
+
+  prove @plain().unused[slot] == @unused[slot]
+}
+
 pub fn Directory.new() -> Directory {
   claim result.plain() == PlainDirectory {}
 

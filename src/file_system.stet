@@ -57,8 +57,7 @@ pub inline fn FileSystem.append_blocks(edit self, slot: Slot, blocks: Size) {
     == (old self).plain().after_call(:append((old @directory.ids)[slot], blocks * block_bytes))
 
   proof @directory.finding(slot)
-  prove @directory.plain().blocks_needed(slot, blocks * block_bytes) == blocks
-  prove @directory.plain().lengthened(slot, blocks * block_bytes) == @directory.plain()
+  proof @directory.appending_whole_blocks(slot, blocks)
   @layout.grow(slot, blocks)
 }
 

@@ -2,12 +2,12 @@
 //
 // A history is a number file: the capacity, the seed, the calls, an end mark and the fingerprint of
 // the final layout. It holds no block numbers, so a replay has to work the layout out again.
-import ./call_coding { adding_a_call, is_call, leads_to, records }
+import ./call_coding { adding_a_call, is_call, is_end_mark, leads_to, records, records_all }
 import ./calls { Call, Caller }
 import ./file_system { FileSystem }
 import ./number_coding { bytes_for }
 import ./number_file { Damage, Reader, Writer }
-import ./plain_system { PlainSystem, deletions, outcome }
+import ./plain_system { PlainSystem, deletions, is_outcome, outcome }
 import ./volume { Capacity, FileId, Slot, Volume, block_bytes }
 
 // A call's first number has its Code in the low bits. Above them is how many files are newer than
@@ -175,20 +175,34 @@ pub table Mismatch | message: Str {
 // Makes a history's calls on a fresh file system. After each, `observe` gets the call and the
 // number of the newest file.
 pub fn replay<E>(path: Path, observe: fn(Call, FileId) fails E) -> Volume {
+  claim if succeeds {
+    any Reader.finish(reader) returned _ { leads_to(reader.payloads(), result) }
+  }
+
   (opened, capacity, seed) = open(path)
   var reader = opened, caller = Caller.new(capacity, seed)
-  while read_call(edit reader, caller.newest_file()) is some(call) {
+  spec var calls = List<Call>()
+  loop {
+    invariant records(reader.numbers, capacity, calls) and caller.system.plain() == outcome(calls)
+    invariant caller.system.layout.capacity == capacity
+
+    spec before = reader.numbers
+    call = read_call(edit reader, caller.newest_file()) else break
+    proof adding_a_call(before, capacity, calls, reader.numbers[before.size..], call)
+    spec calls = calls + [call]
     caller.apply(call) catch _ { fail Mismatch.refused_call }
     observe(call, caller.newest_file())
   }
 
   disk = caller.unmount()
-  check_ending(reader, disk)
+  check_ending(reader, disk, proof_only(calls))
   disk
 }
 
 // Returns a reader that's at the first call, the capacity and the seed.
 pub fn open(path: Path) -> (Reader, Capacity, u64) {
+  claim if succeeds { result.0.numbers == [u64(result.1), result.2] }
+
   var reader = Reader.open(path, :history)
   capacity = Capacity.of(reader.next()) else fail Damage.bad_number
   seed = reader.next_u64()
@@ -197,8 +211,19 @@ pub fn open(path: Path) -> (Reader, Capacity, u64) {
 
 // Reads what follows the end mark, and fails unless this is the volume that was recorded.
 // Returns its fingerprint.
-pub fn check_ending(take reader: Reader, disk: Volume) -> ignorable u64 {
+pub fn check_ending(
+  take reader: Reader,
+  disk: Volume,
+  calls: ProofOnly<List<Call>>,
+) -> ignorable u64 {
+  proved require records_all(reader.numbers, disk.capacity, calls) and is_outcome(disk, calls)
+  claim if succeeds {
+    any Reader.finish(ended) returned _ { leads_to(ended.payloads(), disk) }
+  }
+
+  spec numbers = reader.numbers
   recorded = reader.next_u64()
+  proof call_coding.ending_a_history(reader.payloads(), numbers, recorded, calls, disk)
   if recorded != disk.fingerprint() { fail Mismatch.other_layout }
   reader.finish()
   recorded
@@ -206,6 +231,16 @@ pub fn check_ending(take reader: Reader, disk: Volume) -> ignorable u64 {
 
 // Returns none at the end mark.
 pub inline fn read_call(edit reader: Reader, newest_file: FileId) -> Call? {
+  spec start = old reader.numbers.size
+  claim if succeeds {
+    (old reader.numbers).is_prefix_of(reader.numbers)
+      and if result is some(call) {
+        is_call(reader.numbers[start..], newest_file, call)
+      } else {
+        reader.numbers.size == start + 1 and is_end_mark(reader.numbers[start])
+      }
+  }
+
   number = reader.next()
   code = Code.all.get(number % (1 << code_bits)) else fail Damage.bad_number
   file = Size.of(newest_file - (number >> code_bits)) else fail Damage.bad_number
@@ -226,6 +261,12 @@ pub inline fn read_call(edit reader: Reader, newest_file: FileId) -> Call? {
 // Reads the commonest call, if it's next: an append of a few whole blocks to one of the newest
 // files. Returns how many files are newer, and the blocks.
 pub inline fn read_short_append(edit reader: Reader) -> (u16, u8)? {
+  claim if result is some((newer_files, blocks)) {
+    reader.numbers == old reader.numbers + [first_number(:append_blocks, newer_files), u64(blocks)]
+  } else {
+    reader.numbers == old reader.numbers
+  }
+
   (number, blocks) = try reader.next_pair_if((1 << code_bits) - 1, u8(Int(Code.append_blocks)))
   (number >> code_bits, blocks)
 }
