@@ -19,9 +19,7 @@ pub type Allocator {
 
 // Whether the files have each used block exactly once, and no block that's free or past the end.
 spec fn is_accounted_for(blocks: Blocks, files: FileBlocks) -> Bool {
-  every block: Size {
-    files.uses(block) == Int(block < blocks.size() and blocks.is_used(block))
-  }
+  every block: Size { files.uses(block) == blocks.uses(block) }
 }
 
 pub spec fn Allocator.size(self) -> Int { @space.blocks().size() }
@@ -48,6 +46,7 @@ pub inline fn Allocator.make_slots(edit self, slots: Size) { @files.make_slots(s
 pub inline fn Allocator.grow(edit self, slot: Slot, blocks: Size, plain: ProofOnly<PlainLayout>) {
   proved require @matches(plain)
   claim @matches(plain.grown(slot, blocks)) and @size() == (old self).size()
+  claim @files.of(slot).size == (old @files).of(slot).size + blocks
 
   if not 1 <= blocks <= max_short or @space.has_index() { return @grow_far(slot, blocks, plain) }
 
@@ -76,6 +75,7 @@ pub inline fn Allocator.grow(edit self, slot: Slot, blocks: Size, plain: ProofOn
 simd fn Allocator.grow_far(edit self, slot: Slot, blocks: Size, plain: ProofOnly<PlainLayout>) {
   proved require @matches(plain)
   claim @matches(plain.grown(slot, blocks)) and @size() == (old self).size()
+  claim @files.of(slot).size == (old @files).of(slot).size + blocks
 
   var wanted = blocks
   spec var now = plain
@@ -95,6 +95,7 @@ simd fn Allocator.grow_far(edit self, slot: Slot, blocks: Size, plain: ProofOnly
     invariant wanted == 0 or @is_blocked(slot)
     invariant @size() == (old self).size() and is_accounted_for(@space.blocks(), @files)
     invariant @matches(now) and identical(now.grown(slot, wanted), plain.grown(slot, blocks))
+    invariant wanted >= 0 and @files.of(slot).size + wanted == (old @files).of(slot).size + blocks
 
     extent = @space.take_next_fit(@cursor, wanted)
     @cursor = extent.end()

@@ -4,7 +4,9 @@
 // files from oldest to newest. Each has its number, the hour when it was created, its size in
 // bytes, and the start and length of as many extents as that size takes.
 import ./bitmap { Bitmap }
+import ./direct_count { uses }
 import ./number_file { Damage, Numbers, Reader, Writer }
+import ./runs { uses_in }
 import ./volume { Capacity, Extent, File, Slot, Volume }
 
 pub table Inconsistency | message: Str {
@@ -44,12 +46,17 @@ fn encode_files(disk: Volume, part: [Slot]) -> Numbers {
 }
 
 pub fn load(path: Path) -> Volume {
+  claim if succeeds { result.shares_no_block() }
+
   var reader = Reader.open(path, :volume)
   capacity = Capacity.of(reader.next()) else fail Damage.bad_number
   seed = reader.next_u64()
   var disk = Volume.empty(capacity, seed, reader.next()), used = Bitmap.new(capacity), last_id = 0
   file_count = reader.next()
   for _ in 0..file_count {
+    invariant used.blocks.size() == capacity and disk.capacity == capacity
+    invariant every block: Size { uses(disk.extents.stored, block) == used.blocks.uses(block) }
+
     id = reader.next()
     if id <= last_id { fail Inconsistency.files_out_of_order }
     disk.add(id, read_file(edit reader, capacity, edit used))
@@ -61,10 +68,22 @@ pub fn load(path: Path) -> Volume {
 }
 
 fn read_file(edit reader: Reader, capacity: Capacity, edit used: Bitmap) -> File {
+  proved require used.blocks.size() == capacity
+  claim used.blocks.size() == capacity
+  claim if succeeds {
+    every block: Size {
+      used.blocks.uses(block) == (old used.blocks).uses(block) + uses_in(result.extents, block)
+    }
+  }
+
   created = reader.next()
   var file = File { created, bytes: reader.next() }
   var blocks_left = volume.blocks_for(file.bytes)
   while blocks_left > 0 {
+    invariant used.blocks.size() == capacity and every block: Size {
+      used.blocks.uses(block) == (old used.blocks).uses(block) + uses_in(file.extents, block)
+    }
+
     start = reader.next()
     length = reader.next()
     end = start + length

@@ -8,6 +8,9 @@ pub spec fn Blocks.size(self) -> Int { @used.size }
 // The blocks outside the volume count as used.
 pub spec fn Blocks.is_used(self, block: Int) -> Bool { not 0 <= block < @size() or @used[block] }
 
+// How many files should have this block.
+pub spec fn Blocks.uses(self, block: Int) -> Int { Int(0 <= block < @size() and @is_used(block)) }
+
 pub spec fn Blocks.fresh(size: Int) -> Blocks {
   opaque
 
@@ -83,9 +86,7 @@ pub spec fn Blocks.has_in_use(self, extent: Extent) -> Bool {
 
 // Whether these extents have only used blocks of the volume, and have none twice.
 pub spec fn Blocks.can_release(self, extents: [Extent]) -> Bool {
-  every block: Size {
-    uses_in(extents, block) <= Int(block < @size() and @is_used(block))
-  }
+  every block: Size { uses_in(extents, block) <= @uses(block) }
 }
 
 // Whether the only change is that these extents' blocks are free.

@@ -1,10 +1,12 @@
 // What a volume holds: its files, and the blocks where each one lies. It holds no file contents.
 import parallel
 import splitmix
-import ./direct_count { adjacent_in, block_list, blocks_of, followers_in }
+import ./direct_count { adjacent_in, block_list, blocks_of, followers_in, uses }
 import ./directory { Directory, lists_each_file }
 import ./extent_table { ExtentTable }
+import ./file_blocks
 import ./layout { Layout }
+import ./runs { uses_in }
 
 pub const block_bytes = 4096
 pub const max_blocks = (1 << 32) - 1  // Block numbers have 32 bits.
@@ -40,11 +42,18 @@ pub type Volume {
   // Whatever counts, lists or saves `files` sees each of the volume's files exactly once.
   claim lists_each_file(@directory.ids, @files)
 
+// Whether no block is used twice, and none lies past the volume's end.
+pub spec fn Volume.shares_no_block(self) -> Bool {
+  every block: Size { uses(@extents.stored, block) <= Int(block < @capacity) }
+}
+
 pub fn Volume.empty(capacity: Capacity, seed: u64, age: Hour) -> Volume {
   Volume { capacity, seed, age, directory: Directory.new(), extents: ExtentTable.new() }
 }
 
 pub fn Volume.of(seed: u64, age: Hour, take directory: Directory, take layout: Layout) -> Volume {
+  claim result.shares_no_block()
+
   capacity = layout.capacity
   extents = layout.into_extents()
   Volume { capacity, seed, age, files: directory.slots(), directory, extents }
@@ -52,10 +61,23 @@ pub fn Volume.of(seed: u64, age: Hour, take directory: Directory, take layout: L
 
 // Adds a file that's newer than all the others.
 pub fn Volume.add(edit self, id: FileId, file: File) {
+  claim @capacity == old @capacity and every block: Size {
+    uses(@extents.stored, block) == uses(old @extents.stored, block) + uses_in(file.extents, block)
+  }
+
   slot = @directory.add(id, file.created)
   @directory.lengthen(slot, file.bytes)
   @extents.grow_to(@directory.ids.size)
-  for extent in file.extents { @extents.push(slot, extent) }
+  proof file_blocks.padding_adds_nothing(old @extents.stored, @extents.stored)
+  for done, extent in file.extents {
+    invariant every block: Size {
+      uses(@extents.stored, block)
+        == uses(old @extents.stored, block) + uses_in(file.extents[..done], block)
+    }
+
+    @extents.push(slot, extent)
+  }
+
   @files.push(slot)
 }
 

@@ -27,7 +27,7 @@ proof fn counting_by_extents(stored: [List<Extent>]) {
   }
 }
 
-proof fn padding_adds_nothing(before: [List<Extent>], after: [List<Extent>]) {
+pub proof fn padding_adds_nothing(before: [List<Extent>], after: [List<Extent>]) {
   require is_padded(before, after)
   decreases after.size
   claim have_same_totals(before, after, [])
