@@ -41,6 +41,10 @@ fn main() -> u8 {
 }
 
 fn run(command: Command) -> u8 {
+  claim if command is :age(_) and succeeds {
+    any report.judge(_, _) returned verdict { (result == 0) == verdict.is_success }
+  }
+
   match command {
     :age(request) => if not age(request).is_success { return exit_target_missed }
     :replay(file, request) => replay(file, request.out.path())
@@ -54,6 +58,16 @@ fn run(command: Command) -> u8 {
 }
 
 fn age(request: Age) -> Report {
+  // The verdict is on the volume that was saved, and the targets that were asked for.
+  claim before report.judge(aged, goal) {
+    (any save_volume(saved, _) returned _ { identical(saved, aged.volume) })
+      and goal.fullness == request.fullness
+      and goal.score == request.score
+      and goal.tolerance == request.tolerance
+  }
+
+  claim if succeeds { report.judge returned result }
+
   plan = read_plan(request)
   folder = request.out.path()
   io.make_folders(folder)
