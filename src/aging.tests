@@ -2,6 +2,7 @@ import io
 import system { FakeDisk }
 import ./plain { target_of, unpacked }
 import ./plain_aging
+import ./rebuilding
 import ./calls { Call }
 
 with Fs, Disk, FileInfo, FileControl = FakeDisk.new()
@@ -130,6 +131,7 @@ test "any plan's history replays to exactly the same volume" (
   if not plan.has_room_for_mix() { return }
   aged = run(plan)
   expect unpacked(history.replay("history", (_, _) => {})) == unpacked(aged.volume)
+  expect unpacked(rebuilding.rebuild("history").0) == unpacked(aged.volume)
   expect aged.volume.tally() == plain.count_blocks(aged.volume)
 }
 

@@ -99,6 +99,15 @@ test "a replay refuses a damaged history, and doesn't overwrite a good one" with
   })
 }
 
+test "a replay saves nothing if the layout isn't the recorded one" with scenarios {
+  with_tool(() => {
+    write_file("history", plain.encoded(:history, [9, 7, 1, 4, 2, 0, 12345]))
+    expect run_command("replay history --out again")
+      == refused("can't use this history: its calls don't lead to the layout that was recorded")
+    expect read_file_bytes("again") is none
+  })
+}
+
 test "a history's calls can be printed" with scenarios {
   with_tool(() => {
     write_file("mix", "1 5000 1h")

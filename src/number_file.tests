@@ -75,3 +75,16 @@ test "a pair is read only if it's small and has the low bits" {
     expect reader.next_pair_if(7, 4) is none and reader.next() == first
   }
 }
+
+test "no frame ends inside a number, wherever the longest one falls" {
+  var numbers = List.filled(max_payload_bytes - each(0..=2 * leb128.max_size), u64(1))
+  numbers.extend([u64.max_value(), 300, u64.max_value(), 2])
+  expect decoded(encoded(:history, numbers), numbers.size) == numbers
+}
+
+test "a number that's too long or unfinished is refused, even with a good checksum" {
+  var writer = Writer.new(:history), contents = List<u8>()
+  for _ in 0..each(1, 9, 10, 11) { writer.numbers.put_bytes(0xff, 1) }
+  writer.finish(piece => contents.extend(piece))
+  expect decoded(contents, 1) fails Damage.bad_number
+}

@@ -64,3 +64,82 @@ test "a bad history is refused for its first fault, as in a plain replay" (seed:
   expect outcome_of(() => rebuild("history", batch % 9 + 1).0)
     == outcome_of(() => history.replay("history", (_, _) => {}))
 }
+
+// Records calls on files of any age, and returns the history and the volume. Each file has to have
+// the size and the hour that its calls gave it.
+fn record(calls: Int) -> (List<u8>, Unpacked) {
+  var rng = random.new(1), recorder = Recorder.new(100 * calls, 1), contents = List<u8>()
+  var files = List<(Slot, Int)>(), expected = Map<Int, (Int, Int)>(), newest = 0, now = 0
+  for _ in 0..calls {
+    match if files.is_empty() { 0 } else { rng.below(10) } {
+      0 | 1 => {
+        newest += 1
+        files.push((recorder.create(), newest))
+        expected[newest] = (now, 0)
+      }
+      2 => {
+        (slot, id) = files.swap_remove(rng.below(files.size))
+        recorder.delete_all([slot])
+        _ = expected.swap_remove(id)
+      }
+      3 => {
+        recorder.wait()
+        recorder.drain(piece => contents.extend(piece))
+        now += 1
+      }
+      else => {
+        (slot, id) = files[rng.below(files.size)]
+        bytes = rng.below(140) * [4096, 100][rng.below(2)]
+        recorder.append(slot, bytes)
+        expected[id].1 += bytes
+      }
+    }
+  }
+
+  disk = unpacked(recorder.finish(piece => contents.extend(piece)).0)
+  expect disk.files.size == expected.size
+  for id, file in disk.files { expect (Int(file.created), Int(file.bytes)) == expected[id] }
+  (contents, disk)
+}
+
+fn outcomes_for(contents: [u8]) -> List<Outcome> {
+  io.save("history", contents)
+  [
+    outcome_of(() => rebuild("history").0),
+    outcome_of(() => history.replay("history", (_, _) => {})),
+  ]
+}
+
+test "a history of several frames, with calls on old files, is accepted" {
+  (contents, recorded) = record(60_000)
+  expect contents.size > 2 << 16
+  expect outcomes_for(contents).all(found => found == :volume(recorded))
+}
+
+test "both replays refuse a history with any cut or any flipped bit" {
+  (contents, _) = record(20)
+  for at in 0..contents.size {
+    expect outcomes_for(contents[..at]).all(found => found is :damaged(_))
+    for bit in 0..8 {
+      var damaged = copy contents
+      damaged[at] ^= u8(1 << bit)
+      expect outcomes_for(damaged).all(found => found is :damaged(_))
+    }
+  }
+}
+
+test "a short append is refused if its file is deleted, is number 0, or is before that" {
+  refused = Outcome.mismatch(:refused_call)
+  (newer_files, expected) = each((0, refused), (1, refused), (2, Outcome.damaged(:bad_number)))
+  contents = plain.encoded(:history, [9, 7, 1, 3, u64(8 * newer_files + 4), 1, 0, 1 << 40])
+  expect outcomes_for(contents) == [expected, expected]
+}
+
+test "a read that fails never gives another volume, or passes for damage" {
+  (contents, recorded) = record(30_000)  // It takes more than one read.
+  io.save("history", contents)
+  simulate(() => {
+    (disk, _) = rebuild("history") catch io.Error(_) { return }
+    expect unpacked(disk) == recorded
+  })
+}
