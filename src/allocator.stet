@@ -85,6 +85,8 @@ simd fn Allocator.grow_far(edit self, slot: Slot, blocks: Size, plain: ProofOnly
     @space.occupy(end, in_place)
     @cursor = end + in_place
     @files.lengthen(slot, u32(in_place))
+
+    // Each run that's taken is one step of the plain allocator's growth.
     proof growing(now, slot, wanted, end, in_place)
     spec now = now.given(slot, end, @cursor)
     wanted -= in_place

@@ -28,7 +28,6 @@ pub fn Bitmap.new(blocks: Size) -> Bitmap {
   var words = List.filled(blocks / 64 + 2, u64(0))
   words[blocks / 64] = all_bits <<% (blocks % 64)
   words[blocks / 64 + 1] = all_bits
-  proof high_bits(blocks % 64)
   Bitmap { words, blocks: proof_only(Blocks.fresh(blocks)) }
 }
 
@@ -63,12 +62,6 @@ fn Bitmap.mark_words(edit self, from: Size, to: Size, is_used: Bool) {
   }
 
   @blocks = proof_only(@blocks.marked(from, to, is_used))
-  proof {
-    high_bits(from % 64)
-    high_bits(to % 64)
-    masking((old @words)[from / 64], first_mask)
-    masking((old @words)[to / 64], last_mask)
-  }
 }
 
 // The bits of the 64 blocks from `at` on.
@@ -83,7 +76,6 @@ pub inline fn Bitmap.window_before_start(self, end: Size) -> u64 {
   require end < 64
   claim is_window(result, @blocks, end - 64)
 
-  proof high_bits(0)
   shift_pair(@words[0], all_bits, end)
 }
 
@@ -105,8 +97,6 @@ pub inline fn Bitmap.next_used(self, from: Size, to: Size) -> Size {
     invariant from <= at <= from + @blocks.run(from)
 
     bits = @words[at / 64] >> (at % 64)
-    proof first_used_from(@words[at / 64], @blocks, at - at % 64, at % 64)
-    proof runs.same_run(@blocks, from, at)
     if bits != 0 { return min(at + bits.trailing_zeros(), to) }
     at += 64 - at % 64
   }
@@ -157,14 +147,9 @@ pub fn Bitmap.find_run(self, from: Size, length: Size) -> Size? {
     invariant from <= start and seen.has_no_fit(from, start, length)
 
     word = @words[index] | passed
-    prove is_window(word, seen, 64 * index) by {
-      high_bits(from % 64)
-      masking(@words[index], passed)
-    }
 
     passed = 0
     proof edges_of_window(word, seen, 64 * index)
-    proof runs.within_run(seen, 64 * index)
     if 64 * index + word.trailing_zeros() - start >= length { return start }
     if word == 0 { continue }
 

@@ -89,10 +89,7 @@ pub proof fn adding_a_call(numbers: [u64], capacity: Int, calls: [Call], more: [
   claim records(numbers + more, capacity, calls + [call])
   claim plain_system.outcome(calls + [call]) == plain_system.outcome(calls).after_call(call)
 
-  unfold records(numbers, capacity, calls)
-  unfold records(numbers + more, capacity, calls + [call])
   one_more_call(numbers[2..], 0, calls, more, call)
-  prove (numbers + more)[2..] == numbers[2..] + more
 }
 
 proof fn one_more_call(numbers: [u64], newest_file: Int, calls: [Call], more: [u64], call: Call) {
@@ -103,10 +100,7 @@ proof fn one_more_call(numbers: [u64], newest_file: Int, calls: [Call], more: [u
 
   if calls.first() is some(first) {
     spec size = call_size(numbers[0])
-    prove calls == [first] + calls[1..]
     one_more_call(numbers[size..], newest_file + Int(first is :create), calls[1..], more, call)
-    prove (numbers + more)[size..] == numbers[size..] + more
-    prove (calls + [call])[1..] == calls[1..] + [call]
   }
 }
 
@@ -116,11 +110,9 @@ proof fn calls_read_back(numbers: [u64], newest_file: Int, calls: [Call], ending
   decreases calls.size
   claim calls_in(numbers + ending, newest_file) == calls
 
-  unfold calls_in(numbers + ending, newest_file)
   if calls.first() is some(first) {
     spec size = call_size(numbers[0])
     calls_read_back(numbers[size..], newest_file + Int(first is :create), calls[1..], ending)
-    prove (numbers + ending)[size..] == numbers[size..] + ending
   }
 }
 
@@ -136,7 +128,5 @@ pub proof fn ending_a_history(
   claim leads_to(payloads, disk)
 
   spec last = numbers.size - 1
-  unfold records(numbers[..last], disk.capacity, calls)
   calls_read_back(numbers[..last][2..], 0, calls, [numbers[last], fingerprint])
-  prove numbers_in(payloads)[2..] == numbers[..last][2..] + [numbers[last], fingerprint]
 }

@@ -56,10 +56,7 @@ proof fn range_has(from: Int, to: Int, block: Int) {
   decreases to - from
   claim range_list(from, to).count_of(block) == Int(from <= block < to)
 
-  if from < to {
-    range_has(from, to - 1, block)
-    prove range_list(from, to) == range_list(from, to - 1) + [to - 1]
-  }
+  if from < to { range_has(from, to - 1, block) }
 }
 
 // A block has a use if some file has it, and if it has just one, no other file does.
@@ -78,7 +75,6 @@ pub proof fn owners_of(stored: [List<Extent>], block: Int) {
     spec earlier = stored[..stored.size - 1]
     owners_of(earlier, block)
     file_has(last, block)
-    prove uses(stored, block) == uses(earlier, block) + uses_in(last, block)
     prove blocks_of(stored, earlier.size).has(block) == (uses_in(last, block) > 0)
     prove every slot in 0..earlier.size { blocks_of(stored, slot) == blocks_of(earlier, slot) }
   }

@@ -158,9 +158,7 @@ pub fn Directory.slots(self) -> List<Slot> {
 
   var slots = List.filled(@ids.size - @free_slots.size, Slot(0)), placed = 0, first = 1
   words = @ids.size / 4 + 1
-  proof all_are_ranked(@ids, @newest + 1)
   while placed < slots.size {
-    invariant slots.size == rank(@ids, @newest + 1) and first >= 1
     invariant placed == rank(@ids, first) and are_placed(@ids, slots, first)
 
     (bits, next_first) = @numbers_in_use(first, words)
@@ -177,7 +175,6 @@ pub fn Directory.slots(self) -> List<Slot> {
 
     end = first + 64 * words
     for slot, id in @ids {
-      invariant slots.size == rank(@ids, @newest + 1)
       invariant every other, number in @ids {
         if 0 < number < (if other < slot { end } else { first }) { is_placed(@ids, slots, other) }
       }
@@ -190,7 +187,6 @@ pub fn Directory.slots(self) -> List<Slot> {
       slots[place] = u32(slot)
     }
 
-    proof count_same(@ids, id => 0 < id < end, id => 0 < id < next_first)
     first = next_first
   }
 
@@ -210,12 +206,8 @@ fn Directory.numbers_in_use(self, first: Int, words: Size) -> (List<u64>, Int) {
     invariant bits.size == words
       and every at, word in bits { shows(word, @ids[..slot], first + 64 * at) }
     invariant min(end, @newest + 1) <= next_first
-    invariant every before in 0..slot { @ids[before] < end or @ids[before] >= next_first }
 
-    if first <= id < end {
-      proof set_bit_if(bits[(id - first) / 64], (id - first) % 64, true)
-      bits[(id - first) / 64] |= u64(1) << ((id - first) % 64)
-    }
+    if first <= id < end { bits[(id - first) / 64] |= u64(1) << ((id - first) % 64) }
 
     if id >= end { next_first = min(next_first, id) }
   }

@@ -101,7 +101,6 @@ pub inline fn Pages.spill(edit self, head: Record, slot: ProofOnly<Slot>) -> u32
 
   at = if head.earlier % records_per_page == 0 { @take_page() } else { head.earlier }
   prove at < @notes.size and @notes[at].holder == :nobody
-  prove every page in @free { page != at }
   @records[at] = head
   spec note = Note { holder: :head(slot), extents: @behind(head.earlier) + head.extents }
   @notes = proof_only(handed_over(@notes, head.earlier, :record(at)).with_item_at(at, note))
@@ -132,7 +131,6 @@ pub inline fn Pages.unpack_backward(
 
   var earlier = link
   while earlier > 0 {
-    invariant earlier == 0 or @note(earlier - 1).holder != :nobody
     invariant old out + @behind(link).reversed() == out + @behind(earlier).reversed()
 
     last = earlier - 1
@@ -156,8 +154,6 @@ inline fn Pages.unpack_page(self, last: u32, edit out: List<Extent>, on_end: fn(
     invariant @note(max(at - 1, first)).holder != :nobody
     invariant old out + @note(last).extents.reversed() == out + @behind(link).reversed()
 
-    prove @note(at).extents.reversed()
-      == @records[at].extents.reversed() + @behind(@records[at].earlier).reversed()
     @records[at].unpack_backward(edit out, on_end)
   }
 }

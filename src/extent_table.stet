@@ -35,9 +35,6 @@ pub inline fn ExtentTable.grow_to(edit self, slots: Size) {
   claim is_padded(old @stored, @stored) and @stored.size == max(old @stored.size, slots)
 
   while @heads.size < slots {
-    invariant is_packing_of(@stored, @heads, @pages)
-    invariant is_padded(old @stored, @stored) and @stored.size <= max(old @stored.size, slots)
-
     @heads.push(Record.new())
     @stored = proof_only(@stored + [[]])
   }

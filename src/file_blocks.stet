@@ -64,7 +64,6 @@ pub inline fn FileBlocks.make_slots(edit self, slots: Size) {
   claim every block: Size { @uses(block) == (old self).uses(block) }
 
   @extents.grow_to(slots)
-  proof padding_adds_nothing(old @extents.stored, @extents.stored)
 }
 
 // The block after the file's last one, or 0 if it has none.

@@ -45,7 +45,6 @@ pub inline fn FileSystem.append(edit self, slot: Slot, bytes: Size) {
   claim slot < old @directory.ids.size and bytes / block_bytes <= max_blocks
   claim @plain() == (old self).plain().after_call(:append((old @directory.ids)[slot], bytes))
 
-  proof @directory.finding(slot)
   @layout.grow(slot, @directory.lengthen(slot, bytes))
 }
 
@@ -56,7 +55,6 @@ pub inline fn FileSystem.append_blocks(edit self, slot: Slot, blocks: Size) {
   claim @plain()
     == (old self).plain().after_call(:append((old @directory.ids)[slot], blocks * block_bytes))
 
-  proof @directory.finding(slot)
   proof @directory.appending_whole_blocks(slot, blocks)
   @layout.grow(slot, blocks)
 }
@@ -72,13 +70,7 @@ pub fn FileSystem.delete_all(edit self, slots: [Slot]) {
       changes: @layout.changes + clearings(slots[..done]),
     }
 
-    proof @directory.finding(slot)
-    proof plain_system.deleting_the_next((old self).plain(), ids, done)
-    spec before = @directory.ids
     @directory.remove(slot)
-    prove before[slot] == ids[done]
-    prove clearings(slots[..done + 1])
-      == clearings(slots[..done]) + [plain_layout.Change.clear(slot)]
   }
 
   @layout.clear_all(slots)

@@ -54,7 +54,6 @@ pub fn load(path: Path) -> Volume {
   var disk = Volume.empty(capacity, seed, reader.next()), used = Bitmap.new(capacity), last_id = 0
   file_count = reader.next()
   for _ in 0..file_count {
-    invariant used.blocks.size() == capacity and disk.capacity == capacity
     invariant every block: Size { uses(disk.extents.stored, block) == used.blocks.uses(block) }
 
     id = reader.next()
@@ -80,10 +79,6 @@ fn read_file(edit reader: Reader, capacity: Capacity, edit used: Bitmap) -> File
   var file = File { created, bytes: reader.next() }
   var blocks_left = volume.blocks_for(file.bytes)
   while blocks_left > 0 {
-    invariant used.blocks.size() == capacity and every block: Size {
-      used.blocks.uses(block) == (old used.blocks).uses(block) + uses_in(file.extents, block)
-    }
-
     start = reader.next()
     length = reader.next()
     end = start + length

@@ -35,9 +35,7 @@ pub fn Draft.zeros(size: Size) -> Draft {
   // Each level ends with a spare zero, where a search can go on from after the last number.
   var level_starts: List<Size> = [0], level_rows = size / row_size + 1, total_rows = level_rows
   while level_rows > 1 {
-    invariant are_stacked(level_starts, total_rows)
     invariant level_rows == rows_in(level_starts, total_rows, level_starts.size - 1)
-    invariant rows_in(level_starts, total_rows, 0) == size / row_size + 1
 
     level_starts.push(total_rows)
     level_rows = level_rows / row_size + 1
@@ -173,7 +171,6 @@ pub inline fn MaxTree.find(self, from: Size, least: u32, on_row: fn(Size)) -> Si
 
   var at = from, level = 0
   loop {
-    invariant 0 <= level < @level_starts.size and at < width(@rows, @level_starts, level)
     invariant answer
       == @descent(level, first_at_least(@rows, @level_starts, level, at, least), least)
 
@@ -232,10 +229,6 @@ inline fn largest_except(row: Row, skipped: Int) -> u32 {
   var others = row
   for at in 0..row_size {
     others[at] = if u32(at) == u32(skipped) { 0 } else { row[at] }
-  }
-
-  prove every at in 0..row_size {
-    others[at] == if at == skipped { 0 } else { row[at] }
   }
 
   largest_in(others)

@@ -34,9 +34,12 @@ pub proof fn numbers_read_back(numbers: [u64]) {
   if numbers.last() is some(last) {
     spec earlier = numbers[..numbers.size - 1]
     numbers_read_back(earlier)
+
+    // The last number reads back alone,
     leb128.reads_back(encoding(last), last)
+
+    // and so it does after the others.
     adding_a_number(bytes_for(earlier), earlier, encoding(last), last)
-    prove numbers == earlier + [last]
   }
 }
 
@@ -75,15 +78,9 @@ pub proof fn adding_a_number(bytes: [u8], numbers: [u64], more: [u8], number: u6
   decreases numbers.size
   claim spells(bytes + more, numbers + [number])
 
-  unfold spells(bytes, numbers)
-  unfold spells(bytes + more, numbers + [number])
-  if numbers.is_empty() {
-    prove bytes + more == more
-  } else {
+  if not numbers.is_empty() {
     rest_is_ignored(bytes, bytes + more)
     adding_a_number(bytes[end(bytes, 0)..], numbers[1..], more, number)
-    prove (bytes + more)[end(bytes, 0)..] == bytes[end(bytes, 0)..] + more
-    prove (numbers + [number])[1..] == numbers[1..] + [number]
   }
 }
 
@@ -109,12 +106,7 @@ pub proof fn short_encoding(word: u32, count: Int, number: u64) {
   require is_short_number(word, count, number), count == 1 or number >= 1 << (7 * count - 7)
   claim low_bytes(word, count) == encoding(number)
 
-  cases count
-  if count > 1 {
-    short_encoding(word >> 8, count - 1, number >> 7)
-    prove u8.wrap(word) == 128 + number % 128
-    prove low_bytes(word, count) == [u8.wrap(word)] + low_bytes(word >> 8, count - 1)
-  }
+  if count > 1 { short_encoding(word >> 8, count - 1, number >> 7) }
 }
 
 pub proof fn short_number(word: u32, count: Int, number: Int) {

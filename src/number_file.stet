@@ -60,8 +60,6 @@ pub inline fn Numbers.put_pair(edit self, first: u64, second: u64) {
 
   more = Int(first >= 1 << 7)
   digits = first + (first & 0x3f80) + u64(more << 7) + (second << (8 + 8 * more))
-  proof short_encoding(u32(digits), 1 + more, first)
-  prove low_bytes(u32(digits), 2 + more) == low_bytes(u32(digits), 1 + more) + encoding(second)
   @put_bytes(u32(digits), 2 + more)
 }
 
@@ -82,7 +80,6 @@ fn Numbers.put_long(edit self, number: u64) {
   while rest >= 0x80 {
     invariant @bytes() + encoding(rest) == (old self).bytes() + encoding(number)
 
-    prove encoding(rest) == low_bytes(u32(rest & 0x7f) | 0x80, 1) + encoding(rest >> 7)
     @put_bytes(u32(rest & 0x7f) | 0x80, 1)
     rest >>= 7
   }
@@ -133,8 +130,6 @@ fn Writer.drain_to<E>(edit self, most_left: Size, write: fn([u8]) fails E) {
 
   var from = 0
   while @numbers.size - from > most_left {
-    invariant 0 <= from <= @numbers.size and @framed == old @framed + @numbers.buffer[..from]
-
     var to = min(from + max_payload_bytes - leb128.max_size + 1, @numbers.size)
     while to < @numbers.size and @numbers.buffer[to - 1] >= 0x80 { to += 1 }
     @write_frame(from, to, write)
@@ -187,7 +182,6 @@ pub fn Reader.next_u64(edit self) -> u64 {
   number = leb128.read(@payload, edit @at) else fail Damage.bad_number
   proof number_coding.rest_is_ignored(@payload[start..], @payload[start..@at])
   proof adding_a_number(@passed + @payload[..start], @numbers, @payload[start..@at], number)
-  prove @payloads() == @passed + @payload[..start] + @payload[start..@at]
   @numbers = proof_only(@numbers + [number])
   number
 }
@@ -243,7 +237,6 @@ inline fn Reader.pass(edit self, count: Int, word: ProofOnly<u32>, number: Proof
   proof adding_a_number(@payloads(), @numbers, low_bytes(word, count), number)
   @at += count
   @numbers = proof_only(@numbers + [number])
-  prove @payloads() == (old self).payloads() + low_bytes(word, count)
 }
 
 // Fails unless the file ends here.

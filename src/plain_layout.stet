@@ -111,10 +111,6 @@ pub proof fn growing(layout: PlainLayout, slot: Slot, wanted: Int, start: Int, l
     layout.grown(slot, wanted),
     layout.given(slot, start, start + length).grown(slot, wanted - length),
   )
-
-  prove layout.next_run(slot, wanted) == (start, length)
-
-  unfold layout.grown(slot, wanted)
 }
 
 pub spec fn clearings(slots: [Slot]) -> [Change] { slots.map(slot => Change.clear(slot)) }
@@ -138,12 +134,7 @@ pub proof fn clearing(capacity: Int, changes: [Change], slots: [Slot]) {
 
   if slots.last() is some(last) {
     spec earlier = slots[..slots.size - 1]
-    spec all = changes + clearings(slots)
     clearing(capacity, changes, earlier)
-    prove all[..all.size - 1] == changes + clearings(earlier)
     prove identical(after, laid_out(capacity, changes + clearings(earlier)).cleared(last))
-    prove slots == earlier + [last]
-  } else {
-    prove changes + clearings(slots) == changes
   }
 }

@@ -90,18 +90,11 @@ pub proof fn calling_in_turn(system: PlainSystem, earlier: [Call], later: [Call]
   decreases later.size
   claim system.after_all(earlier + later) == system.after_all(earlier).after_all(later)
 
-  if later.is_empty() {
-    prove earlier + later == earlier
-  } else {
-    calling_in_turn(system, earlier, later[..later.size - 1])
-    prove (earlier + later)[..earlier.size + later.size - 1] == earlier + later[..later.size - 1]
-  }
+  if later.is_empty() {} else { calling_in_turn(system, earlier, later[..later.size - 1]) }
 }
 
 pub proof fn deleting_the_next(system: PlainSystem, ids: [FileId], done: Int) {
   require 0 <= done < ids.size
   claim system.after_all(deletions(ids[..done + 1]))
     == system.after_all(deletions(ids[..done])).after_call(:delete(ids[done]))
-
-  prove deletions(ids[..done + 1])[..done] == deletions(ids[..done])
 }

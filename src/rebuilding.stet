@@ -205,7 +205,6 @@ inline fn Decoder.slot_of(edit self, id: FileId, edit batch: Batch) -> Slot {
   if not @deleted.is_empty() { @end_round(edit batch) }
   if id == 0 { fail Mismatch.refused_call }
   slot = @index.find(@directory.ids, id) else fail Mismatch.refused_call
-  proof @directory.finding(slot)
   slot
 }
 
@@ -220,7 +219,6 @@ fn Decoder.end_round(edit self, edit batch: Batch) {
       == PlainSystem { directory: @directory.plain(), changes: @sent + batch.changes }
 
     slot = @index.remove(@directory.ids, id) else fail Mismatch.refused_call
-    proof @directory.finding(slot)
     proof plain_system.deleting_the_next(start, @deleted, done)
     @directory.remove(slot)
     batch.clear(slot)

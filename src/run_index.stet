@@ -38,7 +38,6 @@ pub fn RunIndex.of(used: Bitmap) -> RunIndex {
     }
 
     proof first_run_of_word(used, index)
-    proof runs.within_run(used.blocks, 64 * index)
     if word == 0 { continue }
 
     first_run = 64 * index + word.trailing_zeros() - start
@@ -56,7 +55,6 @@ pub simd fn RunIndex.occupy(edit self, edit used: Bitmap, from: Size, to: Size) 
 
   @close_run(used)
   @open = @run_at(used, from)
-  proof runs.marking_nothing(used.blocks, from, false)
   _ = @take_from_open_run(edit used, to - from)
 }
 
@@ -73,7 +71,6 @@ pub inline fn RunIndex.take_next_fit(
   claim @describes(used.blocks)
 
   if from != @open.start or @open.end - from < wanted { @open_next_fit(used, from, wanted) }
-  proof rest_of_open_run(self, used.blocks)
   @take_from_open_run(edit used, min(wanted, @open.end - @open.start))
 }
 
@@ -106,7 +103,6 @@ simd fn RunIndex.open_next_fit(edit self, used: Bitmap, from: Size, wanted: Size
     invariant tries == 0 or used.blocks.has_no_fit(from, used.blocks.size(), length)
 
     @open = @find_run(used, start, length) else continue
-    proof runs.marking_nothing(used.blocks, @open.start, false)
     return
   }
 
@@ -134,9 +130,6 @@ pub simd fn RunIndex.release_all(edit self, edit used: Bitmap, extents: [Extent]
 
   @close_run(used)
   for done, extent in extents {
-    invariant @open == OpenRun {} and is_exact(@longest, used.blocks)
-    invariant used.blocks.is_release_of(old used.blocks, extents[..done])
-
     proof runs.releasing_the_next(old used.blocks, used.blocks, extents, done)
     @release(edit used, extent)
   }
@@ -173,7 +166,6 @@ inline fn RunIndex.find_run(self, used: Bitmap, from: Size, length: Size) -> Ope
   var start = from
   if end - from < length {
     var index = end / 64, starts = run_starts(used.words[index], length)
-    proof runs.within_run(used.blocks, from)
     proof bitmap.first_start(used.words[index], used.blocks, 64 * index, length, starts, end % 64)
     starts = starts >> (end % 64) << (end % 64)
     if starts == 0 {
@@ -185,8 +177,6 @@ inline fn RunIndex.find_run(self, used: Bitmap, from: Size, length: Size) -> Ope
       first_end = 64 * index + used.words[index].trailing_zeros()
       longest = Int(@longest.get(index))
       first_run = if longest >= 64 { longest } else { short_run_before(used, first_end) }
-      prove first_run == used.blocks.run_before(first_end)
-      proof runs.within_run(used.blocks, 64 * index)
       if first_run >= length {
         start = first_end - first_run
         return OpenRun { first: start, start, end: first_end }
@@ -195,7 +185,6 @@ inline fn RunIndex.find_run(self, used: Bitmap, from: Size, length: Size) -> Ope
       starts = run_starts(used.words[index], length)
       proof bitmap.first_start(used.words[index], used.blocks, 64 * index, length, starts, 0)
       proof fit_inside_word(used.blocks, index, length)
-      prove starts != 0
     }
 
     start = 64 * index + starts.trailing_zeros()
@@ -223,14 +212,10 @@ inline fn RunIndex.run_end(self, used: Bitmap, from: Size) -> Size {
   claim result == from + used.blocks.run(from)
 
   window = used.window(from)
-  proof bitmap.edges_of_window(window, used.blocks, from)
   if window != 0 { return from + window.trailing_zeros() }
 
   proof end_of_run(used.blocks, from)
   index = @longest.find(from / 64 + 1, 1, _ => {}) else panic("every run has an end")
-  prove index == (from + used.blocks.run(from)) / 64
-  proof runs.same_run(used.blocks, from, 64 * index)
-  proof first_run_of_word(used, index)
   64 * index + used.words[index].trailing_zeros()
 }
 
@@ -257,7 +242,6 @@ inline fn RunIndex.shrink(edit self, used: Bitmap, index: Size, old_length: Size
   if old_length < @longest.get(index) { return }
 
   word = used.words[index]
-  proof first_run_of_word(used, index)
   first_run = if word == 0 { 0 } else { short_run_before(used, 64 * index + word.trailing_zeros()) }
   @longest.lower(index, u32(max(max(length, first_run), longest_inside(used, index))))
 }

@@ -105,9 +105,6 @@ pub proof fn releasing_the_next(before: Blocks, now: Blocks, extents: [Extent], 
   claim now.marked(extent.start, extent.end(), false).is_release_of(before, extents[..done + 1])
 
   prove extents == extents[..done] + [extent] + extents[done + 1..]
-  prove every block in extent.start..extent.end() {
-    uses_in(extents, block) > uses_in(extents[..done], block)
-  }
 
   prove uses_in(extents, extent.end() - 1) > 0
 }
@@ -116,16 +113,10 @@ pub proof fn same_flags(one: Blocks, other: Blocks) {
   require one.size() == other.size()
   require every block in 0..one.size() { one.is_used(block) == other.is_used(block) }
   claim one == other
-
-  prove every block in 0..one.size() { one.used[block] == other.used[block] } by {
-    prove one.is_used(block) == other.is_used(block)
-  }
 }
 
 pub proof fn marking_nothing(blocks: Blocks, at: Int, is_used: Bool) {
   claim blocks.marked(at, at, is_used) == blocks
-
-  same_flags(blocks.marked(at, at, is_used), blocks)
 }
 
 pub proof fn same_run(blocks: Blocks, from: Int, to: Int) {
@@ -140,8 +131,6 @@ pub proof fn within_run(blocks: Blocks, at: Int) {
   spec end = at + blocks.run(at)
   claim every block in start..=end {
     blocks.run(block) == end - block and blocks.run_before(block) == block - start
-  } by {
-    same_run(blocks, min(block, at), max(block, at))
   }
 }
 

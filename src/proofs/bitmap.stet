@@ -1,13 +1,6 @@
 // What the tricks with words say about blocks.
 part of bitmap
 
-proof fn high_bits(first: Int) {
-  require 0 <= first < 64
-  claim every bit in 0..64 { has_bit(all_bits <<% first, bit) == (bit >= first) }
-  claim every bit in 0..64 { has_bit(~(all_bits <<% first), bit) == (bit < first) }
-  claim every bit in 0..64 { has_bit(all_bits, bit) and not has_bit(0, bit) }
-}
-
 proof fn middle_bits(from: Int, to: Int) {
   require 0 <= from < to < 64
   claim every bit in 0..64 {
@@ -22,19 +15,6 @@ proof fn masking(word: u64, mask: u64) {
 
   claim every bit in 0..64 {
     has_bit(word & ~mask, bit) == (has_bit(word, bit) and not has_bit(mask, bit))
-  }
-}
-
-proof fn zeros_are_clear(word: u64, from: Int) {
-  require 0 <= from < 64
-  claim every bit in 0..64 {
-    if from <= bit < from + zeros_from(word, from) { not has_bit(word, bit) }
-  }
-
-  claim if word >> from == 0 {
-    from + zeros_from(word, from) == 64
-  } else {
-    has_bit(word, from + zeros_from(word, from))
   }
 }
 
@@ -54,9 +34,6 @@ pub proof fn first_used_from(word: u64, blocks: Blocks, at: Int, bit: Int) {
   require is_window(word, blocks, at), 0 <= bit < 64
   claim zeros_from(word, bit) == min(blocks.run(at + bit), 64 - bit)
   claim (word >> bit == 0) == (zeros_from(word, bit) == 64 - bit)
-
-  zeros_are_clear(word, bit)
-  prove word >> bit == 0 or blocks.is_used(at + bit + zeros_from(word, bit))
 }
 
 pub proof fn edges_of_window(word: u64, blocks: Blocks, at: Int) {
@@ -66,8 +43,6 @@ pub proof fn edges_of_window(word: u64, blocks: Blocks, at: Int) {
   claim (word == 0) == (blocks.run(at) >= 64) and (word == 0) == (blocks.run_before(at + 64) >= 64)
 
   outer_bits(word)
-  prove word == 0 or blocks.is_used(at + word.trailing_zeros())
-  prove word == 0 or blocks.is_used(at + 63 - word.leading_zeros())
 }
 
 // The lowest of a window's run starts is the first fit, if the first `skipped` are left out. With
@@ -88,10 +63,6 @@ pub proof fn first_start(
     blocks.has_no_fit(at + skipped, at + 64 - min(word.leading_zeros(), length - 1), length)
   } else {
     blocks.is_first_fit(at + skipped, length, at + left.trailing_zeros())
-  }
-
-  prove every bit in 0..64 {
-    has_bit(left, bit) == (bit >= skipped and has_bit(starts, bit))
   }
 
   prove every start in at..at + 64 {

@@ -25,11 +25,6 @@ spec fn ones_below(word: u64, bit: Int) -> Int {
   if 0 <= bit < 64 { (word & ((u64(1) <<% bit) -% 1)).count_ones() } else { word.count_ones() }
 }
 
-proof fn all_are_ranked(ids: [FileId], limit: Int) {
-  require every id in ids { id < limit }
-  claim rank(ids, limit) == ids.size - ids.count(id => id == 0)
-}
-
 proof fn rank_steps(ids: [FileId], number: Int) {
   require are_distinct(ids), number >= 1
   claim rank(ids, number + 1) == rank(ids, number) + Int(any id in ids { id == number })
@@ -37,18 +32,10 @@ proof fn rank_steps(ids: [FileId], number: Int) {
   if ids.size > 0 { rank_steps(ids[..ids.size - 1], number) }
 }
 
-proof fn rank_rises(ids: [FileId], slot: Int, number: Int) {
-  require 0 <= slot < ids.size, 0 < ids[slot] < number
-  claim rank(ids, ids[slot]) < rank(ids, number)
-}
-
 proof fn ranks_differ(ids: [FileId], slot: Int) {
   require are_distinct(ids), 0 <= slot < ids.size, ids[slot] > 0
   claim every other, id in ids {
     other == slot or id == 0 or rank(ids, id) != rank(ids, ids[slot])
-  } by {
-    if 0 < id < ids[slot] { rank_rises(ids, other, ids[slot]) }
-    if id > ids[slot] { rank_rises(ids, slot, id) }
   }
 }
 
@@ -92,16 +79,4 @@ proof fn placing_lists_each_file(ids: [FileId], slots: [Slot], below: Int, limit
   claim lists_each_file(ids, slots)
 
   places_are_filled(ids, slots, below)
-  prove every slot, id in ids {
-    if id != 0 { is_placed(ids, slots, slot) }
-  } by {
-    rank_rises(ids, slot, limit)
-    ranks_differ(ids, slot)
-  }
-
-  prove every at, slot in slots {
-    every before in 0..at { ids[slots[before]] < ids[slot] }
-  } by {
-    if ids[slot] < ids[slots[before]] { rank_rises(ids, slot, ids[slots[before]]) }
-  }
 }

@@ -33,11 +33,7 @@ pub proof fn padding_adds_nothing(before: [List<Extent>], after: [List<Extent>])
   claim have_same_totals(before, after, [])
   claim after.sum(file => Int(file.size > 0)) == before.sum(file => Int(file.size > 0))
 
-  if after.size > before.size {
-    padding_adds_nothing(before, after[..after.size - 1])
-  } else {
-    prove after == before
-  }
+  if after.size > before.size { padding_adds_nothing(before, after[..after.size - 1]) }
 }
 
 proof fn lengthening(before: [Extent], after: [Extent], blocks: Int) {

@@ -136,8 +136,6 @@ proof fn parent_is_no_less(rows: [Row], starts: [Size], level: Int, at: Int) {
   require is_tree(rows, starts), 0 < level < starts.size, 0 <= at < width(rows, starts, level - 1)
   claim at / row_size < width(rows, starts, level)
   claim cell(rows, starts, level - 1, at) <= cell(rows, starts, level, at / row_size)
-
-  prove cell(rows, starts, level, at / row_size) == summary(rows, starts, level, at / row_size)
 }
 
 proof fn going_down(rows: [Row], starts: [Size], level: Int, at: Int, least: Int) {
@@ -162,10 +160,6 @@ proof fn going_up(tree: MaxTree, level: Int, at: Int, least: Int) {
   claim tree.descent(level - 1, below, least) == tree.descent(level, above, least)
 
   if below < width(rows, starts, level - 1) { parent_is_no_less(rows, starts, level, below) }
-  if above < width(rows, starts, level) {
-    going_down(rows, starts, level, above, least)
-    prove first_at_least(rows, starts, level - 1, above * row_size, least) == below
-  }
 }
 
 spec fn marks_at_least(bits: u32, row: Row, least: Int) -> Bool {
@@ -190,11 +184,6 @@ proof fn searching_a_row(rows: [Row], starts: [Size], level: Int, at: Int, least
   claim found == 0 or at + found.trailing_zeros() < next_row
 
   lowest_bit(bits, at % row_size)
-  prove every other in at..next_row {
-    (cell(rows, starts, level, other) >= least) == has_bit32(bits, other % row_size)
-  }
-
-  prove found == 0 or cell(rows, starts, level, at + found.trailing_zeros()) >= least
 }
 
 proof fn lowest_bit(bits: u32, from: Int) {
@@ -222,14 +211,9 @@ proof fn top_is_largest(rows: [Row], starts: [Size], level: Int) {
 
   if level + 1 < starts.size {
     top_is_largest(rows, starts, level + 1)
-    prove every at in 0..width(rows, starts, level) { cell(rows, starts, level, at) <= top } by {
-      parent_is_no_less(rows, starts, level + 1, at)
-    }
 
     if top > 0 {
       going_down(rows, starts, level + 1, first_at_least(rows, starts, level + 1, 0, top), top)
     }
-  } else {
-    prove every at, number in rows[rows.size - 1] { cell(rows, starts, level, at) == number }
   }
 }

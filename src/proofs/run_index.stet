@@ -45,17 +45,6 @@ spec fn shrunk(was: Int, exact: Int, old_length: Int, length: Int) -> Int {
   if old_length < was { was } else { max(length, min(exact, 64)) }
 }
 
-proof fn rest_of_open_run(index: RunIndex, blocks: Blocks) {
-  spec open = index.open
-
-  require index.describes(blocks), open.start < open.end
-
-  claim blocks.run(open.start) == open.end - open.start
-
-  prove blocks.is_used(open.end)
-  prove blocks.marked(open.first, open.start, false).is_used(open.start + blocks.run(open.start))
-}
-
 proof fn later_runs_are_short(blocks: Blocks, used: Int) {
   require blocks.is_used(used)
   claim every block in used + 1..used + 64 { ending(blocks, block) < block - used }
@@ -77,10 +66,7 @@ proof fn first_run_of_word(used: Bitmap, index: Int) {
     }
 
   bitmap.edges_of_window(word, used.blocks, 64 * index)
-  if word != 0 {
-    later_runs_are_short(used.blocks, first_end)
-    prove ending(used.blocks, first_end) == used.blocks.run_before(first_end)
-  }
+  if word != 0 { later_runs_are_short(used.blocks, first_end) }
 }
 
 // What the index has for the words that a run passes through, and for the one where it ends.
@@ -92,10 +78,6 @@ proof fn end_of_run(blocks: Blocks, from: Int) {
   claim every index in from / 64 + 1..end / 64 { longest_at(blocks, index) == 0 }
   claim longest_at(blocks, end / 64) >= length
   claim length < 64 or longest_at(blocks, end / 64) == length
-
-  runs.same_run(blocks, from, end)
-  prove ending(blocks, end) == length
-  later_runs_are_short(blocks, end)
 }
 
 proof fn no_run_is_longer(longest: MaxTree, blocks: Blocks, most: Int) {
@@ -103,7 +85,6 @@ proof fn no_run_is_longer(longest: MaxTree, blocks: Blocks, most: Int) {
     every index in 0..longest.size() { longest.number(index) <= most }
   claim every start in 0..blocks.size() { blocks.run(start) <= most } by {
     end_of_run(blocks, start)
-    prove longest.number((start + blocks.run(start)) / 64) <= most
   }
 }
 
@@ -116,9 +97,6 @@ proof fn skipping_words(longest: MaxTree, blocks: Blocks, from: Int, next: Int, 
     blocks.run(start) < length
   } by {
     end_of_run(blocks, start)
-    spec index = (start + blocks.run(start)) / 64
-    prove index < next
-    prove index == from / 64 or longest.number(index) < length
   }
 }
 
@@ -127,11 +105,8 @@ proof fn fit_inside_word(blocks: Blocks, index: Int, length: Int) {
   claim not blocks.has_no_fit(64 * index, 64 * index + 64 - length, length)
 
   spec first_end = 64 * index + blocks.run(64 * index)
-  later_runs_are_short(blocks, first_end)
   prove every end in first_end + 1..64 * index + 64 {
     if ending(blocks, end) >= length { blocks.run(end - length) >= length }
-  } by {
-    runs.same_run(blocks, end - length, end)
   }
 }
 
@@ -151,17 +126,6 @@ proof fn endings_after_split(whole: Blocks, split: Blocks, from: Int, to: Int) {
   claim ending(split, end) == end - to and ending(split, from) == split.run_before(from)
   claim every block in 0..split.size() + 1 {
     block == from or block == end or ending(split, block) == ending(whole, block)
-  }
-
-  prove whole.is_used(end) and split.is_used(from + whole.run(from)) and split.is_used(to - 1)
-  prove whole.run(from) == end - from
-  runs.same_run(whole, from, end)
-  runs.same_run(split, to, end)
-  prove every block in 0..split.size() + 1 {
-    from < block <= end or split.run_before(block) == whole.run_before(block)
-  } by {
-    prove split.is_used(block - whole.run_before(block) - 1)
-    prove whole.is_used(block - split.run_before(block) - 1)
   }
 }
 
@@ -261,11 +225,8 @@ proof fn no_run_before_first_gap(word: u64, blocks: Blocks, index: Int) {
   claim longest_after_first(blocks, index, next_gap(word, 0)) == 0
 
   bits_up_to_gap(word, 0)
-  bitmap.first_used_from(word, blocks, 64 * index, 0)
   prove every block in 64 * index + blocks.run(64 * index) + 1..64 * index + next_gap(word, 0) {
     ending(blocks, block) == 0
-  } by {
-    prove blocks.is_used(block - 1)
   }
 }
 
