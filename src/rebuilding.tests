@@ -136,10 +136,24 @@ test "a short append is refused if its file is deleted, is number 0, or is befor
 }
 
 test "a read that fails never gives another volume, or passes for damage" {
-  (contents, recorded) = record(30_000)  // It takes more than one read.
+  (contents, recorded) = record(20)
   io.save("history", contents)
   simulate(() => {
-    (disk, _) = rebuild("history") catch io.Error(_) { return }
+    (disk, _) = rebuild("history", 4) catch io.Error(_) { return }
     expect unpacked(disk) == recorded
   })
+}
+
+test "a read that fails in a later frame is reported as a failed read" {
+  var numbers: List<u64> = [9, 7]
+  numbers.grow_by(1 << 19, 2)  // These are all waits.
+  io.save("history", plain.encoded(:history, numbers))
+  (reader, capacity, _) = history.open("history")
+  var stream = Stream { decoder: Decoder { reader, capacity: proof_only(capacity) } }
+  var layout = Layout.new(capacity)
+
+  Disk.read_at_yielding.answer_next(:failed(:denied))
+  delivery = stream.next(numbers.size) else panic("the history hasn't ended")
+  expect lay_out(edit layout, delivery) fails io.Error(_)
+  expect stream.next(1) is none
 }
