@@ -62,6 +62,17 @@ test "bad input is refused before anything is written" with scenarios {
   })
 }
 
+const too_many_files = "the target fullness would take more files than a volume can hold"
+
+test "a mix that hardly ever gives a file any data is refused" with scenarios {
+  with_tool(() => {
+    earlier = run_command("{age_small} --score 0.7")
+    write_file("mix", "1e30 0 1d\n1 8K 1d")
+    expect run_command("{age_small} --score 0.7") == refused(too_many_files)
+    expect read_file("aged/report.txt") == earlier.stdout
+  })
+}
+
 test "the results never overwrite the mix" with scenarios {
   with_tool(() => {
     write_file("history", "1 4K 1d")
