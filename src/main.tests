@@ -73,6 +73,22 @@ test "a mix that hardly ever gives a file any data is refused" with scenarios {
   })
 }
 
+// With 1e10 empty files for each of the others, even the first block takes too many.
+test "empty files are accepted in a mix, unless they'd outnumber what a volume holds" (
+  power: u8,
+  bytes: u16,
+  blocks: u8,
+) with scenarios {
+  command = "{age_small} --score 1 --tolerance 1 --span 3h --size {4 * (Int(blocks) + 25)}K"
+  others = "1 {bytes / 2}..{Int(bytes) + 1} 1d"
+  with_tool(() => {
+    write_file("mix", "1e{Int(power) + 10} 0 1d\n{others}")
+    expect run_command(command) == refused(too_many_files)
+    write_file("mix", "1e{1 - Int(power)} 0 1d\n{others}")
+    expect run_command(command).exit_code == 0
+  })
+}
+
 test "the results never overwrite the mix" with scenarios {
   with_tool(() => {
     write_file("history", "1 4K 1d")
