@@ -26,6 +26,8 @@
 - The tolerance is absolute, and its edge counts as within it.
 - Spans and lifetimes are rounded up to whole hours. A year has 365 days.
 - A mix is refused if all its files are empty, or its largest would exceed the target fullness alone.
+  So is one with so many empty files that the fullness would take over 2^32 files on average, even
+  if each were the largest of its class.
 - Files are created in the order that they're drawn, so a large one holds up the rest until there's
   room for it. Only the last gap is filled from the part of the mix that fits it.
 - A history also has temporary files that aren't from the mix. Each is deleted within its hour, and

@@ -36,6 +36,11 @@ fn Plan.most_blocks(self) -> Size {
 // Files are created in the order that they're drawn, so one that never fit would hold up the rest.
 pub fn Plan.has_room_for_mix(self) -> Bool { blocks_for(@mix.largest_bytes()) <= @goal_blocks() }
 
+// Empty files take no room, so nothing else would stop a mix of hardly any others.
+pub fn Plan.needs_too_many_files(self) -> Bool {
+  F64(@goal_blocks()) > F64(volume.max_files) * @mix.most_mean_blocks()
+}
+
 // What happened to the mix's files.
 pub data Churn {
   created: Size = 0,

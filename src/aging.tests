@@ -80,6 +80,13 @@ test "a file may have the longest lifetime that can be written" {
   expect aged.churn == Churn { created: 50, blocks_written: 50 }
 }
 
+test "the largest volume may be filled with the smallest files, but has no slots for more" {
+  full = target_of("100%", "1", "0")
+  expect not plan_for("0.1 1 1d\n".repeat(each(1..12)), volume.max_blocks, full, 1)
+    .needs_too_many_files()
+  expect plan_for("1 1 1d\n0.001 0 1d", volume.max_blocks, full, 1).needs_too_many_files()
+}
+
 fn results_of(plan: Plan) -> (plain.Unpacked, u64, Churn, List<u8>) {
   aged = run(plan)
   (unpacked(aged.volume), aged.fingerprint, aged.churn, io.read("history"))

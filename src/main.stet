@@ -144,6 +144,10 @@ fn read_plan(request: Age) -> Plan {
     fail BadInput { message: "the mix's largest file alone would exceed the target fullness" }
   }
 
+  if plan.needs_too_many_files() {
+    fail BadInput { message: "the target fullness would take more files than a volume can hold" }
+  }
+
   plan
 }
 

@@ -3,6 +3,7 @@
 //     60  1K..16K  1h..2w  # a weight, a size and a lifetime
 import random { Rng }
 import ./units { ByteCount, Span }
+import ./volume { blocks_for }
 
 pub data Range { low: Size, high: Size } where low <= high
 
@@ -64,6 +65,17 @@ fn parse_range(text: Str, read_end: fn(Str) -> Size?) -> Range? {
 }
 
 pub fn Mix.largest_bytes(self) -> Size { @classes.map(class => class.bytes.high).max() else 0 }
+
+// How many blocks a file would have on average, if each were the largest of its class.
+pub fn Mix.most_mean_blocks(self) -> F64 {
+  total_weight = @weights.sum()
+  var mean = 0.0
+  for at, class in @classes {
+    mean += @weights[at] / total_weight * F64(blocks_for(class.bytes.high))
+  }
+
+  mean
+}
 
 pub fn Mix.draw(self, edit rng: Rng) -> Draw {
   class = @classes[rng.weighted(@weights) else panic("parse checked the weights")]

@@ -18,6 +18,7 @@ pub type FileId = Size
 
 // A file's place in the tables, like an inode number. A deleted file's slot is used again.
 pub type Slot = u32
+pub const max_files = 1 << 32
 
 // Hours of simulated time since the volume was fresh.
 pub type Hour = Size
