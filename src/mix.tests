@@ -55,3 +55,19 @@ test "a part of a mix keeps the odds of the files that are left" {
   expect part.weights.map(weight => weight.to_fixed(6)) == ["4.000000", "1.000000"]
   expect mix.up_to(each(-4096, 0, 8)) is none
 }
+
+// The share of the mix's files that live no longer than this.
+fn Mix.share_gone_after(self, hours: Int) -> F64 {
+  var rng = random.new(1), gone = 0
+  for _ in 0..4000 { gone += Int(@draw(edit rng).lifetime_hours <= hours) }
+  F64(gone) / 4000.0
+}
+
+// An hour is 47% of the way from a second to a year, on a log scale.
+test "a range that starts below an hour keeps its short lifetimes" {
+  expect 0.47 < parse("1 4K 1s..1y").share_gone_after(1) < 0.53
+}
+
+test "a range is backward even if its ends are in the same hour" {
+  expect parse("1 4K 50min..10min") fails InvalidMix { line: 1, problem: :backward_range }
+}
