@@ -71,3 +71,30 @@ test "a range that starts below an hour keeps its short lifetimes" {
 test "a range is backward even if its ends are in the same hour" {
   expect parse("1 4K 50min..10min") fails InvalidMix { line: 1, problem: :backward_range }
 }
+
+// The class of old files shows that the range keeps its whole weight, and gets no more.
+test "any range gives lifetimes under an hour their share of the log scale" (
+  low: u16,
+  high: u16,
+  limit: u8,
+) {
+  (seconds, hours, within) = (Int(low) % 3600 + 1, Int(high) + 1, Int(limit) + 1)
+  brief = (3600.0 / F64(seconds)).ln()
+  share = if seconds == 3600 { 0.0 } else { brief / (brief + F64(hours).ln()) }
+  others = parse("1 4K 1h..{hours}h").share_gone_after(within)
+  found = parse("3 4K {seconds}s..{hours}h\n1 4K 9y").share_gone_after(within)
+  expect (found - 0.75 * (share + (1.0 - share) * others)).abs() < 0.04
+}
+
+test "any two lifetimes make a range if they're in order, and only then" (
+  minutes: u8,
+  seconds: u16,
+) {
+  text = "1 4K {Int(minutes) + 1}min..{Int(seconds) + 1}s"
+  if 60 * (Int(minutes) + 1) <= Int(seconds) + 1 {
+    expect parse(text).share_gone_after(Int(minutes) / 60) == 0.0
+    expect parse(text).share_gone_after(Int(seconds) / 3600 + 1) == 1.0
+  } else {
+    expect parse(text) fails InvalidMix { line: 1, problem: :backward_range }
+  }
+}
