@@ -25,6 +25,8 @@
 - Fullness counts whole blocks of file data. There are no folders, and metadata takes no space.
 - The tolerance is absolute, and its edge counts as within it.
 - Spans and lifetimes are rounded up to whole hours. A year has 365 days.
+- The log scale is of one more than the bytes or hours, so that sizes can start at 0. Lifetimes under
+  an hour get their share of the plain log scale between the range's ends, and then last an hour.
 - A mix is refused if all its files are empty, or its largest would exceed the target fullness alone.
   So is one with so many empty files that the fullness would take over 2^32 files on average, even
   if each were the largest of its class.

@@ -2,7 +2,7 @@
 //
 //     60  1K..16K  1h..2w  # a weight, a size and a lifetime
 import random { Rng }
-import ./units { ByteCount, Span }
+import ./units { ByteCount }
 import ./volume { blocks_for }
 
 pub data Range { low: Size, high: Size } where low <= high
@@ -31,37 +31,42 @@ pub fn parse(text: Str) -> Mix {
   for index, line in text.lines() {
     words = line.cut('#').0.words().list()
     if words.is_empty() { continue }
-    (weight, class) = parse_class(words) catch problem {
-      fail InvalidMix { line: index + 1, problem }
+    classes = parse_line(words) catch problem { fail InvalidMix { line: index + 1, problem } }
+    for (weight, class) in classes {
+      total_weight += weight
+      if not total_weight.is_finite() { fail InvalidMix { line: index + 1, problem: :bad_weight } }
+      mix.weights.push(weight)
+      mix.classes.push(class)
     }
-
-    total_weight += weight
-    if not total_weight.is_finite() { fail InvalidMix { line: index + 1, problem: :bad_weight } }
-    mix.weights.push(weight)
-    mix.classes.push(class)
   }
 
   if mix.largest_bytes() == 0 { fail InvalidMix { line: none, problem: :no_data } }
   mix
 }
 
-fn parse_class(words: [Str]) -> (F64, Class) {
+// Lifetimes are drawn in whole hours, so any that are under an hour get a class of their own.
+fn parse_line(words: [Str]) -> List<(F64, Class)> {
   [weight_text, size_text, lifetime_text] = words else fail Problem.bad_line
   weight = weight_text.to_float() else fail Problem.bad_weight
   if not weight > 0.0 { fail Problem.bad_weight }
 
-  bytes = parse_range(size_text, end => ByteCount.read(end)?.bytes) else fail Problem.bad_size
-  hours = parse_range(lifetime_text, end => Span.read(end)?.hours) else fail Problem.bad_lifetime
-  (weight, Class { bytes, hours })
+  (low, high) = parse_ends(size_text, end => ByteCount.read(end)?.bytes) else fail Problem.bad_size
+  if low > high { fail Problem.backward_range }
+  (shortest, longest) = parse_ends(lifetime_text, units.read_time) else fail Problem.bad_lifetime
+  if shortest.is_longer_than(longest) { fail Problem.backward_range }
+
+  hours = Range { low: shortest.span.hours, high: longest.span.hours }
+  class = Class { bytes: Range { low, high }, hours }
+  if not shortest.hours < 1.0 < longest.hours { return [(weight, class)] }
+
+  rest = weight * (longest.hours.ln() / (longest.hours / shortest.hours).ln())
+  [(weight - rest, Class { ..class, hours: Range { low: 1, high: 1 } }), (rest, class)]
 }
 
 // Reads LOW..HIGH, or a single value. Returns none if `read_end` does.
-fn parse_range(text: Str, read_end: fn(Str) -> Size?) -> Range? {
+fn parse_ends<T>(text: Str, read_end: fn(Str) -> T?) -> (T, T)? {
   (first, second) = text.cut_text("..")
-  low = try read_end(first)
-  high = try read_end(second else first)
-  if low > high { fail Problem.backward_range }
-  Range { low, high }
+  (try read_end(first), try read_end(second else first))
 }
 
 pub fn Mix.largest_bytes(self) -> Size { @classes.map(class => class.bytes.high).max() else 0 }

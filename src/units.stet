@@ -35,12 +35,24 @@ pub Span is Shown {
 pub Span is FromText {
   misfit = "must be a time above zero, such as 12h, 30d, 6w or 2.5y"
 
-  fn read(text: Str) -> Span? {
-    unit = try TimeUnit.all.first_where(unit => text.ends_with(unit.suffix))
-    millionths = try read_scaled(text.trim_suffix(unit.suffix), 6)
-    hours = try millionths.mul_div(unit.seconds, million * TimeUnit.hour.seconds, :ceiling)
-    if hours == 0 { none } else { Span { hours: try Size.of(hours) } }
-  }
+  fn read(text: Str) -> Span? { read_time(text)?.span }
+}
+
+// A length of time as it was written, and as it's rounded.
+pub data Time { hours: F64, span: Span }
+
+pub fn read_time(text: Str) -> Time? {
+  unit = try TimeUnit.all.first_where(unit => text.ends_with(unit.suffix))
+  millionths = try read_scaled(text.trim_suffix(unit.suffix), 6)
+  per_hour = million * TimeUnit.hour.seconds
+  hours = try Size.of(try millionths.mul_div(unit.seconds, per_hour, :ceiling))
+  if hours == 0 { return none }
+  Time { hours: F64(millionths) * F64(unit.seconds) / F64(per_hour), span: Span { hours } }
+}
+
+// Floats can't tell the longest times apart, so whole hours are compared too.
+pub fn Time.is_longer_than(self, other: Time) -> Bool {
+  @hours > other.hours or @span.hours > other.span.hours
 }
 
 // Uses the largest unit that gives a whole number.
