@@ -35,6 +35,12 @@ test "the score is reached, from scattered to nearly contiguous" {
   expect (100 * counted.adjacent - percent * counted.followers).abs() <= counted.followers
 }
 
+test "a low score is reached even if most files are empty" {
+  goal = target_of("50%", "0", "0.01")
+  aged = run(plan_for("9 0 1d\n1 8K..32K 1d", 2000, goal, 100))
+  expect goal.has_score(plain.count_blocks(aged.volume))
+}
+
 test "the last gap is filled even if the files that fit it are rare" {
   aged = run(plan_for("1e9 400K 1d\n1 4K 1d", 1000, target_of("55%", "1", "0"), 2))
   expect plain.count_blocks(aged.volume).blocks == 550
