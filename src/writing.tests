@@ -23,3 +23,18 @@ test "a single file can be fragmented" {
   _ = write_files(edit recorder, [1001 * block_bytes], edit bursts, edit rng)
   expect 745 <= plain.count_blocks(recorder.system.unmount()).adjacent <= 755
 }
+
+fn extents_after_writing(sizes: [Size], score: Share) -> List<List<volume.Extent>> {
+  var recorder = Recorder.new(40 * sizes.size + 1, 0)
+  var bursts = Bursts.new(score)
+  var rng = random.new(1)
+  _ = write_files(edit recorder, sizes, edit bursts, edit rng)
+  files = plain.unpacked(recorder.system.unmount()).files.values()
+  files.filter(file => file.bytes > 0).map(file => file.extents)
+}
+
+test "empty files make no difference to where the others lie" (sizes: List<u16?>, score: Share) {
+  all = sizes.map(bytes => Size(bytes else 0))
+  expect extents_after_writing(all, score)
+    == extents_after_writing(all.filter(bytes => bytes > 0), score)
+}
