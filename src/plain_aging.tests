@@ -120,11 +120,14 @@ data OpenFile { id: FileId, bytes_left: Size }
 fn Ager.create(edit self, batch: [Draw]) {
   var created = 0, open = Deque<OpenFile>()
   while created < batch.size or open.size > 1 {
-    if created < batch.size and open.size < 4 {
+    if created < batch.size and (open.size < 4 or batch[created].bytes == 0) {
       draw = batch[created]
       created += 1
       @call(:create)
-      open.push_back(OpenFile { id: @newest, bytes_left: draw.bytes })
+      if draw.bytes > 0 {
+        open.push_back(OpenFile { id: @newest, bytes_left: draw.bytes })
+      }
+
       @deaths.get_or_insert(@now + draw.lifetime_hours, []).push(@newest)
       @churn.created += 1
       @churn.blocks_written += blocks_for(draw.bytes)

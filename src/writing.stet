@@ -21,8 +21,9 @@ pub simd fn write_files(
 ) -> List<Slot> {
   var files = List<Slot>(), open = List<OpenFile>()
   files.reserve(sizes.size)
-  for bytes in sizes.first_items(files_at_once) {
-    open.push(create(edit recorder, bytes, edit files))
+  create_empty_files(edit recorder, sizes, edit files)
+  while open.size < files_at_once and files.size < sizes.size {
+    open.push(open_next(edit recorder, sizes, edit files))
   }
 
   var turn = 0
@@ -43,10 +44,17 @@ pub simd fn write_files(
   files
 }
 
-inline fn create(edit recorder: Recorder, bytes: Size, edit files: List<Slot>) -> OpenFile {
-  slot = recorder.create()
-  files.push(slot)
-  OpenFile { slot, bytes_left: bytes }
+// Creates the next file, and any empty ones that follow it.
+inline fn open_next(edit recorder: Recorder, sizes: [Size], edit files: List<Slot>) -> OpenFile {
+  file = OpenFile { slot: recorder.create(), bytes_left: sizes[files.size] }
+  files.push(file.slot)
+  create_empty_files(edit recorder, sizes, edit files)
+  file
+}
+
+// An empty file gets no turn, since it would put nothing between the others' bursts.
+inline fn create_empty_files(edit recorder: Recorder, sizes: [Size], edit files: List<Slot>) {
+  while sizes.get(files.size) == 0 { files.push(recorder.create()) }
 }
 
 // Puts a new file in the place of each one that's finished, until all have been created. Returns
@@ -67,7 +75,7 @@ simd fn create_the_rest(
     turn = (turn + 1) % files_at_once
     write_burst(edit recorder, edit file, edit bursts, edit rng)
     if file.bytes_left == 0 {
-      file = create(edit recorder, sizes[files.size], edit files)
+      file = open_next(edit recorder, sizes, edit files)
       if files.size == sizes.size { return turn }
     }
   }
