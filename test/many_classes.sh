@@ -3,9 +3,18 @@
 # take minutes if each new file cost a pass over the mix.
 set -eu
 
-# The large file finds no room, and so leaves a wide gap to be filled when the time is up.
-awk 'BEGIN {
-  for (line = 0; line < 50000; line++) print 1, 1000 + line % 9000, "1d..10y"
-  print 0.1, "3G", "1y"
-}' > listing.mix
-timeout 30 "$PROGRAM" age --mix listing.mix --size 4G --fullness 80% --score 0.85 --out aged > report
+# The large file finds no room, and so leaves a wide gap to be filled when the time is up. A range
+# may reach past the gap, so that the part of the mix that fits is different for each file.
+while read -r small large; do
+  awk -v small="$small" -v large="$large" 'BEGIN {
+    for (line = 0; line < 50000; line++) printf "1 " small " 1d..10y\n", 1000 + line % 9000
+    print "0.1 3G 1y\n0.001", large, "1y"
+  }' > listing.mix
+  timeout 30 "$PROGRAM" age --mix listing.mix --size 4G --fullness 80% --score 0.85 \
+    --out aged > report || { echo "failed or too slow with $small and $large"; exit 1; }
+done <<END
+%d 1M..3G
+%d..16K 1M..3G
+%d..16K 3G
+%d 3G
+END
