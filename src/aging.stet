@@ -191,13 +191,7 @@ fn Ager.pick_victim(edit self) -> Slot {
 
 // Fills the gap that's left when the time is up, from the part of the mix that fits it.
 fn Ager.top_up(edit self) {
-  var room = @plan.goal_blocks() - @tally().blocks, batch = List<Draw>()
-  while @plan.mix.up_to(room * block_bytes) is some(fitting) {
-    draw = fitting.draw(edit @rng)
-    room -= blocks_for(draw.bytes)
-    batch.push(draw)
-  }
-
+  batch = sampler.fill_gap(@plan.mix, @plan.goal_blocks() - @tally().blocks, edit @rng)
   @create(batch)
 
   // If even the smallest file overshoots the goal, it may still land within tolerance.

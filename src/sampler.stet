@@ -1,7 +1,7 @@
 // Draws many files from a mix at once. They're the very files that `Mix.draw` would give.
 import random { Rng }
 import ./mix { Draw, Mix, Range }
-import ./volume { blocks_for }
+import ./volume { block_bytes, blocks_for }
 
 // A random number's top bits nearly always tell its class. These many are looked up in a table,
 // and if that leaves a doubt, these many are searched for.
@@ -9,6 +9,9 @@ const top_bits = 10
 const searched_bits = 22
 
 const draws_at_once = 16
+
+// Up to this many classes, a gap can afford a pass over the mix for each file.
+const few_classes = 1000
 
 // A range, with what `Range.draw` works out on each call.
 data Scale { range: Range, base: F64, log_width: F64 }
@@ -113,4 +116,23 @@ fn Sampler.weigh(self, before: Rng) -> u32 {
 
 inline fn Scale.at(self, power: F64) -> Size {
   (@base * power - 1.0).to_int_clamped(@range.low, @range.high)
+}
+
+// Draws files until none fits in `blocks`, each from the part of the mix that fits what's left.
+pub fn fill_gap(source: Mix, blocks: Int, edit rng: Rng) -> List<Draw> {
+  var room = blocks, batch = List<Draw>()
+  while source.up_to(room * block_bytes) is some(fitting) {
+    start = batch.size
+    first = fitting.draw(edit rng)
+    if source.classes.size <= few_classes {
+      batch.push(first)
+    } else {
+      // Dropping a file that no longer fits gives the same odds, but other files for a seed.
+      _ = Sampler.new(fitting).fill(first, room, edit batch, edit rng)
+    }
+
+    room -= batch[start..].sum(draw => blocks_for(draw.bytes))
+  }
+
+  batch
 }

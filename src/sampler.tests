@@ -17,3 +17,11 @@ test "a batch has the files that would be drawn one at a time" (seed: u32) {
 
   expect batch == expected and waiting == next and rng.next() == twin.next()
 }
+
+test "a gap is filled exactly and by the weights, however many classes there are" {
+  source = mix.parse("3 4K 1d\n1 12K 1d\n9 1G 1d\n".repeat(each(1, few_classes)))
+  var rng = random.new(each(1, 2, 3))
+  batch = fill_gap(source, 6000, edit rng)
+  expect batch.sum(draw => blocks_for(draw.bytes)) == 6000
+  expect 950 < batch.count(draw => draw.bytes == 12 << 10) < 1050
+}
