@@ -1,5 +1,7 @@
 // Says what a volume is like, and whether aging succeeded. The figures and the verdict come from a
 // fresh count of the volume, and never from the running totals that steered the aging.
+must only panic explicitly
+
 import printf
 import ./aging { Aged }
 import ./direct_count
