@@ -81,4 +81,11 @@ fn met_text(is_met: Bool) -> Str {
 }
 
 fn ratio_text(ratio: Ratio) -> Text { ratio.float().to_fixed(6) }
-fn blocks_text(blocks: Size) -> Text { printf.format_size(blocks * block_bytes, :binary) }
+
+const blocks_per_eib = (1 << 60) / block_bytes
+
+// A long run can write more bytes than an Int holds.
+fn blocks_text(blocks: Size) -> Text {
+  if blocks < blocks_per_eib { return printf.format_size(blocks * block_bytes, :binary) }
+  "{(F64(blocks) / F64(blocks_per_eib)).to_fixed(1)} EiB"
+}
