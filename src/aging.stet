@@ -92,9 +92,16 @@ pub fn Ager.advance(edit self, bytes: Size, edit piece: List<u8>) -> Bool uses n
 
 // Passes on the rest of the history. The result may miss the target, so callers judge it.
 pub fn Ager.finish<E>(take self, write: fn([u8]) fails E) -> Aged uses nothing {
+  claim if succeeds { was_recorded(result.volume) }
+
   (recorder, churn) = @into_results()
   (disk, fingerprint) = recorder.finish(write)
   Aged { volume: disk, fingerprint, churn }
+}
+
+// Whether the volume is just as a history's calls left it.
+pub spec fn was_recorded(disk: Volume) -> Bool {
+  any Recorder.finish(_, _) returned recorded { identical(recorded.0, disk) }
 }
 
 // Frees all the rest before the volume is put in order.

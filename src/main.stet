@@ -26,6 +26,10 @@ const piece_bytes = 450_000
 type BadInput { message: Text }
 
 fn main() -> u8 {
+  // A command's exit code is passed on, and a failure never looks like a success or a miss.
+  claim every run(_) returned code { result == code }
+  claim if run failed { result == 2 }
+
   command = cli.read<Command>("agevol") catch e { return cli.report(e) }
   run(command) catch e {
     message: Text = match e {
@@ -58,9 +62,10 @@ fn run(command: Command) -> u8 {
 }
 
 fn age(request: Age) -> Report {
-  // The verdict is on the volume that was saved, and the targets that were asked for.
+  // The verdict is on the volume that was recorded and saved, and the targets that were asked for.
   claim before report.judge(aged, goal) {
     (any save_volume(saved, _) returned _ { identical(saved, aged.volume) })
+      and aging.was_recorded(aged.volume)
       and goal.fullness == request.fullness
       and goal.score == request.score
       and goal.tolerance == request.tolerance
@@ -86,6 +91,9 @@ fn age(request: Age) -> Report {
 
 // One core ages the volume while another writes.
 fn age_and_save_history(plan: Plan, path: Path) -> Aged {
+  claim never uses Volume.add
+  claim if succeeds { aging.was_recorded(result.volume) }
+
   var aged: Aged? = none
   file_changes.save_by_writer(path, (edit out) => {
     var ager = Ager.new(plan), pieces = List<List<u8>>.filled(2, [])
@@ -160,6 +168,12 @@ fn read_mix(file: cli.File) -> Mix {
 }
 
 fn replay(file: cli.File, out: Path) {
+  claim before save_volume(saved, _) {
+    any rebuilding.rebuild(_, _) returned rebuilt { identical(saved, rebuilt.0) }
+  }
+
+  claim if succeeds { save_volume returned _ }
+
   if io.is_same_file(file.path(), out) {
     fail BadInput { message: "the volume would overwrite the history" }
   }
