@@ -29,6 +29,9 @@ pub fn judge(aged: Aged, goal: Target) -> Report {
     direct_count.adjacent(aged.volume) < direct_count.followers(aged.volume)
   }
 
+  // The text says the same as the exit code.
+  claim result.text.ends_with(if result.is_success { "success\n" } else { "FAILED\n" })
+
   disk = aged.volume
   tally = disk.tally()
   is_success = goal.is_met(tally, disk.capacity)
@@ -46,6 +49,8 @@ pub fn judge(aged: Aged, goal: Target) -> Report {
 pub fn describe(disk: Volume, fingerprint: u64) -> Text { figures(disk, disk.tally(), fingerprint) }
 
 fn figures(disk: Volume, tally: Tally, fingerprint: u64) -> Text {
+  proved require tally.is_count_of_volume(disk)
+
   fullness = ratio_text(target.fullness(tally, disk.capacity))
   score = ratio_text(target.score(tally))
 
