@@ -73,7 +73,14 @@ test "a history with good checksums and wrong contents is refused" {
   expect replay_numbers([9, 7, 1, 0, 12345]) fails Mismatch.other_layout
 }
 
+test "a history may leave no files, and then its fingerprint is the capacity" {
+  expect replay_numbers([50, 7, 1, 3, 0, 50]).files.is_empty()
+  expect replay_numbers([51, 7, 1, 3, 0, 50]) fails Mismatch.other_layout
+}
+
 test "made-up calls are refused without a panic" (numbers: List<u64>) {
-  start: List<u64> = [50, 7, 1]
+  // Numbers that ended with the capacity could be a good history, as above.
+  capacity: u64 = if numbers.last() == 50 { 51 } else { 50 }
+  start: List<u64> = [capacity, 7, 1]
   expect replay_numbers(start + numbers) fails _
 }
