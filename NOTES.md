@@ -9,7 +9,16 @@
 - **What are the read timings of?** The volume is simulated, so they come from models of a hard disk
   and a flash drive, and not from a clock.
 - **Which gives way, the mix or the targets?** If a target is still missed when the time is up, files
-  are deleted before their lifetimes end, and replaced. The report says how many.
+  are deleted before their lifetimes end, and replaced. The report says how many. This can go far:
+  `mixes/mail.mix` at 95% and 0.99 succeeds with 48% of its bytes written in the last hour, and half
+  as many files again as at 0.9. It also happens when no whole number of blocks is within tolerance.
+  The alternative is to keep the aged files, and report a miss.
+- **Should a large file hold up the churn?** Files are created in the order that they're drawn, so
+  one that finds no room holds up the rest, for years if the others are long-lived. The gap is then
+  filled in the last hour, from the part of the mix that fits it, and the run may succeed with no
+  warning. The alternative is to skip such a file after a while, which favors small ones.
+- **Should there be a limit on files, like a real volume's inodes?** The only one is 2^32. Memory
+  grows with the files, so a mix that asks for a billion of them can run out of it.
 
 ## Rules that must always hold
 1. Replaying a history gives exactly the same block layout.
@@ -30,8 +39,6 @@
 - A mix is refused if all its files are empty, or its largest would exceed the target fullness alone.
   So is one with so many empty files that the fullness would take over 2^32 files on average, even
   if each were the largest of its class.
-- Files are created in the order that they're drawn, so a large one holds up the rest until there's
-  room for it. Only the last gap is filled from the part of the mix that fits it.
 - A history also has temporary files that aren't from the mix. Each is deleted within its hour, and
   the report's churn leaves them out.
 - Settling tends to replace large files with small ones. It gives up after deleting twice the
@@ -39,4 +46,6 @@
 - A run that misses a target still saves its results.
 - `age` removes the folder's earlier results before it starts, and saves `report.txt` last. A second
   run into the same folder waits for the first.
+- A run that's killed leaves a hidden, partly saved file, which the next run into that folder removes.
+- `replay` replaces whatever `--out` names, except its history, even among another run's results.
 - `calls` prints as it reads, so it may print the good part of a damaged history before it fails.
