@@ -170,3 +170,43 @@ test "a larger volume gets the same calls as from plain aging" {
   (fullness, score) = each(("80%", "0.85"), ("95%", "0.99"), ("90%", "0.3"))
   expect_plain_calls(plan_for(office, 60_000, target_of(fullness, score, "0.01"), 200))
 }
+
+// Large and small files, some of which may outlast the span.
+fn crowded_plan(classes: [(u8, u8, u8)], size: u8, hours: u8, seed: u64) -> Plan {
+  var text = "1 4K 1h..9d\n"
+  for (weight, blocks, lifetime) in classes.first_items(4) {
+    text += "{weight % 9 + 1} 1..{4 * (blocks % 20 + 1)}K {Int(lifetime) + 1}h\n"
+  }
+
+  plan_for(text, 40 + size % 64, target_of("50%", "0.9", "1"), 25 + hours % 128, seed)
+}
+
+// A file that's first in line all through an hour holds up the others.
+test "before the last day, the churn waits only for a file that gets room in the end" (
+  classes: List<(u8, u8, u8)>,
+  size: u8,
+  hours: u8,
+  seed: u64,
+) {
+  plan = crowded_plan(classes, size, hours, seed)
+  var ager = Ager.new(plan), waiting_since: Hour? = none
+  for hour in 1..=plan.span.hours {
+    (created, random_number) = (ager.churn.created, ager.peek())
+    ager.pass_hour()
+    if ager.churn.created > created {
+      waiting_since = none
+    } else if ager.peek() != random_number {
+      expect waiting_since is none  // Another file was drawn in its place.
+    } else if plan.span.hours - hour > 24 {
+      waiting_since = waiting_since else hour
+    }
+  }
+
+  expect waiting_since is none
+}
+
+// The next random number, which changes whenever a file is drawn.
+fn Ager.peek(self) -> u64 {
+  var rng = copy @rng
+  rng.next()
+}
