@@ -13,10 +13,6 @@
   `mixes/mail.mix` at 95% and 0.99 succeeds with 48% of its bytes written in the last hour, and half
   as many files again as at 0.9. It also happens when no whole number of blocks is within tolerance.
   The alternative is to keep the aged files, and report a miss.
-- **Should a large file hold up the churn?** Files are created in the order that they're drawn, so
-  one that finds no room holds up the rest, for years if the others are long-lived. The gap is then
-  filled in the last hour, from the part of the mix that fits it, and the run may succeed with no
-  warning. The alternative is to skip such a file after a while, which favors small ones.
 - **Should there be a limit on files, like a real volume's inodes?** The only one is 2^32. Memory
   grows with the files, so a mix that asks for a billion of them can run out of it.
 
@@ -28,6 +24,7 @@
 5. No block belongs to two files, and no block is lost.
 6. A file's contents are made only when it's read, and are the same on every read.
 7. A damaged history or volume is refused, and never taken for a good one.
+8. A file is never skipped if room would have come for it before the span's end.
 
 ## Other rules
 - `--size` is rounded down to whole blocks. It has to be less than 16T, as block numbers have 32 bits.
@@ -39,6 +36,10 @@
 - A mix is refused if all its files are empty, or its largest would exceed the target fullness alone.
   So is one with so many empty files that the fullness would take over 2^32 files on average, even
   if each were the largest of its class.
+- A drawn file is *hopeless* if it wouldn't fit under the target fullness, rounded to the nearest
+  block, beside the files that outlast the span, whose lifetimes end after its last hour.
+- While more than 24 hours are left, a hopeless file is skipped in the hour that its turn comes, and
+  nothing more is created in that hour. It gets no number, and isn't in the history or the churn.
 - A history also has temporary files that aren't from the mix. Each is deleted within its hour, and
   the report's churn leaves them out.
 - Settling tends to replace large files with small ones. It gives up after deleting twice the

@@ -17,6 +17,9 @@ import ./writing
 // The volume fills up over the first quarter of its life.
 const filling_parts = 4
 
+// A file is skipped only while more than this many hours of the span are left.
+const final_hours = 24
+
 // A file that's deleted early is the worst of this many that are picked at random.
 const candidates = 8
 
@@ -28,12 +31,32 @@ pub fn Plan.goal_blocks(self) -> Size {
   (@capacity * @target.fullness.millionths + million / 2) / million
 }
 
+fn Plan.goal_blocks_at(self, hour: Hour) -> Int {
+  filling_hours = @span.hours.ceil_div(filling_parts)
+  @goal_blocks().mul_div(min(hour, filling_hours), filling_hours, :floor) else never
+}
+
+// Whether the file wouldn't fit under the target fullness beside those that outlast the span.
+fn Plan.is_hopeless(self, file: Draw, lasting_blocks: Size) -> Bool {
+  // No hour has room for a hopeless file, even with all the other files gone. Any other file has
+  // room by the last hour.
+  claim if result {
+    every hour: Hour {
+      blocks_for(file.bytes) > @goal_blocks_at(hour) - lasting_blocks
+    }
+  } else {
+    blocks_for(file.bytes) <= @goal_blocks_at(@span.hours) - lasting_blocks
+  }
+
+  lasting_blocks + blocks_for(file.bytes) > @goal_blocks()
+}
+
 // The most blocks that can be in use with the fullness within tolerance.
 fn Plan.most_blocks(self) -> Size {
   @capacity * min(@target.fullness.millionths + @target.tolerance.millionths, million) / million
 }
 
-// Files are created in the order that they're drawn, so one that never fit would hold up the rest.
+// Whether each of the mix's files would fit on an empty volume.
 pub fn Plan.has_room_for_mix(self) -> Bool { blocks_for(@mix.largest_bytes()) <= @goal_blocks() }
 
 // Empty files take no room, so nothing else would stop a mix of hardly any others.
@@ -47,6 +70,7 @@ pub data Churn {
   blocks_written: Size = 0,
   expired: Size = 0,
   deleted_early: Size = 0,
+  skipped: Size = 0,
 }
 
 pub data Aged { volume: Volume, fingerprint: u64, churn: Churn }
@@ -55,10 +79,11 @@ pub type Ager {
   plan: Plan,
   rng: Rng,
   recorder: Recorder,
-  next: Draw,  // It waits until there's room, since drawing again would favor small files.
+  next: Draw,  // Unless it's hopeless it waits for room, as drawing again would favor small files.
   sampler: Sampler,
   bursts: Bursts,
   deaths: Calendar,
+  lasting_blocks: Size = 0,  // of the files that outlast the span
   files: Roster = Roster.new(),
   churn: Churn = Churn {},
   patience: Patience? = none,  // none until the time is up
@@ -135,6 +160,10 @@ fn Ager.pass_hour(edit self) {
   @delete_all(expired)
   @churn.expired += expired.size
   @refill()
+  if @plan.span.hours - @now() > final_hours and @plan.is_hopeless(@next, @lasting_blocks) {
+    @next = @sampler.draw(edit @rng)
+    @churn.skipped += 1
+  }
 }
 
 fn Ager.delete_all(edit self, slots: [Slot]) {
@@ -144,17 +173,13 @@ fn Ager.delete_all(edit self, slots: [Slot]) {
 
 fn Ager.refill(edit self) {
   var batch = List<Draw>()
-  @next = @sampler.fill(@next, @goal_blocks_now() - @tally().blocks, edit batch, edit @rng)
+  room = @plan.goal_blocks_at(@now()) - @tally().blocks
+  @next = @sampler.fill(@next, room, edit batch, edit @rng)
   @create(batch)
 }
 
-fn Ager.goal_blocks_now(self) -> Int {
-  filling_hours = @plan.span.hours.ceil_div(filling_parts)
-  @plan.goal_blocks().mul_div(min(@now(), filling_hours), filling_hours, :floor) else never
-}
-
 // When the time is up, files are replaced until both targets are met, or that seems hopeless. The
-// clock has stopped, so `deaths` isn't read again.
+// clock has stopped, so `deaths` and `lasting_blocks` aren't read again.
 fn Ager.replace_a_file(edit self) {
   victim = @pick_victim()
   @delete_all([victim])
@@ -214,7 +239,12 @@ fn Ager.create(edit self, batch: [Draw]) {
   files = writing.write_files(edit @recorder, sizes, edit @bursts, edit @rng)
   for at, draw in batch {
     death = @now() + draw.lifetime_hours
-    if death <= @plan.span.hours { @deaths.add(files[at], death) }
+    if death <= @plan.span.hours {
+      @deaths.add(files[at], death)
+    } else {
+      @lasting_blocks += blocks_for(draw.bytes)
+    }
+
     @files.add(files[at])
     @churn.created += 1
     @churn.blocks_written += blocks_for(draw.bytes)

@@ -83,7 +83,7 @@ test "settling gives up sooner if the files are huge" {
 
 test "a file may have the longest lifetime that can be written" {
   aged = run(plan_for("1 4K 8225752744055.7y", 100, target_of("50%", "1", "0"), 72))
-  expect aged.churn == Churn { created: 50, blocks_written: 50 }
+  expect aged.churn == Churn { created: 50, blocks_written: 50, skipped: 30 }
 }
 
 test "the largest volume may be filled with the smallest files, but has no slots for more" {
@@ -209,4 +209,52 @@ test "before the last day, the churn waits only for a file that gets room in the
 fn Ager.peek(self) -> u64 {
   var rng = copy @rng
   rng.next()
+}
+
+// The room that the last hour would have, if nothing more were created.
+fn Ager.room_in_the_end(take self) -> Int {
+  for _ in @now()..@plan.span.hours {
+    expired = @deaths.next_hour()
+    @delete_all(expired)
+  }
+
+  @plan.goal_blocks() - @tally().blocks
+}
+
+test "a file is skipped only if waiting to the end would have brought it no room" (
+  classes: List<(u8, u8, u8)>,
+  size: u8,
+  hours: u8,
+  seed: u64,
+) {
+  plan = crowded_plan(classes, size, hours, seed)
+  var ager = Ager.new(plan)
+  for _ in 0..plan.span.hours {
+    var patient = copy ager
+    ager.pass_hour()
+    if ager.churn.skipped == patient.churn.skipped { continue }
+
+    // This is the same hour, with no skipping.
+    patient.recorder.wait()
+    expired = patient.deaths.next_hour()
+    patient.delete_all(expired)
+    patient.refill()
+    expect ager.churn.skipped == patient.churn.skipped + 1 and ager.tally() == patient.tally()
+    expect blocks_for(patient.next.bytes) > patient.room_in_the_end()
+  }
+}
+
+test "a crowded volume gets the same calls as from plain aging" (
+  classes: List<(u8, u8, u8)>,
+  size: u8,
+  hours: u8,
+  seed: u64,
+) {
+  expect_plain_calls(crowded_plan(classes, size, hours, seed))
+}
+
+// The goal is 50.5 blocks, which is rounded up. Each file has to wait for the one before it.
+test "a file that will just fit waits, even until the last hour" {
+  aged = run(plan_for("1 204K 75h", 101, target_of("50%", "1", "0.01"), 100))
+  expect aged.churn == Churn { created: 2, blocks_written: 102, expired: 1 }
 }

@@ -43,6 +43,65 @@ test "a run that misses either target says which, keeps its results and exits wi
   })
 }
 
+fn expect_report(mix_text: Str, options: Str, exit_code: u8, rows: Str) {
+  with_tool(() => {
+    write_file("mix", mix_text)
+    expect run_command("age --mix mix {options} --out aged")
+      == CommandResult { exit_code, stdout: "{rows}\n" }
+    expect read_file("aged/report.txt") == "{rows}\n"
+  })
+}
+
+test "hopeless files are skipped, one an hour, until a day is left" with scenarios {
+  expect_report("1 4K 10y", "--size 1M --fullness 50% --score 1 --span 100h", 0, """
+    volume        1.0 MiB, aged 100h
+    files         128
+    fullness      0.500000 (128 of 256 blocks)
+    layout score  1.000000 (0 of 0 blocks with a predecessor)
+    hard disk     reads every file in 1.699 s, against 1.699 s fresh (1.00x)
+    flash         reads every file in 0.011 s, against 0.011 s fresh (1.00x)
+    fingerprint   8601edfba7876996
+    churn         128 files created (512.0 KiB), 0 expired, 0 deleted early
+    skipped       51 (no room before the span's end)
+    target        fullness 0.5 +/- 0.01: met
+    target        layout score 1 +/- 0.01: met
+    result        success
+    """)
+}
+
+test "a file is skipped once those that outlast the span leave it no room" with scenarios {
+  expect_report("1 4K 50h", "--size 1M --fullness 50% --score 1 --span 100h", 0, """
+    volume        1.0 MiB, aged 100h
+    files         128
+    fullness      0.500000 (128 of 256 blocks)
+    layout score  1.000000 (0 of 0 blocks with a predecessor)
+    hard disk     reads every file in 1.699 s, against 1.699 s fresh (1.00x)
+    flash         reads every file in 0.011 s, against 0.011 s fresh (1.00x)
+    fingerprint   72516af545966bdf
+    churn         256 files created (1.0 MiB), 128 expired, 0 deleted early
+    skipped       1 (no room before the span's end)
+    target        fullness 0.5 +/- 0.01: met
+    target        layout score 1 +/- 0.01: met
+    result        success
+    """)
+}
+
+test "a file whose lifetime ends in the last hour is waited for" with scenarios {
+  expect_report("1 4K 49h", "--size 1M --fullness 50% --score 1 --span 99h", 0, """
+    volume        1.0 MiB, aged 99h
+    files         128
+    fullness      0.500000 (128 of 256 blocks)
+    layout score  1.000000 (0 of 0 blocks with a predecessor)
+    hard disk     reads every file in 1.699 s, against 1.699 s fresh (1.00x)
+    flash         reads every file in 0.011 s, against 0.011 s fresh (1.00x)
+    fingerprint   ad8648c11f2a2380
+    churn         261 files created (1.0 MiB), 133 expired, 0 deleted early
+    target        fullness 0.5 +/- 0.01: met
+    target        layout score 1 +/- 0.01: met
+    result        success
+    """)
+}
+
 test "bad input is refused before anything is written" with scenarios {
   with_tool(() => {
     command = "{age_small} --score 0.9"

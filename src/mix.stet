@@ -109,7 +109,7 @@ pub fn Mix.up_to(self, max_bytes: Int) -> Mix? {
 
 // Draws evenly on a log scale, since small and short-lived files far outnumber the rest. The scale
 // is shifted by one, so that a range can start at zero. The clamp only undoes rounding errors.
-fn Range.draw(self, edit rng: Rng) -> Size {
+pub fn Range.draw(self, edit rng: Rng) -> Size {
   (F64(@low + 1) * (@log_width() * rng.float()).exp() - 1.0).to_int_clamped(@low, @high)
 }
 

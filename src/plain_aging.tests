@@ -56,6 +56,19 @@ fn Ager.pass_hour(edit self) {
   for file in expired { @call(:delete(file)) }
   @churn.expired += expired.size
   @refill()
+  if @now + 24 < @plan.span.hours and @is_next_hopeless() {
+    @churn.skipped += 1
+    @next = @plan.mix.draw(edit @rng)
+  }
+}
+
+fn Ager.is_next_hopeless(self) -> Bool {
+  var room = @plan.goal_blocks()
+  for hour, files in @deaths {
+    if hour > @plan.span.hours { room -= files.sum(file => @files[file].blocks) }
+  }
+
+  blocks_for(@next.bytes) > room
 }
 
 fn Ager.refill(edit self) {

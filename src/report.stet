@@ -40,6 +40,10 @@ pub fn judge(aged: Aged, goal: Target) -> Report {
 
   var text = figures(disk, tally, aged.fingerprint)
   text += row("churn", churn_text(aged))
+  if aged.churn.skipped > 0 {
+    text += row("skipped", "{aged.churn.skipped} (no room before the span's end)")
+  }
+
   text += row("target", "fullness {goal.fullness} +/- {goal.tolerance}: {fullness_verdict}")
   text += row("target", "layout score {goal.score} +/- {goal.tolerance}: {score_verdict}")
   text += row("result", if is_success { "success" } else { "FAILED" })

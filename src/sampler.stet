@@ -55,6 +55,13 @@ fn only_class(totals: [F64], top: Int, bits: Int) -> u32? {
   if first == last and step > 1e-200 and totals.size < 1 << (44 - bits) { u32(first) } else { none }
 }
 
+// Unlike `Mix.draw`, this seldom costs a pass over the mix.
+pub fn Sampler.draw(self, edit rng: Rng) -> Draw {
+  class = @classes[@pick_class(edit rng)]
+  bytes = class.bytes.range.draw(edit rng)
+  Draw { bytes, lifetime_hours: class.hours.range.draw(edit rng) }
+}
+
 // Starting with `first`, adds files to `batch` for as long as they fit in `blocks`. Returns the one
 // that doesn't.
 pub simd fn Sampler.fill(

@@ -16,6 +16,7 @@ test "a batch has the files that would be drawn one at a time" (seed: u32) {
   }
 
   expect batch == expected and waiting == next and rng.next() == twin.next()
+  expect Sampler.new(source).draw(edit rng) == source.draw(edit twin) and rng.next() == twin.next()
 }
 
 test "a gap is filled exactly and by the weights, however many classes there are" {

@@ -17,8 +17,10 @@ while read -r expected mix options; do
 done <<END
 1359045960 desktop --size 4G --fullness 80% --score 0.85
 1498427296 desktop --size 4G --fullness 95% --score 0.99
-1915872258 desktop --size 1G --fullness 99% --score 1 --seed 7
-3519447836 desktop --size 1G --fullness 10% --score 0.97 --span 20y
+2632971334 desktop --size 1G --fullness 99% --score 1 --seed 7
+2297502103 desktop --size 1G --fullness 99% --score 1 --seed 8
+1547912196 desktop --size 1G --fullness 10% --score 0.97 --span 20y
+3745239131 desktop --size 8G --fullness 10% --score 0.97 --span 20y
 3107233452 mail --size 2G --fullness 90% --score 0.7
 764508361 mail --size 300M --fullness 100% --score 0 --span 1y
 1618390806 mail --size 20G --fullness 70% --score 0.5 --span 3h
