@@ -1,20 +1,7 @@
 # Notes
 
 ## Open questions
-- **Does a file's first block count in the layout score?** It has no predecessor, so it's left out
-  of both the count and the total. A volume of contiguous files then scores 1, and so does one where
-  no file has a second block.
-- **How wide is the tolerance?** The spec gives none. It's one percentage point either way, for both
-  targets, unless `--tolerance` says otherwise.
-- **What are the read timings of?** The volume is simulated, so they come from models of a hard disk
-  and a flash drive, and not from a clock.
-- **Which gives way, the mix or the targets?** If a target is still missed when the time is up, files
-  are deleted before their lifetimes end, and replaced. The report says how many. This can go far:
-  `mixes/mail.mix` at 95% and 0.99 succeeds with 48% of its bytes written in the last hour, and half
-  as many files again as at 0.9. It also happens when no whole number of blocks is within tolerance.
-  The alternative is to keep the aged files, and report a miss.
-- **Should there be a limit on files, like a real volume's inodes?** The only one is 2^32. Memory
-  grows with the files, so a mix that asks for a billion of them can run out of it.
+None.
 
 ## Rules that must always hold
 1. Replaying a history gives exactly the same block layout.
@@ -25,25 +12,39 @@
 6. A file's contents are made only when it's read, and are the same on every read.
 7. A damaged history or volume is refused, and never taken for a good one.
 8. A file is never skipped if room would have come for it before the span's end.
+9. The warning of a mostly new volume appears exactly when a direct count of the saved volume calls
+   for it, and gives that count.
+10. A run that skips nothing saves the same history, volume and timings as earlier versions did.
+    Old histories and volumes still open.
 
 ## Other rules
 - `--size` is rounded down to whole blocks. It has to be less than 16T, as block numbers have 32 bits.
 - Fullness counts whole blocks of file data. There are no folders, and metadata takes no space.
-- The tolerance is absolute, and its edge counts as within it.
+- A file's first block has no predecessor, so it's left out of both the score's count and its total.
+  A volume of contiguous files scores 1, and so does one where no file has a second block.
+- The tolerance is 0.01 for both targets, unless `--tolerance` says otherwise. It's absolute, and its
+  edge counts as within it.
+- Read timings come from models of a hard disk and a flash drive, and not from a clock.
 - Spans and lifetimes are rounded up to whole hours. A year has 365 days.
 - The log scale is of one more than the bytes or hours, so that sizes can start at 0. Lifetimes under
   an hour get their share of the plain log scale between the range's ends, and then last an hour.
 - A mix is refused if all its files are empty, or its largest would exceed the target fullness alone.
   So is one with so many empty files that the fullness would take over 2^32 files on average, even
   if each were the largest of its class.
+- There's no limit on files below 2^32, so a mix that asks for a billion can run out of memory.
 - A drawn file is *hopeless* if it wouldn't fit under the target fullness, rounded to the nearest
   block, beside the files that outlast the span, whose lifetimes end after its last hour.
 - While more than 24 hours are left, a hopeless file is skipped in the hour that its turn comes, and
   nothing more is created in that hour. It gets no number, and isn't in the history or the churn.
 - A history also has temporary files that aren't from the mix. Each is deleted within its hour, and
   the report's churn leaves them out.
+- The targets win over the mix. If one is still missed when the time is up, files are deleted before
+  their lifetimes end, and replaced, even if no whole number of blocks is within tolerance.
 - Settling tends to replace large files with small ones. It gives up after deleting twice the
   volume's files plus 500, or writing four times its size plus 4 GiB.
+- A file is *new* if its creation hour is the volume's age. If new files are more than a tenth of
+  the files, or have more than a tenth of the used blocks, the report of `age` has a `warning` row
+  just before `result`, for a miss too. It changes neither the verdict nor the exit code.
 - A run that misses a target still saves its results.
 - `age` removes the folder's earlier results before it starts, and saves `report.txt` last. A second
   run into the same folder waits for the first.
