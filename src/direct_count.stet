@@ -43,6 +43,21 @@ pub spec fn adjacent(disk: Volume) -> Int {
   disk.files.sum(slot => adjacent_in(blocks_of(disk.extents.stored, slot)))
 }
 
+// The files whose creation hour is the volume's age.
+spec fn new_slots(disk: Volume) -> [Slot] {
+  disk.files.filter(slot => disk.directory.hour_of(slot) == disk.age)
+}
+
+pub spec fn new_files(disk: Volume) -> Int { new_slots(disk).size }
+
+pub spec fn new_blocks(disk: Volume) -> Int {
+  new_slots(disk).sum(slot => blocks_of(disk.extents.stored, slot).size)
+}
+
+pub spec fn is_mostly_new(disk: Volume) -> Bool {
+  10 * new_files(disk) > disk.files.size or 10 * new_blocks(disk) > used(disk)
+}
+
 proof fn file_has(file: [Extent], block: Int) {
   claim block_list(file).count_of(block) == uses_in(file, block)
 

@@ -139,10 +139,25 @@ pub fn Directory.bytes_of(self, slot: Slot, blocks: Size) -> Size {
   blocks * block_bytes - @unused[slot]
 }
 
+pub spec fn Directory.hour_of(self, slot: Slot) -> Hour? {
+  @births.get(@birth_index(try @ids.get(slot)))?.hour
+}
+
 // Returns the hour when the file was created, and the number where that hour's files stop.
 pub fn Directory.created(self, slot: Slot) -> (Hour, Int) {
+  claim @hour_of(slot) == result.0
+
   at = @birth_index(@ids[slot])
   (@births[at].hour, if at + 1 < @births.size { @births[at + 1].first } else { @newest + 1 })
+}
+
+// No file with a lower number than this was created in that hour.
+pub fn Directory.first_created_in(self, hour: Hour) -> Int {
+  claim every slot: Slot {
+    if @has_file(slot) and @hour_of(slot) == hour { result <= @ids[slot] }
+  }
+
+  @births.filter(birth => birth.hour == hour).map(birth => birth.first).min() else @newest + 1
 }
 
 fn Directory.birth_index(self, id: FileId) -> Int {

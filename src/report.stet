@@ -29,6 +29,14 @@ pub fn judge(aged: Aged, goal: Target) -> Report {
     direct_count.adjacent(aged.volume) < direct_count.followers(aged.volume)
   }
 
+  // Any warning is about this volume, and comes just before the result.
+  claim any warning_row(disk, _) returned warning {
+    identical(disk, aged.volume)
+      and result.text.ends_with(
+        warning + row("result", if result.is_success { "success" } else { "FAILED" })
+      )
+  }
+
   // The text says the same as the exit code.
   claim result.text.ends_with(if result.is_success { "success\n" } else { "FAILED\n" })
 
@@ -46,6 +54,7 @@ pub fn judge(aged: Aged, goal: Target) -> Report {
 
   text += row("target", "fullness {goal.fullness} +/- {goal.tolerance}: {fullness_verdict}")
   text += row("target", "layout score {goal.score} +/- {goal.tolerance}: {score_verdict}")
+  text += warning_row(disk, tally)
   text += row("result", if is_success { "success" } else { "FAILED" })
   Report { text, is_success }
 }
@@ -69,6 +78,32 @@ fn figures(disk: Volume, tally: Tally, fingerprint: u64) -> Text {
   for drive in Drive.all { text += row(drive.title, timing_text(timings[Int(drive)])) }
 
   text + row("fingerprint", fingerprint.hex(16))
+}
+
+// Says so if the volume is mostly new, and is otherwise empty.
+fn warning_row(disk: Volume, tally: Tally) -> Text {
+  proved require tally.is_count_of_volume(disk)
+  claim if direct_count.is_mostly_new(disk) {
+    result == warning_of(
+      direct_count.new_files(disk),
+      disk.files.size,
+      direct_count.new_blocks(disk),
+      direct_count.used(disk),
+    )
+  } else {
+    result == ""
+  }
+
+  new = disk.last_hour()
+  if new.files <= disk.files.size / 10 and new.blocks <= tally.blocks / 10 { return "" }
+  warning_of(new.files, disk.files.size, new.blocks, tally.blocks)
+}
+
+fn warning_of(new_files: Int, files: Int, new_blocks: Int, blocks: Int) -> Text {
+  row(
+    "warning",
+    "made in the last hour: {new_files} of {files} files, {new_blocks} of {blocks} blocks",
+  )
 }
 
 fn timing_text(total: Timing) -> Text {

@@ -163,6 +163,26 @@ pub fn Volume.tally(self) -> Tally {
   tally_files(@extents, @files)
 }
 
+// The files that were created in a volume's last hour, and their blocks.
+pub data LastHour { files: Size, blocks: Size }
+
+pub fn Volume.last_hour(self) -> LastHour {
+  claim result.files == direct_count.new_files(self)
+  claim result.blocks == direct_count.new_blocks(self)
+
+  // Looking up the hours of the older files too would slow a run by up to a tenth.
+  first = @directory.first_created_in(@age)
+  older = @files.partition_point(slot => @directory.ids[slot] < first)
+  var slots = List<Slot>()
+  for at in older..@files.size {
+    invariant slots == @files[..at].filter(slot => @directory.hour_of(slot) == @age)
+
+    if @directory.created(@files[at]).0 == @age { slots.push(@files[at]) }
+  }
+
+  LastHour { files: slots.size, blocks: tally_files(@extents, slots).blocks }
+}
+
 const files_per_count = 2048
 
 fn tally_files(extents: ExtentTable, files: [Slot]) -> Tally {

@@ -9,6 +9,7 @@ printf '%s\n' '55 200..16K 1h..3d' '25 4K..256K 1d..12w' '16 8K..2M 4w..5y' '3.8
 for seed in 1 2 3 4 5 6; do
   "$PROGRAM" age --mix images.mix --size 10G --fullness 80% --score 0.85 --seed $seed \
     --out aged > report
+  if grep '^warning' report; then exit 1; fi
   "$PROGRAM" list aged/volume > layout
   awk -v seed=$seed '$3 == 26280 { new++ } $3 < 26280 { latest = $3 } END {
     if (10 * new <= NR && latest > 26280 - 14 * 24) exit 0

@@ -25,5 +25,5 @@ done <<END
 764508361 mail --size 300M --fullness 100% --score 0 --span 1y
 1618390806 mail --size 20G --fullness 70% --score 0.5 --span 3h
 2848240777 large --size 100G --fullness 92% --score 0.9995 --span 1y
-699258425 never_empty --size 100G --fullness 92% --score 0.9995 --span 1y
+763110379 never_empty --size 100G --fullness 92% --score 0.9995 --span 1y
 END
