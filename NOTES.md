@@ -1,7 +1,9 @@
 # Notes
 
 ## Open questions
-None.
+- **Should empty files go on piling up once hopeless files are being skipped?** They always fit, so
+  each skip lets in those that are drawn next. `1000 0 10y` with `1 4K 10y`, on 1M at 50%, ends with
+  20 million files and takes 1 GB, though about 130,000 fill it. That follows the rules below.
 
 ## Rules that must always hold
 1. Replaying a history gives exactly the same block layout.
