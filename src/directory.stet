@@ -218,6 +218,7 @@ fn Directory.numbers_in_use(self, first: Int, words: Size) -> (List<u64>, Int) {
   var bits = List.filled(words, u64(0)), next_first = @newest + 1
   end = first + 64 * words
   for slot, id in @ids {
+    // The bits show the numbers in the slots that are done.
     invariant bits.size == words
       and every at, word in bits { shows(word, @ids[..slot], first + 64 * at) }
     invariant min(end, @newest + 1) <= next_first

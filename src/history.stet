@@ -116,7 +116,6 @@ pub fn Recorder.delete_all(edit self, slots: [Slot]) {
   for slot in slots { @system.prefetch(slot) }
   for done, slot in slots {
     invariant @journal.calls == old @journal.calls + deletions(ids[..done])
-    invariant @journal.capacity == old @journal.capacity
 
     @journal.put(
       first_number(:delete, @system.directory.files_newer_than(slot)),

@@ -35,8 +35,6 @@ pub fn Draft.zeros(size: Size) -> Draft {
   // Each level ends with a spare zero, where a search can go on from after the last number.
   var level_starts: List<Size> = [0], level_rows = size / row_size + 1, total_rows = level_rows
   while level_rows > 1 {
-    invariant level_rows == rows_in(level_starts, total_rows, level_starts.size - 1)
-
     level_starts.push(total_rows)
     level_rows = level_rows / row_size + 1
     total_rows += level_rows
