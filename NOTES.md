@@ -1,9 +1,7 @@
 # Notes
 
 ## Open questions
-- **Should empty files go on piling up once hopeless files are being skipped?** They always fit, so
-  each skip lets in those that are drawn next. `1000 0 10y` with `1 4K 10y`, on 1M at 50%, ends with
-  20 million files and takes 1 GB, though about 130,000 fill it. That follows the rules below.
+None.
 
 ## Rules that must always hold
 1. Replaying a history gives exactly the same block layout.
@@ -18,6 +16,11 @@
    for it, and gives that count.
 10. A run that skips nothing saves the same history, volume and timings as earlier versions did.
     Old histories and volumes still open.
+11. A benchmark is fair. After every call, the volume and its fresh twin have the same files, of the
+    same sizes, and neither shares or loses a block.
+12. A workload that reads one of the volume's files whole takes the aged and fresh times that `age`
+    gave for it, however the read is cut into consecutive pieces.
+13. Every score and count in the report of `bench` equals a direct count.
 
 ## Other rules
 - `--size` is rounded down to whole blocks. It has to be less than 16T, as block numbers have 32 bits.
@@ -38,6 +41,8 @@
   block, beside the files that outlast the span, whose lifetimes end after its last hour.
 - While more than 24 hours are left, a hopeless file is skipped in the hour that its turn comes, and
   nothing more is created in that hour. It gets no number, and isn't in the history or the churn.
+- Empty files always fit, so they may pile up while hopeless files are being skipped. `1000 0 10y`
+  with `1 4K 10y`, on 1M at 50%, ends with 20 million files.
 - A history also has temporary files that aren't from the mix. Each is deleted within its hour, and
   the report's churn leaves them out.
 - The targets win over the mix. If one is still missed when the time is up, files are deleted before
@@ -53,3 +58,9 @@
 - A run that's killed leaves a hidden, partly saved file, which the next run into that folder removes.
 - `replay` replaces whatever `--out` names, except its history, even among another run's results.
 - `calls` prints as it reads, so it may print the good part of a damaged history before it fails.
+- `bench` saves nothing, and makes no contents. It checks the volume before it opens the workload.
+- A workload's line has to be UTF-8, as a mix does. Names are compared exactly, so `7` and `07` are
+  two names, while `@7` and `@07` are one file.
+- Comments and blank lines aren't calls, and don't end a transfer. A read or an append of no bytes is
+  a call like any other, so it ends a transfer unless it continues it.
+- The bytes read are those that the files had, and not those that were asked for.
