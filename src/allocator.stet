@@ -108,6 +108,20 @@ simd fn Allocator.grow_far(edit self, slot: Slot, blocks: Size, plain: ProofOnly
   }
 }
 
+// Adds these very blocks to the file's end. They have to be free.
+pub fn Allocator.place(edit self, slot: Slot, extent: Extent) {
+  claim @files.is_growth_of(old @files, slot, extent.start, extent.end()) and @cursor == old @cursor
+  claim @space.blocks() == (old @space).blocks().marked(extent.start, extent.end(), true)
+
+  if @space.run_at(extent.start, extent.length) < extent.length { panic("a block is placed twice") }
+  @space.occupy(extent.start, extent.length)
+  if 0 < extent.start == @files.end_of(slot) {
+    @files.lengthen(slot, extent.length)
+  } else {
+    @files.push(slot, extent)
+  }
+}
+
 pub simd fn Allocator.clear_all(edit self, slots: [Slot]) {
   claim @cursor == old @cursor and @size() == (old self).size()
   claim every slot: Slot {

@@ -43,6 +43,13 @@ pub inline fn Layout.grow(edit self, slot: Slot, blocks: Size) {
   @changes = proof_only(@changes + [Change.grow(slot, blocks)])
 }
 
+// Gives the file these very blocks, to set up a benchmark. No file call does this. The search for
+// free space still starts where it did.
+pub fn Layout.place(edit self, slot: Slot, extent: Extent) {
+  @allocator.place(slot, extent)
+  @changes = proof_only(@changes + [Change.place(slot, extent.start, extent.end())])
+}
+
 // Frees all of these files' blocks.
 pub inline fn Layout.clear_all(edit self, slots: [Slot]) {
   claim @changes == old @changes + clearings(slots) and @capacity == old @capacity

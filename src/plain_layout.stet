@@ -3,7 +3,10 @@
 import ./runs { Blocks }
 import ./volume { Slot }
 
-pub spec type Change = grow(slot: Slot, blocks: Int) | clear(slot: Slot)
+pub spec type Change =
+  | grow(slot: Slot, blocks: Int)
+  | clear(slot: Slot)
+  | place(slot: Slot, from: Int, to: Int)
 
 pub spec data PlainFile { blocks: List<Int> }
 
@@ -20,6 +23,7 @@ pub spec fn laid_out(capacity: Int, changes: [Change]) -> PlainLayout {
   match change {
     :grow(slot, blocks) => before.grown(slot, blocks)
     :clear(slot) => before.cleared(slot)
+    :place(slot, from, to) => PlainLayout { ..before.given(slot, from, to), cursor: before.cursor }
   }
 }
 
