@@ -1,5 +1,5 @@
 // Decides where each file's blocks go.
-import ./bitmap { max_short }
+import ./bitmap { FreeRuns, max_short }
 import ./direct_count { owners_of }
 import ./extent_table { ExtentTable }
 import ./file_blocks { FileBlocks }
@@ -143,5 +143,7 @@ pub simd fn Allocator.clear_all(edit self, slots: [Slot]) {
   @files.clear_all(slots, edit @freed, end => @space.prefetch(end))
   @space.release_all(@freed)
 }
+
+pub fn Allocator.free_runs(self) -> FreeRuns { @space.free_runs() }
 
 pub fn Allocator.into_extents(take self) -> ExtentTable { (take @files).into_extents() }

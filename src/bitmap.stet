@@ -104,6 +104,24 @@ pub inline fn Bitmap.next_used(self, from: Size, to: Size) -> Size {
   to
 }
 
+pub data FreeRuns { count: Size = 0, longest: Size = 0 }
+
+pub fn Bitmap.free_runs(self) -> FreeRuns {
+  limit = 64 * (@words.size - 1)
+  var found = FreeRuns {}, at = 0
+  while at < limit {
+    length = @next_used(at, limit) - at
+    if length > 0 {
+      found = FreeRuns { count: found.count + 1, longest: max(found.longest, length) }
+      at += length
+    } else {
+      at += (~@window(at)).trailing_zeros()
+    }
+  }
+
+  found
+}
+
 // Returns the first block, from `from` on, where `length` blocks in a row are free. It gives up
 // after `nearby_blocks`.
 pub inline fn Bitmap.find_nearby_run(self, from: Size, length: Short) -> Size? {

@@ -3,7 +3,7 @@
 // While most searches end near where they began, the bitmap alone is quickest. Once they go far, an
 // index pays for its upkeep. So the index is built and dropped as the work changes, and the answers
 // are the same either way.
-import ./bitmap { Bitmap, Short }
+import ./bitmap { Bitmap, FreeRuns, Short }
 import ./run_index { RunIndex }
 import ./runs { Blocks }
 import ./volume { Capacity, Extent }
@@ -65,6 +65,8 @@ pub inline fn FreeSpace.run_at(self, start: Size, limit: Size) -> Size {
 
   @used.next_used(start, start + limit) - start
 }
+
+pub fn FreeSpace.free_runs(self) -> FreeRuns { @used.free_runs() }
 
 pub inline fn FreeSpace.has_index(self) -> Bool { @index is not none }
 
