@@ -1,7 +1,7 @@
 // The records that have been spilled from files' heads. Each file's are in a chain of pages, from
 // the newest to the oldest. A link is one more than a record's index, or 0 for none.
 import ./extent_record { Record }
-import ./volume { Extent, Slot }
+import ./volume { Extent, Slot, blocks_in }
 
 pub const records_per_page = 4
 
@@ -137,6 +137,25 @@ pub inline fn Pages.unpack_backward(
     earlier = @records[page_start(last)].earlier
     @prefetch(earlier)
     @unpack_page(last, edit out, _ => {})
+  }
+}
+
+// The same, but it stops after the page that brings the blocks that it has added up to `wanted`.
+pub fn Pages.unpack_at_least(
+  self,
+  wanted: Int,
+  link: u32,
+  slot: ProofOnly<Slot>,
+  edit out: List<Extent>,
+) {
+  proved require @is_link_of(slot, link)
+
+  var earlier = link, found = 0
+  while earlier > 0 and found < wanted {
+    (last, done) = (earlier - 1, out.size)
+    earlier = @records[page_start(last)].earlier
+    @unpack_page(last, edit out, _ => {})
+    found += blocks_in(out[done..])
   }
 }
 

@@ -4,7 +4,7 @@
 // page of older records, and starts afresh.
 import ./extent_pages { Pages, copies }
 import ./extent_record { Record, is_lengthened, steps_per_record }
-import ./volume { Extent, Slot }
+import ./volume { Extent, Slot, blocks_in }
 
 pub type ExtentTable {
   heads: List<Record> = [],
@@ -106,6 +106,30 @@ pub fn ExtentTable.read(self, slot: Slot, edit extents: List<Extent>) {
   head.unpack_backward(edit extents, _ => {})
   @pages.unpack_backward(head.earlier, proof_only(slot), edit extents)
   extents.reverse()
+}
+
+// Where the file's last blocks lie. This takes no longer if it has many extents before them.
+pub fn ExtentTable.last_blocks(self, slot: Slot, blocks: Size) -> List<Extent> {
+  var extents = List<Extent>()
+  head = @heads[slot]
+  if head.end > 0 {
+    head.unpack_backward(edit extents, _ => {})
+  }
+
+  @pages.unpack_at_least(blocks - blocks_in(extents), head.earlier, proof_only(slot), edit extents)
+
+  var excess = u32(blocks_in(extents) - blocks)
+  while extents.pop() is some(first) {
+    if first.length > excess {
+      extents.push(Extent { start: first.start + excess, length: first.length - excess })
+      break
+    }
+
+    excess -= first.length
+  }
+
+  extents.reverse()
+  extents
 }
 
 // Empties the files, and replaces `freed` with their extents, in any order. `on_end` is told where

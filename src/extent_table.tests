@@ -1,4 +1,6 @@
 import random
+import ./plain
+import ./volume { File }
 
 test "extents read back as plain lists would give them" (seed: u32) {
   var rng = random.new(seed), packed = ExtentTable.new(), lists = List<List<Extent>>.filled(3, [])
@@ -36,4 +38,18 @@ test "a cleared file's pages are used again" {
   }
 
   expect packed.pages.record_count() == 2 * extent_pages.records_per_page
+}
+
+test "a file's last blocks are found, wherever its records and pages end" {
+  var packed = ExtentTable.new()
+  packed.grow_to(1)
+  for at in 0..each(0, 1, 10, 11, 50, 51, 130) {
+    packed.push(0, Extent { start: u32(5 * at), length: u32(1 + at % 3) })
+  }
+
+  all = plain.blocks_of(File { created: 0, extents: packed.extents_of(0) })
+  for count in 0..=all.size {
+    expect plain.blocks_of(File { created: 0, extents: packed.last_blocks(0, count) })
+      == all.last_items(count)
+  }
 }

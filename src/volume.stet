@@ -29,6 +29,8 @@ pub data Extent { start: u32, length: u32 } where length > 0
 pub fn Extent.end(self) -> Size { Int(@start) + @length }
 pub spec fn Extent.has(self, block: Int) -> Bool { @start <= block < @start + @length }
 
+pub inline fn blocks_in(extents: [Extent]) -> Int { extents.sum(extent => Int(extent.length)) }
+
 // A file, unpacked from the tables.
 pub data File { created: Hour, bytes: Size = 0, extents: List<Extent> = [] }
 
@@ -227,7 +229,7 @@ pub inline fn Volume.each_file_in<E>(self, part: [Slot], visit: fn(FileId, File)
     id = @directory.ids[slot]
     if id >= next_hours_first { (file.created, next_hours_first) = @directory.created(slot) }
     @extents.read(slot, edit file.extents)
-    file.bytes = @directory.bytes_of(slot, file.extents.sum(extent => Int(extent.length)))
+    file.bytes = @directory.bytes_of(slot, blocks_in(file.extents))
     visit(id, file)
   }
 }
