@@ -1,6 +1,6 @@
 // How long it would take to read each file from start to end, with nothing cached. The times come
 // from models of drives, so they're the same on every machine.
-import ./volume { Capacity, File, Slot, Volume, block_bytes }
+import ./volume { Capacity, Extent, File, Slot, Volume, block_bytes }
 
 pub table Drive | title: Str  | bytes_per_second: F64 {
   hard_disk     | "hard disk" | 150e6
@@ -21,13 +21,36 @@ pub data Timing { aged: F64 = 0.0, fresh: F64 = 0.0 }
 inline fn Drive.time_file(self, file: File, capacity: Capacity) -> Timing {
   if file.bytes == 0 { return Timing {} }
 
-  fresh = @access_seconds(typical_distance) + @transfer_seconds(volume.blocks_for(file.bytes))
-  var aged = fresh
-  for at in 1..file.extents.size {
-    aged += @jump_seconds(file.extents[at].start - file.extents[at - 1].end(), capacity)
+  fresh = @unbroken_seconds(volume.blocks_for(file.bytes))
+  Timing { aged: @plus_jumps(fresh, file.extents, capacity), fresh }
+}
+
+// The time to read this many blocks, if they're in one piece.
+pub inline fn Drive.unbroken_seconds(self, blocks: Int) -> F64 {
+  @access_seconds(typical_distance) + @transfer_seconds(blocks)
+}
+
+// Adds the time to get from each extent to the next.
+pub inline fn Drive.plus_jumps(self, seconds: F64, extents: [Extent], capacity: Capacity) -> F64 {
+  var total = seconds
+  for at in 1..extents.size {
+    total += @jump_seconds(extents[at].start - extents[at - 1].end(), capacity)
   }
 
-  Timing { aged, fresh }
+  total
+}
+
+// A time for each drive, in the order of `Drive.all`.
+pub type Seconds = [F64; 2]
+
+pub inline fn on_each_drive(time: fn(Drive) -> F64) -> Seconds { [time(:hard_disk), time(:flash)] }
+
+// The time to read a file that has just these extents.
+pub fn time_extents(extents: [Extent], capacity: Capacity) -> Seconds {
+  require not extents.is_empty()
+
+  blocks = volume.blocks_in(extents)
+  on_each_drive(drive => drive.plus_jumps(drive.unbroken_seconds(blocks), extents, capacity))
 }
 
 // A timing for each drive, in the order of `Drive.all`.
