@@ -34,6 +34,10 @@ pub fn Layout.extents_of(self, slot: Slot) -> List<Extent> {
   @allocator.files.extents.extents_of(slot)
 }
 
+pub fn Layout.last_blocks(self, slot: Slot, blocks: Size) -> List<Extent> {
+  @allocator.files.extents.last_blocks(slot, blocks)
+}
+
 // Gives the file more blocks, directly after its end for as long as they're free there.
 pub inline fn Layout.grow(edit self, slot: Slot, blocks: Size) {
   require blocks <= @free_blocks()
