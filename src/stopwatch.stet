@@ -23,6 +23,8 @@ pub type Stopwatch {
   fresh_timers: Timers = Map(),
 }
 
+pub fn Stopwatch.new() -> Stopwatch { Stopwatch {} }
+
 // Adds a read or an append that has just been made.
 pub fn Stopwatch.add(edit self, piece: Transfer, twins: Twins) {
   if edit @open is some(open) and piece.continues(open) {
