@@ -18,8 +18,8 @@ pub type Bench {
   watch: Stopwatch = Stopwatch.new(),
 }
 
-// The workload's files are in the slots from `first_created` on.
-pub data Outcome { calls: Size, totals: [Total; 2], twins: Twins, first_created: Size }
+// `created` has the workload's surviving files.
+pub data Outcome { calls: Size, totals: [Total; 2], twins: Twins, created: List<Slot> }
 
 pub fn Bench.new(disk: Volume) -> Bench {
   own_files = disk.files.map(slot => OwnFile { number: disk.directory.ids[slot] })
@@ -40,12 +40,7 @@ pub fn Bench.apply(edit self, call: Call) {
 
 pub fn Bench.finish(take self) -> Outcome {
   @watch.end_transfer(@twins)
-  Outcome {
-    calls: @calls,
-    totals: @watch.totals,
-    twins: take @twins,
-    first_created: @own_files.size,
-  }
+  Outcome { calls: @calls, totals: @watch.totals, twins: take @twins, created: @created.values() }
 }
 
 fn Bench.create(edit self, name: Str) {

@@ -4,6 +4,8 @@ import file_changes
 import io
 import system
 import ./aging { Aged, Ager, Plan }
+import ./bench { Bench, Outcome }
+import ./comparison
 import ./image
 import ./mix { Mix }
 import ./options { Age, Command, Part }
@@ -15,6 +17,8 @@ import ./number_file
 import ./rebuilding
 import ./contents
 import ./timing
+import ./twins
+import ./workload
 
 const exit_success: u8 = 0
 const exit_target_missed: u8 = 1
@@ -56,6 +60,7 @@ fn run(command: Command) -> u8 {
     :inspect(file) => inspect(image.load(file.path()))
     :list(file) => print_layout(image.load(file.path()))
     :cat(file, id, part) => print_contents(image.load(file.path()), id, part)
+    :bench(file, calls) => run_benchmark(file, calls)
   }
 
   exit_success
@@ -210,4 +215,34 @@ fn print_contents(disk: Volume, id: FileId, part: Part) {
   from = part.offset.bytes
   to = min(from + (part.length?.bytes else file.bytes), file.bytes)
   io.with_stdout(write => contents.generate(disk.seed, id, from, to, write))
+}
+
+fn run_benchmark(file: cli.File, calls: cli.File) {
+  playing = Bench.new(image.load(file.path()))
+  io.write_stdout(comparison.describe(play(playing, calls)))
+}
+
+// Each line is played before the next is read, so the first that's wrong is the one reported.
+fn play(take playing: Bench, calls: cli.File) -> Outcome {
+  var line_number = 0
+  io.reader(calls.path()).each_line(line => {
+    line_number += 1
+    play_line(edit playing, line) catch e {
+      reason: Text = match e {
+        workload.Problem(problem) => problem.message
+        bench.NameError(:missing(name)) => "there's no file {name}"
+        bench.NameError(:in_use(name)) => "there's already a file {name}"
+        twins.NoSpace(lack) =>
+          "it needs more blocks than are free ({lack.needed_blocks} against {lack.free_blocks})"
+      }
+
+      fail BadInput { message: "{calls.text()}:{line_number}: {reason}" }
+    }
+  })
+
+  playing.finish()
+}
+
+fn play_line(edit playing: Bench, line: [u8]) {
+  if workload.parse_line(line) is some(call) { playing.apply(call) }
 }

@@ -10,6 +10,7 @@ pub type Command =
   | inspect(volume: cli.File)  // measure a volume
   | list(volume: cli.File)  // print each file's number, size, hour of creation and blocks
   | cat(volume: cli.File, file: Size, Part)  // print the contents of the file with this number
+  | bench(volume: cli.File, workload: cli.File)  // time your own file calls, aged against fresh
 
 pub data Age {
   mix: cli.File,  // the sizes and lifetimes of files, in lines like "60 1K..16K 1h..2w"

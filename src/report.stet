@@ -8,7 +8,7 @@ import ./direct_count
 import ./target { Ratio, Target }
 import ./timing { Drive, Timing }
 import ./units
-import ./volume { Tally, Volume, block_bytes }
+import ./volume { Capacity, Tally, Volume, block_bytes }
 
 pub data Report { text: Text, is_success: Bool }
 
@@ -64,12 +64,11 @@ pub fn describe(disk: Volume, fingerprint: u64) -> Text { figures(disk, disk.tal
 fn figures(disk: Volume, tally: Tally, fingerprint: u64) -> Text {
   proved require tally.is_count_of_volume(disk)
 
-  fullness = ratio_text(target.fullness(tally, disk.capacity))
   score = ratio_text(target.score(tally))
 
   var text = row("volume", "{blocks_text(disk.capacity)}, aged {units.hours_text(disk.age)}")
   text += row("files", "{disk.files.size}")
-  text += row("fullness", "{fullness} ({tally.blocks} of {disk.capacity} blocks)")
+  text += fullness_row(tally, disk.capacity)
   text += row(
     "layout score",
     "{score} ({tally.adjacent} of {tally.followers} blocks with a predecessor)",
@@ -78,6 +77,11 @@ fn figures(disk: Volume, tally: Tally, fingerprint: u64) -> Text {
   for drive in Drive.all { text += row(drive.title, timing_text(timings[Int(drive)])) }
 
   text + row("fingerprint", fingerprint.hex(16))
+}
+
+pub fn fullness_row(tally: Tally, capacity: Capacity) -> Text {
+  fullness = ratio_text(target.fullness(tally, capacity))
+  row("fullness", "{fullness} ({tally.blocks} of {capacity} blocks)")
 }
 
 // Says so if the volume is mostly new, and is otherwise empty.
@@ -118,13 +122,13 @@ fn churn_text(aged: Aged) -> Text {
   "{created}, {churn.expired} expired, {churn.deleted_early} deleted early"
 }
 
-fn row(label: Str, value: Str) -> Text { "{label.pad_end(14)}{value}\n" }
+pub fn row(label: Str, value: Str) -> Text { "{label.pad_end(14)}{value}\n" }
 
 fn met_text(is_met: Bool) -> Str {
   if is_met { "met" } else { "MISSED" }
 }
 
-fn ratio_text(ratio: Ratio) -> Text { ratio.float().to_fixed(6) }
+pub fn ratio_text(ratio: Ratio) -> Text { ratio.float().to_fixed(6) }
 
 const blocks_per_eib = (1 << 60) / block_bytes
 

@@ -158,7 +158,7 @@ pub spec fn Tally.is_count_of_volume(self, disk: Volume) -> Bool {
     and @adjacent == direct_count.adjacent(disk)
 }
 
-// Counts afresh from where the blocks lie. Every score that's reported comes from here.
+// Counts afresh from where the blocks lie. A saved volume's score always comes from here.
 pub fn Volume.tally(self) -> Tally {
   claim result.is_count_of_volume(self)
 
@@ -187,7 +187,7 @@ pub fn Volume.last_hour(self) -> LastHour {
 
 const files_per_count = 2048
 
-fn tally_files(extents: ExtentTable, files: [Slot]) -> Tally {
+pub fn tally_files(extents: ExtentTable, files: [Slot]) -> Tally {
   claim result.blocks == files.sum(slot => blocks_of(extents.stored, slot).size)
   claim result.followers == files.sum(slot => followers_in(blocks_of(extents.stored, slot)))
   claim result.adjacent == files.sum(slot => adjacent_in(blocks_of(extents.stored, slot)))

@@ -6,6 +6,15 @@ import ./units { ByteCount }
 // A file that the workload created, or one of the volume's own.
 pub type FileName = created(name: Text) | own(number: Int)
 
+pub FileName is Shown {
+  fn text(self) -> Text {
+    match self {
+      :created(name) => name
+      :own(number) => "@{number}"
+    }
+  }
+}
+
 pub type Call =
   | create(name: Text)
   | append(file: FileName, bytes: Size)
