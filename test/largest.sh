@@ -10,3 +10,14 @@ grep -qF '(4294967295 of 4294967295 blocks)' report
 "$PROGRAM" replay aged/history --out again > replayed
 cmp again aged/volume
 "$PROGRAM" inspect again | cmp - replayed
+
+# A benchmark replaces every file with a single one, and reads more bytes than 64 bits can count.
+"$PROGRAM" list again | awk '{ print "delete @" $1 } END {
+  print "create all"
+  print "append all 17179869180K"
+  for (n = 0; n < 2000000; n++) print "read all"
+}' > all.work
+"$PROGRAM" bench again all.work > compared
+grep -qF '35184372080640000000 bytes read, 17592186040320 bytes written' compared
+grep -qF 'created files 1.000000 (4294967294 of 4294967294), against 1.000000' compared
+grep -qF '0 (longest 0), against 0 (longest 0) fresh' compared
