@@ -17,6 +17,25 @@ pub type Bench {
   calls: Size = 0,
   watch: Stopwatch = Stopwatch.new(),
 }
+  // No name stands for one of the volume's files, or for the same file as another name.
+  claim @own_files.size <= @twins.sizes.size
+  claim every _, slot in @created { @own_files.size <= slot < @twins.sizes.size }
+  claim every name, slot in @created {
+    every other, same in @created { name == other or slot != same }
+  }
+
+  // A free slot is empty, has no name, and is listed once.
+  claim every slot in @free_slots { slot >= @own_files.size and @twins.sizes.get(slot) == 0 }
+  claim every slot in @free_slots {
+    every _, named in @created { named != slot }
+  }
+  claim every at, slot in @free_slots {
+    every before in 0..at { @free_slots[before] != slot }
+  }
+
+  // No block is lost with a deleted file.
+  claim @own_files.size + @created.size + @free_slots.size == @twins.sizes.size
+  claim every slot, own in @own_files { not own.is_deleted or @twins.sizes.get(slot) == 0 }
 
 // `created` has the workload's surviving files.
 pub data Outcome { calls: Size, totals: [Total; 2], twins: Twins, created: List<Slot> }
@@ -29,8 +48,8 @@ pub fn Bench.new(disk: Volume) -> Bench {
 pub fn Bench.apply(edit self, call: Call) {
   match call {
     :create(name) => @create(name)
-    :append(file, bytes) => @append(@slot_of(file), bytes)
-    :read(file, offset, length) => @read(@slot_of(file), offset, length)
+    :append(file, bytes) => @append(file, bytes)
+    :read(file, offset, length) => @read(file, offset, length)
     :delete(file) => @delete(file)
     :wait => @watch.end_transfer(@twins)
   }
@@ -49,13 +68,15 @@ fn Bench.create(edit self, name: Str) {
   @created[name] = @free_slots.pop() else @twins.add_slot()
 }
 
-fn Bench.append(edit self, slot: Slot, bytes: Size) {
+fn Bench.append(edit self, file: FileName, bytes: Size) {
+  slot = @slot_of(file)
   from = @twins.sizes[slot]
   @twins.append(slot, bytes)
   @watch.add(Transfer { direction: :write, slot, from, to: from + bytes }, @twins)
 }
 
-fn Bench.read(edit self, slot: Slot, offset: Size, length: Size?) {
+fn Bench.read(edit self, file: FileName, offset: Size, length: Size?) {
+  slot = @slot_of(file)
   size = @twins.sizes[slot]
   to = min(offset + (length else size), size)
   @watch.add(Transfer { direction: :read, slot, from: min(offset, size), to }, @twins)
@@ -75,6 +96,8 @@ fn Bench.delete(edit self, file: FileName) {
 }
 
 fn Bench.slot_of(self, file: FileName) -> Slot {
+  claim if succeeds and file is :own(number) { @own_files.get(result)?.number == number }
+
   match file {
     :created(name) => @created.get(name) else fail NameError.missing(file)
     :own(number) => {

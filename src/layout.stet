@@ -13,6 +13,13 @@ pub type Layout {
   // not on which path made them, how deletions were grouped or when the index was built.
   claim @allocator.matches(laid_out(@capacity, @changes)) and @allocator.size() == @capacity
 
+pub spec fn Layout.file(self, slot: Int) -> [Int] { @allocator.files.of(slot) }
+
+// Whether every other file has the blocks that it had before.
+pub spec fn Layout.keeps_others(self, before: Layout, slot: Int) -> Bool {
+  every other: Slot { other == slot or @file(other) == before.file(other) }
+}
+
 pub fn Layout.new(capacity: Capacity) -> Layout {
   claim result.capacity == capacity and result.changes.is_empty()
 
@@ -42,6 +49,7 @@ pub fn Layout.last_blocks(self, slot: Slot, blocks: Size) -> List<Extent> {
 pub inline fn Layout.grow(edit self, slot: Slot, blocks: Size) {
   require blocks <= @free_blocks()
   claim @changes == old @changes + [Change.grow(slot, blocks)] and @capacity == old @capacity
+  claim @file(slot).size == (old self).file(slot).size + blocks and @keeps_others(old self, slot)
 
   @allocator.grow(slot, blocks, proof_only(laid_out(@capacity, @changes)))
   @changes = proof_only(@changes + [Change.grow(slot, blocks)])
@@ -50,6 +58,9 @@ pub inline fn Layout.grow(edit self, slot: Slot, blocks: Size) {
 // Gives the file these very blocks, to set up a benchmark. No file call does this. The search for
 // free space still starts where it did.
 pub fn Layout.place(edit self, slot: Slot, extent: Extent) {
+  claim @file(slot) == (old self).file(slot) + range_list(extent.start, extent.end())
+  claim @keeps_others(old self, slot) and @capacity == old @capacity
+
   @allocator.place(slot, extent)
   @changes = proof_only(@changes + [Change.place(slot, extent.start, extent.end())])
 }
@@ -57,6 +68,9 @@ pub fn Layout.place(edit self, slot: Slot, extent: Extent) {
 // Frees all of these files' blocks.
 pub inline fn Layout.clear_all(edit self, slots: [Slot]) {
   claim @changes == old @changes + clearings(slots) and @capacity == old @capacity
+  claim every slot: Slot {
+    @file(slot) == if slots.has(slot) { [] } else { (old self).file(slot) }
+  }
 
   proof plain_layout.clearing(@capacity, @changes, slots)
   @changes = proof_only(@changes + clearings(slots))
