@@ -144,6 +144,13 @@ pub simd fn Allocator.clear_all(edit self, slots: [Slot]) {
   @space.release_all(@freed)
 }
 
-pub fn Allocator.free_runs(self) -> FreeRuns { @space.free_runs() }
+// The blocks that some file has.
+pub spec fn Allocator.blocks(self) -> Blocks { @space.blocks() }
+
+pub fn Allocator.free_runs(self) -> FreeRuns {
+  claim result.is_count_of(@blocks())
+
+  @space.free_runs()
+}
 
 pub fn Allocator.into_extents(take self) -> ExtentTable { (take @files).into_extents() }

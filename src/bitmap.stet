@@ -106,10 +106,23 @@ pub inline fn Bitmap.next_used(self, from: Size, to: Size) -> Size {
 
 pub data FreeRuns { count: Size = 0, longest: Size = 0 }
 
+pub spec fn FreeRuns.is_count_of(self, blocks: Blocks) -> Bool {
+  @count == blocks.run_count(blocks.size())
+    and blocks.has_no_fit(0, blocks.size(), @longest + 1)
+    and (@longest == 0 or not blocks.has_no_fit(0, blocks.size(), @longest))
+}
+
 pub fn Bitmap.free_runs(self) -> FreeRuns {
+  claim result.is_count_of(@blocks)
+
   limit = 64 * (@words.size - 1)
   var found = FreeRuns {}, at = 0
   while at < limit {
+    invariant 0 <= at and (@blocks.is_used(at - 1) or @blocks.is_used(at))
+    invariant found.count == @blocks.run_count(at) and @blocks.has_no_fit(0, at, found.longest + 1)
+    invariant found.longest == 0 or not @blocks.has_no_fit(0, @blocks.size(), found.longest)
+
+    spec from = at
     length = @next_used(at, limit) - at
     if length > 0 {
       found = FreeRuns { count: found.count + 1, longest: max(found.longest, length) }
@@ -117,8 +130,11 @@ pub fn Bitmap.free_runs(self) -> FreeRuns {
     } else {
       at += (~@window(at)).trailing_zeros()
     }
+
+    proof runs.counting_alike(@blocks, from, at)
   }
 
+  proof runs.counting_alike(@blocks, @blocks.size(), at)
   found
 }
 

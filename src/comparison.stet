@@ -1,6 +1,7 @@
 // Says how a workload went on an aged volume, against its fresh twin.
 import ./bench { Outcome }
 import ./bitmap { FreeRuns }
+import ./direct_count { adjacent_in, followers_in }
 import ./layout { Layout }
 import ./report { fullness_row, ratio_text, row }
 import ./stopwatch { Direction, Total }
@@ -9,6 +10,14 @@ import ./timing { Drive }
 import ./volume { Capacity, Slot, Tally }
 
 pub fn describe(outcome: Outcome) -> Text {
+  // The last four rows are worded from a direct count of each twin.
+  claim any layout_rows(first, second, capacity) returned rows {
+    first.is_count_of(outcome.twins.aged, outcome.created)
+      and second.is_count_of(outcome.twins.fresh, outcome.created)
+      and capacity == outcome.twins.aged.capacity
+      and result.ends_with(rows)
+  }
+
   [read, written] = outcome.totals
   var text =
     row("workload", "{outcome.calls} calls, {read.bytes} bytes read, {written.bytes} bytes written")
@@ -24,7 +33,16 @@ pub fn describe(outcome: Outcome) -> Text {
 
 data Counts { all: Tally, created: Tally, free: FreeRuns }
 
+spec fn Counts.is_count_of(self, layout: Layout, created: [Slot]) -> Bool {
+  @all.is_count_of_all(layout.allocator.files.extents.stored)
+    and @created.followers == created.sum(slot => followers_in(layout.file(slot)))
+    and @created.adjacent == created.sum(slot => adjacent_in(layout.file(slot)))
+    and @free.is_count_of(layout.allocator.blocks())
+}
+
 fn count(layout: Layout, created: [Slot]) -> Counts {
+  claim result.is_count_of(layout, created)
+
   Counts {
     all: layout.tally(),
     created: volume.tally_files(layout.allocator.files.extents, created),

@@ -218,6 +218,10 @@ fn print_contents(disk: Volume, id: FileId, part: Part) {
 }
 
 fn run_benchmark(file: cli.File, calls: cli.File) {
+  claim never uses files except [files.read]
+  claim never uses contents.generate
+  claim before io.write_stdout(_) { play returned _ }
+
   playing = Bench.new(image.load(file.path()))
   io.write_stdout(comparison.describe(play(playing, calls)))
 }

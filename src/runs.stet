@@ -57,6 +57,26 @@ pub spec fn Blocks.run_before(self, end: Int) -> Int {
   if @is_used(end - 1) { 0 } else { 1 + @run_before(end - 1) }
 }
 
+// How many free runs start before `end`.
+pub spec fn Blocks.run_count(self, end: Int) -> Int {
+  decreases end
+
+  if end <= 0 {
+    0
+  } else {
+    @run_count(end - 1) + Int(@is_used(end - 2) and not @is_used(end - 1))
+  }
+}
+
+// Among blocks that are all used or all free, only the first can start a run.
+pub proof fn counting_alike(blocks: Blocks, from: Int, to: Int) {
+  require 0 <= from < to, every block in from..to { blocks.is_used(block) == blocks.is_used(from) }
+  decreases to
+  claim blocks.run_count(to) == blocks.run_count(from + 1)
+
+  if from + 1 < to { counting_alike(blocks, from, to - 1) }
+}
+
 // Whether no place for `length` blocks starts in `from..to`.
 pub spec fn Blocks.has_no_fit(self, from: Int, to: Int, length: Int) -> Bool {
   every start in from..to { @run(start) < length }
