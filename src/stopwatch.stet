@@ -27,6 +27,15 @@ pub fn Stopwatch.new() -> Stopwatch { Stopwatch {} }
 
 // Adds a read or an append that has just been made.
 pub fn Stopwatch.add(edit self, piece: Transfer, twins: Twins) {
+  // A piece that continues a transfer only moves its end, so where it's cut makes no difference.
+  claim if old @open is some(earlier)
+      and (piece.direction, piece.slot, piece.from)
+        == (earlier.direction, earlier.slot, earlier.to) {
+    identical(self, Stopwatch { ..old self, open: Transfer { ..earlier, to: piece.to } })
+  } else {
+    @open == piece
+  }
+
   if edit @open is some(open) and piece.continues(open) {
     open.to = piece.to
     return
