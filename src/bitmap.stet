@@ -134,7 +134,6 @@ pub fn Bitmap.free_runs(self) -> FreeRuns {
     proof runs.counting_alike(@blocks, from, at)
   }
 
-  proof runs.counting_alike(@blocks, @blocks.size(), at)
   found
 }
 
