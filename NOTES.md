@@ -21,6 +21,9 @@ None.
 12. A workload that reads one of the volume's files whole takes the aged and fresh times that `age`
     gave for it, however the read is cut into consecutive pieces.
 13. Every score and count in the report of `bench` equals a direct count.
+14. `replay --at` saves just the files that existed at the end of that hour, with the numbers, sizes,
+    creation hours, blocks and contents that they had then.
+15. With `--at` equal to the history's age, it saves the volume that `age` did, byte for byte.
 
 ## Other rules
 - `--size` is rounded down to whole blocks. It has to be less than 16T, as block numbers have 32 bits.
@@ -57,6 +60,8 @@ None.
   run into the same folder waits for the first.
 - A run that's killed leaves a hidden, partly saved file, which the next run into that folder removes.
 - `replay` replaces whatever `--out` names, except its history, even among another run's results.
+- `replay --at` checks the whole history, by rule 7, so an early hour is no quicker than the last. A
+  fault after TIME is refused as it is without `--at`, and is reported ahead of a TIME that's too late.
 - `calls` prints as it reads, so it may print the good part of a damaged history before it fails.
 - `bench` saves nothing, and makes no contents. It checks the volume before it opens the workload.
 - A workload's line has to be UTF-8, as a mix does. Names are compared exactly, so `7` and `07` are
