@@ -26,27 +26,67 @@ type Delivery {
 
 type Failure = unreadable(io.Error) | damaged(Damage) | refused
 
+// The history ends before the hour that was asked for.
+pub data TooYoung { age: Hour }
+
+const usual_batch = 1 << 13
+
 // Returns the volume and its fingerprint.
-pub fn rebuild(path: Path, calls_per_batch: Size = 1 << 13) -> (Volume, u64) {
+pub fn rebuild(path: Path, calls_per_batch: Size = usual_batch) -> (Volume, u64) {
   require calls_per_batch > 0
   claim if succeeds {
     any Reader.finish(reader) returned _ { leads_to(reader.payloads(), result.0) }
   }
 
+  Rebuilder.open(path, calls_per_batch).finish()
+}
+
+// The same, for the volume as it stood at the end of this hour.
+pub fn rebuild_at(path: Path, hour: Hour, calls_per_batch: Size = usual_batch) -> (Volume, u64) {
+  require calls_per_batch > 0
+
+  paused = Rebuilder.open(path, calls_per_batch).run_through(hour)
+  if paused.stream.decoder.has_ended {
+    (disk, fingerprint) = paused.finish()
+    if disk.age < hour { fail TooYoung { age: disk.age } }
+    return (disk, fingerprint)
+  }
+
+  disk = Volume.of(paused.seed, hour, paused.stream.decoder.directory, paused.layout)
+
+  // Only the last layout has a recorded fingerprint, so it takes the later calls to check these.
+  _ = paused.finish()
+  fingerprint = disk.fingerprint()
+  (disk, fingerprint)
+}
+
+// A replay, at a point where the layout has caught up with the directory.
+type Rebuilder { stream: Stream, layout: Layout, seed: u64, calls_per_batch: Size }
+
+fn Rebuilder.open(path: Path, calls_per_batch: Size) -> Rebuilder {
   (reader, capacity, seed) = history.open(path)
+  stream = Stream { decoder: Decoder { reader, capacity: proof_only(capacity) } }
+  Rebuilder { stream, layout: Layout.new(capacity), seed, calls_per_batch }
+}
+
+// Stops just after the wait that ends this hour, or else at the history's end.
+fn Rebuilder.run_through(take self, hour: Hour) -> Rebuilder {
+  Rebuilder { stream: unread, layout: start, seed, calls_per_batch } = take self
   (layout, stream) = cores.fold_stream(
-    Stream { decoder: Decoder { reader, capacity: proof_only(capacity) } },
-    (edit source) => source.next(calls_per_batch),
+    unread,
+    (edit source) => source.next(calls_per_batch, hour),
     :in_order,
-    Layout.new(capacity),
+    start,
     (take delivery) => delivery,
     (edit so_far, take delivery) => lay_out(edit so_far, delivery),
   )
 
-  prove stream.decoder.capacity == capacity and layout.capacity == capacity
-  prove stream.has_failed or stream.decoder.has_ended
-  prove not stream.has_failed
-  prove layout.changes == stream.decoder.sent
+  Rebuilder { stream, layout, seed, calls_per_batch }
+}
+
+// Makes the rest of the calls, and fails unless they lead to the volume that was recorded.
+fn Rebuilder.finish(take self) -> (Volume, u64) {
+  Rebuilder { stream, layout, seed, .. } = @run_through(Hour.largest())
   Decoder { reader: rest, age, directory, calls, .. } = take stream.decoder
   disk = Volume.of(seed, age, directory, layout)
   fingerprint = history.check_ending(rest, disk, calls)
@@ -73,7 +113,7 @@ fn lay_out(edit layout: Layout, delivery: Delivery) {
 type Stream { decoder: Decoder, has_failed: Bool = false }
   claim @has_failed or @decoder.deleted.is_empty() and @decoder.is_in_step([])
 
-fn Stream.next(edit self, calls: Size) -> Delivery? {
+fn Stream.next(edit self, calls: Size, last_hour: Hour) -> Delivery? {
   claim @decoder.capacity == old @decoder.capacity
   claim if result is some(delivery) {
     @decoder.sent == old @decoder.sent + delivery.batch.changes
@@ -81,13 +121,13 @@ fn Stream.next(edit self, calls: Size) -> Delivery? {
   } else {
     @decoder.sent == old @decoder.sent
       and @has_failed == old @has_failed
-      and (@has_failed or @decoder.has_ended)
+      and (@has_failed or @decoder.has_ended or @decoder.age > last_hour)
   }
 
-  if @has_failed or @decoder.has_ended { return none }
+  if @has_failed or @decoder.has_ended or @decoder.age > last_hour { return none }
 
   var batch = Batch.with_room(calls), failure: Failure? = none
-  @decoder.decode(calls, edit batch) catch caught {
+  @decoder.decode(calls, last_hour, edit batch) catch caught {
     failure = match caught {
       io.Error(error) => :unreadable(error)
       Damage(damage) => :damaged(damage)
@@ -131,7 +171,7 @@ spec fn Decoder.is_in_step(self, changes: [Change]) -> Bool {
     }
 }
 
-simd fn Decoder.decode(edit self, calls: Size, edit batch: Batch) {
+simd fn Decoder.decode(edit self, calls: Size, last_hour: Hour, edit batch: Batch) {
   proved require not @has_ended and @is_in_step(batch.changes) and batch.can_grow()
   claim if succeeds { @is_in_step(batch.changes) }
 
@@ -156,6 +196,7 @@ simd fn Decoder.decode(edit self, calls: Size, edit batch: Batch) {
     proof adding_a_call(before, @capacity, @calls, @reader.numbers[before.size..], call)
     @apply(call, edit batch)
     @calls = proof_only(@calls + [call])
+    if @age > last_hour { return }
   }
 }
 

@@ -2,16 +2,18 @@ import random
 import system { FakeDisk }
 import ./history { Recorder }
 import ./plain { Unpacked, unpacked }
+import ./plain_calls { Model }
 
 with Fs, Disk, FileInfo, FileControl = FakeDisk.new()
 
-type Outcome = volume(Unpacked) | damaged(Damage) | mismatch(Mismatch)
+type Outcome = volume(Unpacked) | damaged(Damage) | mismatch(Mismatch) | too_young(Hour)
 
-fn outcome_of(replay: fn() -> Volume fails io.Error | Damage | Mismatch) -> Outcome {
+fn outcome_of(replay: fn() -> Volume fails io.Error | Damage | Mismatch | TooYoung) -> Outcome {
   disk = replay() catch failure {
     return match failure {
       Damage(damage) => :damaged(damage)
       Mismatch(mismatch) => :mismatch(mismatch)
+      TooYoung(young) => :too_young(young.age)
       io.Error(_) => panic("the fake disk doesn't fail")
     }
   }
@@ -19,7 +21,8 @@ fn outcome_of(replay: fn() -> Volume fails io.Error | Damage | Mismatch) -> Outc
   :volume(unpacked(disk))
 }
 
-test "any history gives the volume that was recorded" (seed: u64, batch: u8) {
+// Returns the volume that it leads to.
+fn save_any_history(seed: u64) -> Unpacked {
   var rng = random.new(seed), recorder = Recorder.new(300, seed), files = List<Slot>()
   for _ in 0..rng.below(400) {
     match if files.is_empty() { 0 } else { rng.below(9) } {
@@ -36,7 +39,12 @@ test "any history gives the volume that was recorded" (seed: u64, batch: u8) {
   var contents = List<u8>()
   (recorded, _) = recorder.finish(piece => contents.extend(piece))
   io.save("history", contents)
-  expect unpacked(rebuild("history", Int(batch) + 1).0) == unpacked(recorded)
+  unpacked(recorded)
+}
+
+test "any history gives the volume that was recorded" (seed: u64, batch: u8) {
+  recorded = save_any_history(seed)
+  expect unpacked(rebuild("history", Int(batch) + 1).0) == recorded
 }
 
 test "a bad history is refused for its first fault, as in a plain replay" (seed: u32, batch: u8) {
@@ -61,8 +69,11 @@ test "a bad history is refused for its first fault, as in a plain replay" (seed:
   var rng = random.new(seed), numbers: List<u64> = [9, 7, 1, 1]
   for _ in 0..rng.below(12) { numbers.extend(pieces[rng.below(pieces.size)]) }
   io.save("history", plain.encoded(:history, numbers))
-  expect outcome_of(() => rebuild("history", batch % 9 + 1).0)
-    == outcome_of(() => history.replay("history", (_, _) => {}))
+  expected = outcome_of(() => history.replay("history", (_, _) => {}))
+  expect outcome_of(() => rebuild("history", batch % 9 + 1).0) == expected
+  for hour in 0..3 {
+    expect outcome_of(() => rebuild_at("history", hour, batch % 9 + 1).0) == expected
+  }
 }
 
 // Records calls on files of any age, and returns the history and the volume. Each file has to have
@@ -153,7 +164,74 @@ test "a read that fails in a later frame is reported as a failed read" {
   var layout = Layout.new(capacity)
 
   Disk.read_at_yielding.answer_next(:failed(:denied))
-  delivery = stream.next(numbers.size) else panic("the history hasn't ended")
+  delivery = stream.next(numbers.size, Hour.largest()) else panic("the history hasn't ended")
   expect lay_out(edit layout, delivery) fails io.Error(_)
-  expect stream.next(1) is none
+  expect stream.next(1, Hour.largest()) is none
+}
+
+// Each file's hour of creation, size and blocks, by its number.
+type Listing = Map<Int, (Int, Int, List<Int>)>
+
+fn listing_of(disk: Volume) -> Listing {
+  var files: Listing = Map()
+  disk.each_file((id, file) => files[id] = (file.created, file.bytes, plain.blocks_of(file)))
+  files
+}
+
+// Gives the plain file system the history's calls before wait number `hour + 1`.
+fn plain_listing_at(capacity: Int, hour: Int) -> Listing {
+  var model = Model { is_used: List.filled(capacity, false) }, created = Map<Int, Int>(), waits = 0
+  _ = history.replay("history", (call, newest_file) => {
+    if call is :wait { waits += 1 }
+    if call is :create { created[newest_file] = waits }
+    if waits <= hour { expect model.apply(call) is none }
+  })
+
+  var files: Listing = Map()
+  for id, blocks in model.blocks {
+    files[id] = (created[id], model.bytes.get(id) else 0, blocks)
+  }
+
+  files
+}
+
+test "every hour of a history has the files that the plain file system had" (seed: u64, batch: u8) {
+  recorded = save_any_history(seed)
+  for hour in 0..=recorded.age {
+    (disk, fingerprint) = rebuild_at("history", hour, Int(batch) + 1)
+    expect (disk.capacity, disk.seed, disk.age) == (recorded.capacity, seed, hour)
+    expect listing_of(disk) == plain_listing_at(recorded.capacity, hour)
+    expect fingerprint == disk.fingerprint()
+  }
+}
+
+test "the last hour is the recorded volume, and a later one is refused" (seed: u64, batch: u8) {
+  recorded = save_any_history(seed)
+  expect unpacked(rebuild_at("history", recorded.age, Int(batch) + 1).0) == recorded
+  for hour in [recorded.age + 1, Hour.largest()] {
+    expect outcome_of(() => rebuild_at("history", hour, Int(batch) + 1).0)
+      == :too_young(recorded.age)
+  }
+}
+
+test "a cut or a flipped bit is refused, even in a later frame than the hour" {
+  (contents, _) = record(60_000)
+  at = each(contents.size / 2, contents.size - 1)
+  var flipped = copy contents
+  flipped[at] ^= 1
+  for damaged in [copy contents[..at], flipped] {
+    io.save("history", damaged)
+    expect outcome_of(() => rebuild_at("history", 1).0) is :damaged(_)
+  }
+}
+
+test "a read that fails never gives another hour's volume, or passes for the history's end" {
+  (contents, recorded) = record(100)
+  expect recorded.age > 1
+  io.save("history", contents)
+  expected = plain_listing_at(recorded.capacity, 1)
+  simulate(() => {
+    (disk, _) = rebuild_at("history", 1, 4) catch io.Error(_) { return }
+    expect listing_of(disk) == expected
+  })
 }
