@@ -11,13 +11,14 @@ import ./mix { Mix }
 import ./options { Age, Command, Part }
 import ./report { Report }
 import ./target { Target }
-import ./volume { Capacity, FileId, Volume, block_bytes }
+import ./volume { Capacity, FileId, Hour, Volume, block_bytes }
 import ./history
 import ./number_file
 import ./rebuilding
 import ./contents
 import ./timing
 import ./twins
+import ./units
 import ./workload
 
 const exit_success: u8 = 0
@@ -41,6 +42,8 @@ fn main() -> u8 {
       io.Error(error) => "{error}"
       number_file.Damage(damage) => "can't use this file: {damage.message}"
       history.Mismatch(mismatch) => "can't use this history: {mismatch.message}"
+      rebuilding.TooYoung(young) =>
+        "--at is past the end of this history, which is aged {units.hours_text(young.age)}"
       image.Inconsistency(fault) => "can't use this volume: {fault.message}"
     }
 
@@ -55,7 +58,7 @@ fn run(command: Command) -> u8 {
 
   match command {
     :age(request) => if not age(request).is_success { return exit_target_missed }
-    :replay(file, request) => replay(file, request.out.path())
+    :replay(file, request) => replay(file, request.at?.hours, request.out.path())
     :calls(file) => print_calls(file)
     :inspect(file) => inspect(image.load(file.path()))
     :list(file) => print_layout(image.load(file.path()))
@@ -172,9 +175,15 @@ fn read_mix(file: cli.File) -> Mix {
   }
 }
 
-fn replay(file: cli.File, out: Path) {
+fn replay(file: cli.File, at: Hour?, out: Path) {
   claim before save_volume(saved, _) {
-    any rebuilding.rebuild(_, _) returned rebuilt { identical(saved, rebuilt.0) }
+    if at is none {
+      any rebuilding.rebuild(_, _) returned rebuilt { identical(saved, rebuilt.0) }
+    } else {
+      any rebuilding.rebuild_at(_, hour, _) returned rebuilt {
+        at == hour and identical(saved, rebuilt.0)
+      }
+    }
   }
 
   claim if succeeds { save_volume returned _ }
@@ -183,7 +192,11 @@ fn replay(file: cli.File, out: Path) {
     fail BadInput { message: "the volume would overwrite the history" }
   }
 
-  (disk, fingerprint) = rebuilding.rebuild(file.path())
+  (disk, fingerprint) = match at {
+    some(hour) => rebuilding.rebuild_at(file.path(), hour)
+    none => rebuilding.rebuild(file.path())
+  }
+
   save_volume(disk, out)
   io.write_stdout(report.describe(disk, fingerprint))
 }

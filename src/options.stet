@@ -25,6 +25,7 @@ pub data Age {
 
 pub data Replay {
   out: cli.File,  // where to save the volume
+  at: Span?,      // save it as it stood at this age, such as 30d, and not at the history's end
 }
 
 pub data Part {
@@ -34,7 +35,7 @@ pub data Part {
 
 pub Command is cli.Cli
 pub Part is cli.Cli { offset as "--offset BYTES", length as "--length BYTES" }
-pub Replay is cli.Cli { out as "--out VOLUME" }
+pub Replay is cli.Cli { out as "--out VOLUME", at as "--at TIME" }
 
 pub Age is cli.Cli {
   fullness as "--fullness SHARE"
