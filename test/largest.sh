@@ -11,6 +11,13 @@ grep -qF '(4294967295 of 4294967295 blocks)' report
 cmp again aged/volume
 "$PROGRAM" inspect again | cmp - replayed
 
+# The files that last from the fourth week to the end were in the same blocks then.
+"$PROGRAM" replay aged/history --at 4w --out half > /dev/null
+"$PROGRAM" list half > half_files
+"$PROGRAM" list again | awk '$3 <= 4 * 7 * 24' > survivors
+test -s survivors
+awk 'NR == FNR { lasts[$1]; next } $1 in lasts' survivors half_files | cmp - survivors
+
 # A benchmark replaces every file with a single one, and reads more bytes than 64 bits can count.
 "$PROGRAM" list again | awk '{ print "delete @" $1 } END {
   print "create all"

@@ -11,6 +11,8 @@ grep -q '^result  *success$' report
 # Replaying the history gives the same volume.
 "$PROGRAM" replay aged/history --out again > /dev/null
 cmp again aged/volume
+"$PROGRAM" replay aged/history --at 3y --out whole > /dev/null
+cmp whole aged/volume
 
 # A history can come through a pipe, and be checked without saving its volume.
 cat aged/history | "$PROGRAM" replay /dev/stdin --out /dev/null > replayed
@@ -42,6 +44,15 @@ awk '$1 == "create" { size[$2] = 0 } $1 == "append" { size[$2] += $3 }
   $1 == "delete" { delete size[$2] } END { for (file in size) print file, size[file] }' calls |
   sort -n > sizes
 cut -d ' ' -f 1,2 layout | cmp - sizes
+
+# So do the first year's calls for the volume at that age, even if the history comes through a pipe.
+cat aged/history | "$PROGRAM" replay /dev/stdin --at 1y --out young > replayed
+"$PROGRAM" inspect young | cmp - replayed
+awk '$1 == "wait" && ++hour > 365 * 24 { exit }
+  $1 == "create" { size[$2] = 0; created[$2] = hour } $1 == "append" { size[$2] += $3 }
+  $1 == "delete" { delete size[$2]; delete created[$2] }
+  END { for (file in size) print file, size[file], created[file] }' calls | sort -n > young_files
+"$PROGRAM" list young | cut -d ' ' -f 1-3 | cmp - young_files
 
 # The contents can be read, though the volume is far too small to hold them.
 sort -k 2,2nr sizes > by_size
