@@ -62,6 +62,8 @@ pub fn rebuild_at(path: Path, hour: Hour, calls_per_batch: Size = usual_batch) -
 
 // A replay, at a point where the layout has caught up with the directory.
 type Rebuilder { stream: Stream, layout: Layout, seed: u64, calls_per_batch: Size }
+  claim not @stream.has_failed
+  claim @layout.changes == @stream.decoder.sent and @layout.capacity == @stream.decoder.capacity
 
 fn Rebuilder.open(path: Path, calls_per_batch: Size) -> Rebuilder {
   (reader, capacity, seed) = history.open(path)
@@ -71,6 +73,8 @@ fn Rebuilder.open(path: Path, calls_per_batch: Size) -> Rebuilder {
 
 // Stops just after the wait that ends this hour, or else at the history's end.
 fn Rebuilder.run_through(take self, hour: Hour) -> Rebuilder {
+  claim if succeeds { result.stream.decoder.has_ended or result.stream.decoder.age > hour }
+
   Rebuilder { stream: unread, layout: start, seed, calls_per_batch } = take self
   (layout, stream) = cores.fold_stream(
     unread,
@@ -81,11 +85,18 @@ fn Rebuilder.run_through(take self, hour: Hour) -> Rebuilder {
     (edit so_far, take delivery) => lay_out(edit so_far, delivery),
   )
 
+  prove stream.has_failed or stream.decoder.has_ended or stream.decoder.age > hour
+  prove not stream.has_failed
+  prove layout.changes == stream.decoder.sent
   Rebuilder { stream, layout, seed, calls_per_batch }
 }
 
 // Makes the rest of the calls, and fails unless they lead to the volume that was recorded.
 fn Rebuilder.finish(take self) -> (Volume, u64) {
+  claim if succeeds {
+    any Reader.finish(reader) returned _ { leads_to(reader.payloads(), result.0) }
+  }
+
   Rebuilder { stream, layout, seed, .. } = @run_through(Hour.largest())
   Decoder { reader: rest, age, directory, calls, .. } = take stream.decoder
   disk = Volume.of(seed, age, directory, layout)
