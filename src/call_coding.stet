@@ -21,6 +21,43 @@ pub proof fn replay_is_exact(payloads: [u8], aged: Volume, replayed: Volume) {
   }
 }
 
+// Whether the history reaches this hour, and the volume is the one that it had at that hour's end.
+pub spec fn passes_through(payloads: [u8], hour: Int, disk: Volume) -> Bool {
+  calls = recorded_calls(payloads)
+  numbers_in(payloads).first() == u64(disk.capacity)
+    and disk.age == hour <= waits_in(calls)
+    and is_outcome(disk, calls_through(calls, hour))
+}
+
+pub spec fn waits_in(calls: [Call]) -> Int { calls.count(call => call is :wait) }
+
+// The calls before wait number `hour + 1`, or all of them if there's no such wait.
+pub spec fn calls_through(calls: [Call], hour: Int) -> [Call] {
+  if calls.is_empty() or waits_in(calls) <= hour { return calls }
+  calls_through(calls[..calls.size - 1], hour)
+}
+
+// Whether each hour that has ended in `earlier` ends in just the same way in `calls`.
+pub spec fn keeps_past_hours(earlier: [Call], calls: [Call]) -> Bool {
+  waits_in(earlier) <= waits_in(calls) and every hour in 0..waits_in(earlier) {
+    calls_through(calls, hour) == calls_through(earlier, hour)
+  }
+}
+
+pub proof fn adding_later_calls(earlier: [Call], calls: [Call]) {
+  require earlier.is_prefix_of(calls)
+  decreases calls.size
+  claim keeps_past_hours(earlier, calls)
+
+  if calls.size > earlier.size { adding_later_calls(earlier, calls[..calls.size - 1]) }
+}
+
+// The calls of a history with these payloads.
+pub spec fn recorded_calls(payloads: [u8]) -> [Call] {
+  numbers = numbers_in(payloads)
+  if numbers.size < 2 { [] } else { calls_in(numbers[2..], 0) }
+}
+
 // The calls before the end mark.
 spec fn calls_in(numbers: [u64], newest_file: Int) -> [Call] {
   opaque
@@ -125,7 +162,7 @@ pub proof fn ending_a_history(
 ) {
   require numbers_in(payloads) == numbers + [fingerprint]
   require records_all(numbers, disk.capacity, calls), is_outcome(disk, calls)
-  claim leads_to(payloads, disk)
+  claim leads_to(payloads, disk) and recorded_calls(payloads) == calls
 
   spec last = numbers.size - 1
   calls_read_back(numbers[..last][2..], 0, calls, [numbers[last], fingerprint])

@@ -216,7 +216,9 @@ pub fn check_ending(
 ) -> ignorable u64 {
   proved require records_all(reader.numbers, disk.capacity, calls) and is_outcome(disk, calls)
   claim if succeeds {
-    any Reader.finish(ended) returned _ { leads_to(ended.payloads(), disk) }
+    any Reader.finish(ended) returned _ {
+      leads_to(ended.payloads(), disk) and call_coding.recorded_calls(ended.payloads()) == calls
+    }
   }
 
   spec numbers = reader.numbers

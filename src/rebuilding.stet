@@ -6,7 +6,7 @@
 import cores
 import io
 import ./batches { Batch }
-import ./call_coding { adding_a_call, leads_to, records, records_all }
+import ./call_coding { adding_a_call, leads_to, recorded_calls, records, records_all, waits_in }
 import ./calls { Call }
 import ./directory { Directory }
 import ./file_index { FileIndex }
@@ -44,6 +44,18 @@ pub fn rebuild(path: Path, calls_per_batch: Size = usual_batch) -> (Volume, u64)
 // The same, for the volume as it stood at the end of this hour.
 pub fn rebuild_at(path: Path, hour: Hour, calls_per_batch: Size = usual_batch) -> (Volume, u64) {
   require calls_per_batch > 0
+  claim if succeeds {
+    any Reader.finish(reader) returned _ {
+      call_coding.passes_through(reader.payloads(), hour, result.0)
+    }
+  }
+
+  // No hour that the history has is refused as too late, and the age that's given is the true one.
+  claim if fails TooYoung { age } {
+    any Reader.finish(reader) returned _ {
+      waits_in(recorded_calls(reader.payloads())) == age < hour
+    }
+  }
 
   paused = Rebuilder.open(path, calls_per_batch).run_through(hour)
   if paused.stream.decoder.has_ended {
@@ -66,6 +78,8 @@ type Rebuilder { stream: Stream, layout: Layout, seed: u64, calls_per_batch: Siz
   claim @layout.changes == @stream.decoder.sent and @layout.capacity == @stream.decoder.capacity
 
 fn Rebuilder.open(path: Path, calls_per_batch: Size) -> Rebuilder {
+  claim if succeeds { result.stream.decoder.age == 0 }
+
   (reader, capacity, seed) = history.open(path)
   stream = Stream { decoder: Decoder { reader, capacity: proof_only(capacity) } }
   Rebuilder { stream, layout: Layout.new(capacity), seed, calls_per_batch }
@@ -73,7 +87,11 @@ fn Rebuilder.open(path: Path, calls_per_batch: Size) -> Rebuilder {
 
 // Stops just after the wait that ends this hour, or else at the history's end.
 fn Rebuilder.run_through(take self, hour: Hour) -> Rebuilder {
-  claim if succeeds { result.stream.decoder.has_ended or result.stream.decoder.age > hour }
+  claim if succeeds {
+    result.stream.decoder.has_ended or result.stream.decoder.age > hour
+  }
+
+  claim if succeeds { result.stream.decoder.continues(old @stream.decoder, hour) }
 
   Rebuilder { stream: unread, layout: start, seed, calls_per_batch } = take self
   (layout, stream) = cores.fold_stream(
@@ -93,12 +111,21 @@ fn Rebuilder.run_through(take self, hour: Hour) -> Rebuilder {
 
 // Makes the rest of the calls, and fails unless they lead to the volume that was recorded.
 fn Rebuilder.finish(take self) -> (Volume, u64) {
+  spec so_far = (old @stream).decoder
   claim if succeeds {
-    any Reader.finish(reader) returned _ { leads_to(reader.payloads(), result.0) }
+    any Reader.finish(reader) returned _ {
+      leads_to(reader.payloads(), result.0)
+        and call_coding.keeps_past_hours(so_far.calls, recorded_calls(reader.payloads()))
+        and result.0.age == waits_in(recorded_calls(reader.payloads()))
+    }
   }
+
+  claim if succeeds { result.0.capacity == so_far.capacity }
+  claim if succeeds and so_far.has_ended { result.0.age == so_far.age }
 
   Rebuilder { stream, layout, seed, .. } = @run_through(Hour.largest())
   Decoder { reader: rest, age, directory, calls, .. } = take stream.decoder
+  proof call_coding.adding_later_calls(so_far.calls, calls)
   disk = Volume.of(seed, age, directory, layout)
   fingerprint = history.check_ending(rest, disk, calls)
   (disk, fingerprint)
@@ -126,6 +153,7 @@ type Stream { decoder: Decoder, has_failed: Bool = false }
 
 fn Stream.next(edit self, calls: Size, last_hour: Hour) -> Delivery? {
   claim @decoder.capacity == old @decoder.capacity
+  claim @has_failed or @decoder.continues(old @decoder, last_hour)
   claim if result is some(delivery) {
     @decoder.sent == old @decoder.sent + delivery.batch.changes
       and @has_failed == (delivery.failure is not none)
@@ -175,6 +203,7 @@ spec fn Decoder.plain(self, changes: [Change]) -> PlainSystem {
 
 spec fn Decoder.is_in_step(self, changes: [Change]) -> Bool {
   @plain(changes) == outcome(@calls)
+    and @age == waits_in(@calls)
     and if @has_ended {
       records_all(@reader.numbers, @capacity, @calls)
     } else {
@@ -182,12 +211,28 @@ spec fn Decoder.is_in_step(self, changes: [Change]) -> Bool {
     }
 }
 
+// Whether it has read on from `before`, and not past the wait that ends this hour.
+spec fn Decoder.continues(self, before: Decoder, hour: Hour) -> Bool {
+  before.calls.is_prefix_of(@calls)
+    and @capacity == before.capacity
+    and (if before.has_ended { @has_ended and @age == before.age })
+    and if before.is_within(hour) { @is_within(hour) }
+}
+
+spec fn Decoder.is_within(self, hour: Hour) -> Bool {
+  @age <= hour or @age == hour + 1 and @calls.last() == Call.wait and not @has_ended
+}
+
 simd fn Decoder.decode(edit self, calls: Size, last_hour: Hour, edit batch: Batch) {
   proved require not @has_ended and @is_in_step(batch.changes) and batch.can_grow()
-  claim if succeeds { @is_in_step(batch.changes) }
+  proved require @age <= last_hour
+  claim if succeeds {
+    @is_in_step(batch.changes) and @continues(old self, last_hour)
+  }
 
   for _ in 0..calls {
     invariant not @has_ended and @is_in_step(batch.changes) and batch.can_grow()
+    invariant @age <= last_hour and (old @calls).is_prefix_of(@calls)
 
     spec before = @reader.numbers
     if history.read_short_append(edit @reader) is some((newer_files, blocks)) {
@@ -230,6 +275,8 @@ inline fn Decoder.apply(edit self, call: Call, edit batch: Batch) {
     @plain(batch.changes) == (old self).plain(old batch.changes).after_call(call)
       and batch.can_grow()
   }
+
+  claim if succeeds { @age == old @age + Int(call is :wait) }
 
   match call {
     :append(id, bytes) => {
