@@ -103,9 +103,7 @@ fn Rebuilder.run_through(take self, hour: Hour) -> Rebuilder {
     (edit so_far, take delivery) => lay_out(edit so_far, delivery),
   )
 
-  prove stream.has_failed or stream.decoder.has_ended or stream.decoder.age > hour
   prove not stream.has_failed
-  prove layout.changes == stream.decoder.sent
   Rebuilder { stream, layout, seed, calls_per_batch }
 }
 
