@@ -60,3 +60,67 @@ Each of these follows a written rule, and could still hurt a tester.
 - `--out` as a link, a hard link to the history, a folder, a pipe and /dev/null; a full standard
   output; four runs into one folder at once; and a run after a kill.
 - Empty files pile up as NOTES.md says, which the owner has already accepted.
+
+## 2027-01-08, a second review, at 42c4bab
+
+### Bugs
+
+**1. A mix with a line for each of a volume's 400,000 files takes over six minutes.**
+test/many_classes.sh says that a mix may be such a listing, and tries 50,000 lines.
+
+    awk -v n=400000 'BEGIN { for (i = 0; i < n; i++) print 1, 20 * (i % 4000 + 1), "1d..3y" }' \
+      > tmp/listing.mix
+    tmp/agevol age --mix tmp/listing.mix --size 20G --fullness 80% --score 0.85 --out tmp/aged
+
+It should take seconds: `n=4000` gives the same sizes the same odds, and takes 1.5 s to create as
+many files (3.2 million). It took 398 s, and 7.5 s with `n=50000`. All three succeed. Unlike the slow
+mix above, this one has no large file, and over 1,000 lines. Nothing is skipped or deleted early.
+
+**2. A benchmark that reads every file once, as a backup does, needs 12 times the memory of
+`inspect`.**
+
+    echo '1 4K 10y' > tmp/small.mix
+    tmp/agevol age --mix tmp/small.mix --size 50G --fullness 80% --score 1 --out tmp/aged
+    tmp/agevol list tmp/aged/volume | awk '{ print "read @" $1 }' > tmp/backup.work
+    tmp/agevol bench tmp/aged/volume tmp/backup.work
+
+README.md says "two to three times the memory of `inspect`: 4.9 GB for 40 million files". `inspect`
+takes 493 MB here, so it should take at most 1.5 GB. It took 6.0 GB for these 10.5 million files,
+against 1.3 GB for a workload of one `wait`. At that rate 40 million files would need about 23 GB,
+which wasn't run. On the mail volume in README.md's table it took 838 MB against 94 MB for `inspect`,
+and on the first desktop volume 345 MB against 62 MB.
+
+**3. With `--tolerance 0`, a long mix that needs settling takes over three minutes.** Make the mix of
+bug 1 with `n=50000`, and run:
+
+    tmp/agevol age --mix tmp/listing.mix --size 20G --fullness 95% --score 0.99 --tolerance 0 \
+      --out tmp/aged
+
+It should take seconds: the usual tolerance takes 12 s, and creates only 5% fewer files. It took
+207 s, and deleted 99,745 files early. With `--tolerance 0.0001` it deletes nine times as many, in
+33 s. All three succeed. With `n=4000`, a tolerance of 0 takes 25 s, against 2 s.
+
+### For the owner to decide
+
+- **Should lines that end in a lone CR be refused?** A comment on such a line hides the rest of the
+  file, with no error. The mix `60 1K..16K 1h..2w # small\r5 2M 30d..5y # large\r` succeeds with no
+  file over 16K. The workload `create a # x\rappend a 1M\rread a\r` is reported as one call.
+- **Should a low score on a nearly full volume cost a third of its files?** `1 2M..8M 10y` on 20G, at
+  97% and 0.3, ends with 1,681 of 4,741 files made in the last hour. At 99% it misses from below, at
+  0.286, though `--span 1h` reaches 0.300. The warnings and verdicts are right, but README.md names
+  only high scores as hard to reach on a full volume.
+
+### What was tried, and held
+
+- 654 runs of five mixes, at 5% to 100% full, scores of 0 to 1, spans of 1h to 3y and tolerances down
+  to 0.0001. None panicked, and every miss was at 95% full or more.
+- `cat` of 300 files, and 1,800 parts of them at odd offsets and around 64K and the file's end. The
+  143 that existed at two years had the same contents under `--at`, and no two blocks began alike.
+- The weights, sizes and lifetimes of 270,000 files in a 20-year history, against their mix, with
+  lifetimes from 10 minutes to 12 years.
+- Reading every file in `bench` gives the totals that `age` reported. Deleting them all leaves one
+  free run. `calls` piped into `bench` on an empty volume gives the aged volume's counts.
+- A million calls on 256G and on 15T, which create and delete, or append and read by turns: 1 to 7 s.
+- One core saves the same bytes as four. A save that fails partway exits with 2, and leaves no part
+  of a file, and `replay` keeps the old volume.
+- Huge offsets, lengths and lifetimes, the least and greatest seeds, and a mix from a pipe.
