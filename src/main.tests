@@ -378,6 +378,29 @@ test "whatever fails, the folder never mixes the results of two runs" with scena
   })
 }
 
+fn refused_to_replace(path: Str) -> CommandResult {
+  refused("{path} isn't an earlier result, so it won't be replaced")
+}
+
+test "a report that age didn't write is kept" with scenarios {
+  with_tool(() => {
+    write_file("aged/report.txt", "volume tests, week 2\n")
+    expect run_command("{age_small} --score 0.7") == refused_to_replace("aged/report.txt")
+    expect saved_results() == [copy "volume tests, week 2\n".bytes, none, none, none]
+  })
+}
+
+test "a folder with a result's name stops the run before anything is removed" with scenarios {
+  with_tool(() => {
+    saved = plain.encoded(:volume, small_image)
+    write_file("aged/volume", saved)
+    write_file("aged/history/notes.txt", "mine\n")
+    result = run_command("{age_small} --score 0.7")
+    expect read_file_bytes("aged/volume") == saved
+    expect result == refused_to_replace("aged/history")
+  })
+}
+
 fn with_aged_volume(scene: fn()) {
   with_tool(() => {
     write_file("mix", "3 1K..16K 1h..2d\n1 16K..64K 1d..2w\n")
