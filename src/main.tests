@@ -1,4 +1,6 @@
 // These tests run the real main on a simulated machine.
+import file_details
+import sim
 import server/scenarios {
   CommandResult, check_concurrent, read_file, read_file_bytes, run_command, write_file,
 }
@@ -349,9 +351,9 @@ fn output_of(arguments: Str) -> List<u8> {
   process.stdout_bytes()
 }
 
-fn saved_results() -> List<List<u8>?> {
-  ["report.txt", "timings.csv", "volume", "history"].map(name => read_file_bytes("aged/{name}"))
-}
+const result_names: List<Text> = ["report.txt", "timings.csv", "volume", "history"]
+
+fn saved_results() -> List<List<u8>?> { result_names.map(name => read_file_bytes("aged/{name}")) }
 
 // Whether these files all come from one run, and none is missing if the report is there.
 fn is_part_of(found: [List<u8>?], whole: [List<u8>?]) -> Bool {
@@ -398,6 +400,113 @@ test "a folder with a result's name stops the run before anything is removed" wi
     result = run_command("{age_small} --score 0.7")
     expect read_file_bytes("aged/volume") == saved
     expect result == refused_to_replace("aged/history")
+  })
+}
+
+const age_briefly = "{age_small} --size 200K --span 3h --score 0.7 --tolerance 0.5"
+
+// What a tester may have done to a result. A place counts from the end of the result's beginning.
+type Tampering =
+  | left_alone
+  | removed
+  | cut(place: i8)
+  | changed(place: i8)
+  | swapped
+  | made_folder
+  | linked(is_to_result: Bool)
+  | linked_to_nothing
+
+// Returns whether `age` may still take the name.
+fn tamper(earlier: [List<u8>], which: Int, tampering: Tampering) -> Bool {
+  name = result_names[which]
+  var contents = earlier[which]
+  beginning = if name == "report.txt" { 14 } else { contents.find_or_end('\n') + 1 }
+  io.remove("aged/{name}")
+  match tampering {
+    :left_alone => write_file("aged/{name}", contents)
+    :removed => {}
+    :cut(place) => write_file("aged/{name}", contents.first_items(max(beginning + place, 0)))
+    :changed(place) => {
+      contents[(beginning + place).clamp(0, contents.size - 1)] ^= 1
+      write_file("aged/{name}", contents)
+    }
+    :swapped => write_file("aged/{name}", earlier[(which + 1) % 4])
+    :made_folder => io.make_folders("aged/{name}")
+    :linked(is_to_result) => {
+      write_file("aged/kept/{name}", if is_to_result { contents } else { contents[1..] })
+      file_details.make_symlink_below(io.Folder.open_to_edit("aged"), name, "kept/{name}")
+    }
+    :linked_to_nothing => file_details.make_symlink("lost", "aged/{name}")
+  }
+
+  match tampering {
+    :cut(place) | :changed(place) => place >= 0
+    else => tampering is :left_alone | :removed | :linked(true)
+  }
+}
+
+fn files_in(folder: Path) -> List<(Text, List<u8>?)> {
+  io.list_names(folder).map(name => (name, read_file_bytes("{folder.display()}/{name}")))
+}
+
+fn expect_only_results_replaced(tamperings: [Tampering]) {
+  with_tool(() => {
+    _ = run_command("{age_briefly} --seed 2")
+    newer = saved_results()
+    _ = run_command(age_briefly)
+    earlier = saved_results().filter_map(file => file)
+    io.make_folders("aged/kept")
+
+    var refusals = List<CommandResult>()
+    for which, tampering in tamperings {
+      if not tamper(earlier, which, tampering) {
+        refusals.push(refused_to_replace("aged/{result_names[which]}"))
+      }
+    }
+
+    (before, linked) = (files_in("aged"), files_in("aged/kept"))
+    result = run_command("{age_briefly} --seed 2")
+    expect files_in("aged/kept") == linked
+    if refusals.is_empty() {
+      expect result.exit_code == 0 and saved_results() == newer
+    } else {
+      expect refusals.has(result) and files_in("aged") == before
+    }
+  })
+}
+
+test "any folder is left as it was, unless each name is free or begins as its result does" (
+  tamperings: [Tampering; 4],
+) with scenarios {
+  expect_only_results_replaced(tamperings)
+}
+
+test "a result is known by all of its beginning, and by nothing after that" with scenarios {
+  var tamperings = [Tampering.left_alone; 4]
+  tamperings[each(0..4)] =
+    each(Tampering.cut(-1), :cut(0), :changed(-1), :changed(0), :removed, :linked(true))
+  expect_only_results_replaced(tamperings)
+}
+
+test "a file that takes a result's name while the volume ages is kept" with scenarios {
+  (name, operation) = (each(result_names), each(1..=40))
+  with_tool(() => {
+    io.make_folders("aged")
+    (result, was_written) = sim.pause_at_file_operation(
+      operation,
+      1m,
+      () => run_command(age_briefly),
+      _ => {
+        is_unsaved = files_in("aged").all(((_, contents)) => contents?.size == 0)
+        if is_unsaved { write_file("aged/{name}", "mine") }
+        is_unsaved
+      },
+    )
+
+    if was_written == true {
+      expect operation < 40  // So no operation was left out.
+      expect result == refused_to_replace("aged/{name}") and read_file("aged/{name}") == "mine"
+    }
   })
 }
 
