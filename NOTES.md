@@ -1,7 +1,9 @@
 # Notes
 
 ## Open questions
-None.
+- Should `age` follow a link that leads out of the `--out` folder, to see whether it's to a result?
+  It may not reach outside that folder, so such a link gives "access is denied" and exit code 2,
+  whatever it leads to, and nothing is changed.
 
 ## Rules that must always hold
 1. Replaying a history gives exactly the same block layout.
@@ -24,6 +26,8 @@ None.
 14. `replay --at` saves just the files that existed at the end of that hour, with the numbers, sizes,
     creation hours, blocks and contents that they had then.
 15. With `--at` equal to the history's age, it saves the volume that `age` did, byte for byte.
+16. `age` never removes or replaces a file that doesn't begin as its result does. A refused run
+    changes nothing in the folder.
 
 ## Other rules
 - `--size` is rounded down to whole blocks. It has to be less than 16T, as block numbers have 32 bits.
@@ -58,6 +62,10 @@ None.
 - A run that misses a target still saves its results.
 - `age` removes the folder's earlier results before it starts, and saves `report.txt` last. A second
   run into the same folder waits for the first.
+- A result's first line includes its LF. So an empty file isn't a result, and nor is a link to nothing.
+  If a link leads to a result, the link is replaced, and the file that it led to is kept.
+- `age` looks at each name again just before it saves there. If another file has taken it meanwhile,
+  that file is kept, and `age` exits with 2, but the earlier results are gone by then.
 - A run that's killed leaves a hidden, partly saved file, which the next run into that folder removes.
 - `replay` replaces whatever `--out` names, except its history, even among another run's results.
 - `replay --at` checks the whole history, by rule 7, so an early hour is no quicker than the last. A

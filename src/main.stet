@@ -15,6 +15,7 @@ import ./volume { Capacity, FileId, Hour, Volume, block_bytes }
 import ./history
 import ./number_file
 import ./rebuilding
+import ./results
 import ./contents
 import ./timing
 import ./twins
@@ -45,6 +46,7 @@ fn main() -> u8 {
       rebuilding.TooYoung(young) =>
         "--at is past the end of this history, which is aged {units.hours_text(young.age)}"
       image.Inconsistency(fault) => "can't use this volume: {fault.message}"
+      results.NotAResult(other) => "{other.path} isn't an earlier result, so it won't be replaced"
     }
 
     io.report(exit_error, "agevol: {system.unquoted_line(message)}")
@@ -72,7 +74,7 @@ fn run(command: Command) -> u8 {
 fn age(request: Age) -> Report {
   // The verdict is on the volume that was recorded and saved, and the targets that were asked for.
   claim before report.judge(aged, goal) {
-    (any save_volume(saved, _) returned _ { identical(saved, aged.volume) })
+    (any save_aged_volume(saved, _) returned _ { identical(saved, aged.volume) })
       and aging.was_recorded(aged.volume)
       and goal.fullness == request.fullness
       and goal.score == request.score
@@ -81,29 +83,42 @@ fn age(request: Age) -> Report {
 
   claim if succeeds { report.judge returned result }
 
+  // Only `results`, which looks at what has each name, may remove or replace a file.
+  claim never uses files except [
+    files.read,
+    io.make_folders,
+    io.lock,
+    results.remove_all,
+    results.save,
+    file_changes.Writer.add,
+  ]
+
   plan = read_plan(request)
   folder = request.out.path()
   io.make_folders(folder)
   _lock = io.lock("{folder}/")
-  remove_old_results(folder, request.mix.path())
+  if results.would_overwrite(folder, request.mix.path()) {
+    fail BadInput { message: "the results would overwrite the mix" }
+  }
 
-  finished = age_and_save_history(plan, "{folder}/history")
-  save_volume(finished.volume, "{folder}/volume")
-  save_timings(finished.volume, "{folder}/timings.csv")
+  results.remove_all(folder)
+  finished = age_and_save_history(plan, folder)
+  save_aged_volume(finished.volume, folder)
+  save_timings(finished.volume, folder)
 
   verdict = report.judge(finished, plan.target)
-  io.save("{folder}/report.txt", verdict.text)
+  results.save(folder, :report, (edit out) => out.add(verdict.text))
   io.write_stdout(verdict.text)
   verdict
 }
 
 // One core ages the volume while another writes.
-fn age_and_save_history(plan: Plan, path: Path) -> Aged {
+fn age_and_save_history(plan: Plan, folder: Path) -> Aged {
   claim never uses Volume.add
   claim if succeeds { aging.was_recorded(result.volume) }
 
   var aged: Aged? = none
-  file_changes.save_by_writer(path, (edit out) => {
+  results.save(folder, :history, (edit out) => {
     var ager = Ager.new(plan), pieces = List<List<u8>>.filled(2, [])
     _ = pieces.pipeline(
       Int.max_value(),
@@ -128,19 +143,12 @@ fn save_volume(disk: Volume, path: Path) {
   file_changes.save_by_writer(path, (edit out) => image.encode(disk, piece => out.add(piece)))
 }
 
-fn save_timings(disk: Volume, path: Path) {
-  file_changes.save_by_writer(path, (edit out) => timing.write_csv(disk, rows => out.add(rows)))
+fn save_aged_volume(disk: Volume, folder: Path) {
+  results.save(folder, :volume, (edit out) => image.encode(disk, piece => out.add(piece)))
 }
 
-// The report is removed first and saved last. So however a run ends, the folder never mixes two
-// runs' results, and has a report only if it has all the rest.
-fn remove_old_results(folder: Path, mix_file: Path) {
-  names = ["report.txt", "timings.csv", "volume", "history"]
-  if names.any(name => io.is_same_file("{folder}/{name}", mix_file)) {
-    fail BadInput { message: "the results would overwrite the mix" }
-  }
-
-  for name in names { io.remove("{folder}/{name}") }
+fn save_timings(disk: Volume, folder: Path) {
+  results.save(folder, :timings, (edit out) => timing.write_csv(disk, rows => out.add(rows)))
 }
 
 fn read_plan(request: Age) -> Plan {

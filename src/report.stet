@@ -122,7 +122,12 @@ fn churn_text(aged: Aged) -> Text {
   "{created}, {churn.expired} expired, {churn.deleted_early} deleted early"
 }
 
-pub fn row(label: Str, value: Str) -> Text { "{label.pad_end(14)}{value}\n" }
+const label_width = 14
+
+pub fn row(label: Str, value: Str) -> Text { "{label.pad_end(label_width)}{value}\n" }
+
+// What every report of `age` begins with.
+pub fn beginning() -> Text { "volume".pad_end(label_width) }
 
 fn met_text(is_met: Bool) -> Str {
   if is_met { "met" } else { "MISSED" }

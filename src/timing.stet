@@ -107,11 +107,14 @@ inline fn Drive.jump_seconds(self, gap: Int, capacity: Capacity) -> F64 {
 
 // Writes a row for each file, with its times in microseconds.
 pub fn write_csv<E>(disk: Volume, write: fn([u8]) fails E) {
-  write("file,bytes,extents")
-  for drive in Drive.all { write(",{drive.name}_aged_us,{drive.name}_fresh_us") }
-  write("\n")
-
+  write(csv_header())
   disk.map_parts(part => csv_rows(disk, part), rows => write(rows))
+}
+
+pub fn csv_header() -> Text {
+  var header = "file,bytes,extents"
+  for drive in Drive.all { header += ",{drive.name}_aged_us,{drive.name}_fresh_us" }
+  header + "\n"
 }
 
 fn csv_rows(disk: Volume, part: [Slot]) -> List<u8> {
