@@ -890,3 +890,46 @@ test "a wrong fingerprint is refused, whether --at is before the end, at it or p
     expect read_file_bytes("early") is none
   })
 }
+
+test "a comment ends at a lone CR, in a mix and in a workload" with scenarios {
+  with_tool(() => {
+    write_file("mix", "3 1K..16K 1h..2d # small\r1 16K..64K 1d..2w # large\r")
+    command = "age --mix mix --size 1M --fullness 75% --score 0.7 --span 4w --seed 3 --out aged"
+    expect_rows(command, """
+      volume        1.0 MiB, aged 4w
+      files         24
+      fullness      0.750000 (192 of 256 blocks)
+      layout score  0.696429 (117 of 168 blocks with a predecessor)
+      hard disk     reads every file in 0.432 s, against 0.323 s fresh (1.34x)
+      flash         reads every file in 0.006 s, against 0.003 s fresh (1.80x)
+      fingerprint   30a473eb702d691a
+      churn         431 files created (6.3 MiB), 407 expired, 0 deleted early
+      target        fullness 0.75 +/- 0.01: met
+      target        layout score 0.7 +/- 0.01: met
+      result        success
+      """)
+
+    write_file("app.work", "create a # x\rappend a 40K # y\r\n\rappend a 24K\nread a\r")
+    expect_rows(
+      "bench aged/volume app.work",
+      """
+        workload      4 calls, 65536 bytes read, 65536 bytes written
+        hard disk     reads in 18.929 ms, against 13.686 ms fresh (1.38x)
+        hard disk     writes in 18.929 ms, against 13.686 ms fresh (1.38x)
+        flash         reads in 0.463 ms, against 0.211 ms fresh (2.19x)
+        flash         writes in 0.463 ms, against 0.211 ms fresh (2.19x)
+        fullness      0.812500 (208 of 256 blocks)
+        layout score  0.699454 (128 of 183), against 1.000000 (183 of 183) fresh
+        created files 0.733333 (11 of 15), against 1.000000 (15 of 15) fresh
+        free runs     28 (longest 4), against 1 (longest 48) fresh
+        """,
+    )
+  })
+}
+
+test "each kind of line ending counts once in an error's line number" with scenarios {
+  with_aged_volume(() => {
+    expect run_bench("# first\rcreate a\r\n\r\r\nwait # fifth\nread b\rwait\r")
+      == refused("app.work:6: there's no file b")
+  })
+}
