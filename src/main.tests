@@ -933,3 +933,51 @@ test "each kind of line ending counts once in an error's line number" with scena
       == refused("app.work:6: there's no file b")
   })
 }
+
+table Ending | characters: Str {
+  lf         | "\n"
+  crlf       | "\r\n"
+  cr         | "\r"
+}
+
+// What follows a line's words.
+data Tail { has_comment: Bool, ending: Ending, blank_lines: u8 }
+
+// Other programs end a line at some of these.
+const odd_comment = "# \u{b}a\u{c}b\u{1c}c\u{1e}d\u{85}e\u{2028}f\u{2029}g\u{0}h"
+
+// Returns the lines with these tails, and then with as many LFs and no comments.
+fn both_spellings(lines: [Str], tails: [Tail]) -> (Text, Text) {
+  var mixed = "", usual = ""
+  for at, line in lines {
+    tail = tails[at]
+    count = 1 + tail.blank_lines % 3
+    mixed += "{line}{if tail.has_comment { odd_comment } else { "" }}"
+    mixed += tail.ending.characters.repeat(count)
+    usual += line + "\n".repeat(count)
+  }
+
+  (mixed, usual)
+}
+
+test "a mix gives the same answers, whichever line endings it has" (tails: [Tail; 3])
+    with scenarios {
+  last = each("2 0..9K 1y", "2 9K..0 1y")
+  (mixed, usual) = both_spellings(["3 1K..20K 1h..9h", "1 20K..60K 1d", last], tails)
+  with_tool(() => {
+    write_file("mix", usual)
+    expected = (run_command(age_briefly), saved_results())
+    write_file("mix", mixed)
+    expect (run_command(age_briefly), saved_results()) == expected
+  })
+}
+
+test "a workload gives the same answers, whichever line endings it has" (tails: [Tail; 4])
+    with scenarios {
+  last = each("read a", "read b")
+  (mixed, usual) = both_spellings(["create a", "append a 9K", "read @4", last], tails)
+  with_tool(() => {
+    write_file("aged/volume", plain.encoded(:volume, small_image))
+    expect run_bench(mixed) == run_bench(usual)
+  })
+}
