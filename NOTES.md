@@ -28,6 +28,7 @@
 15. With `--at` equal to the history's age, it saves the volume that `age` did, byte for byte.
 16. `age` never removes or replaces a file that doesn't begin as its result does. A refused run
     changes nothing in the folder.
+17. A mix or a workload gives the same answers, whichever line endings it has.
 
 ## Other rules
 - `--size` is rounded down to whole blocks. It has to be less than 16T, as block numbers have 32 bits.

@@ -7,6 +7,7 @@ import ./aging { Aged, Ager, Plan }
 import ./bench { Bench, Outcome }
 import ./comparison
 import ./image
+import ./lines { Splitter }
 import ./mix { Mix }
 import ./options { Age, Command, Part }
 import ./report { Report }
@@ -249,25 +250,28 @@ fn run_benchmark(file: cli.File, calls: cli.File) {
 
 // Each line is played before the next is read, so the first that's wrong is the one reported.
 fn play(take playing: Bench, calls: cli.File) -> Outcome {
-  var line_number = 0
-  io.reader(calls.path()).each_line(line => {
-    line_number += 1
-    play_line(edit playing, line) catch e {
-      reason: Text = match e {
-        workload.Problem(problem) => problem.message
-        bench.NameError(:missing(name)) => "there's no file {name}"
-        bench.NameError(:in_use(name)) => "there's already a file {name}"
-        twins.NoSpace(lack) =>
-          "it needs more blocks than are free ({lack.needed_blocks} against {lack.free_blocks})"
-      }
+  var input = io.reader(calls.path()), splitter = Splitter.new()
+  while input.fill(1) > 0 {
+    splitter.add(input.buffered(), (number, line) => play_line(edit playing, calls, number, line))
+    input.skip(input.buffered().size)
+  }
 
-      fail BadInput { message: "{calls.text()}:{line_number}: {reason}" }
-    }
-  })
-
+  splitter.finish((number, line) => play_line(edit playing, calls, number, line))
   playing.finish()
 }
 
-fn play_line(edit playing: Bench, line: [u8]) {
-  if workload.parse_line(line) is some(call) { playing.apply(call) }
+fn play_line(edit playing: Bench, calls: cli.File, number: Size, line: [u8]) {
+  {
+    if workload.parse_line(line) is some(call) { playing.apply(call) }
+  } catch e {
+    reason: Text = match e {
+      workload.Problem(problem) => problem.message
+      bench.NameError(:missing(name)) => "there's no file {name}"
+      bench.NameError(:in_use(name)) => "there's already a file {name}"
+      twins.NoSpace(lack) =>
+        "it needs more blocks than are free ({lack.needed_blocks} against {lack.free_blocks})"
+    }
+
+    fail BadInput { message: "{calls.text()}:{number}: {reason}" }
+  }
 }

@@ -2,6 +2,7 @@
 //
 //     60  1K..16K  1h..2w  # a weight, a size and a lifetime
 import random { Rng }
+import ./lines
 import ./units { ByteCount }
 import ./volume { blocks_for }
 
@@ -28,17 +29,17 @@ pub data InvalidMix { line: Int?, problem: Problem }
 
 pub fn parse(text: Str) -> Mix {
   var mix = Mix { classes: [], weights: [] }, total_weight = 0.0
-  for index, line in text.lines() {
+  lines.each_in(text, (number, line) => {
     words = line.cut('#').0.words().list()
-    if words.is_empty() { continue }
-    classes = parse_line(words) catch problem { fail InvalidMix { line: index + 1, problem } }
+    if words.is_empty() { return }
+    classes = parse_line(words) catch problem { fail InvalidMix { line: number, problem } }
     for (weight, class) in classes {
       total_weight += weight
-      if not total_weight.is_finite() { fail InvalidMix { line: index + 1, problem: :bad_weight } }
+      if not total_weight.is_finite() { fail InvalidMix { line: number, problem: :bad_weight } }
       mix.weights.push(weight)
       mix.classes.push(class)
     }
-  }
+  })
 
   if mix.largest_bytes() == 0 { fail InvalidMix { line: none, problem: :no_data } }
   mix
