@@ -27,3 +27,8 @@ awk 'BEGIN { for (line = 0; line < 50000; line++) print 1, 1000 + line % 9000, "
 timeout 30 "$PROGRAM" age --mix kept.mix --size 10M --fullness 80% --score 0.85 --span 100y \
   --out aged > report || { echo "failed or too slow with a skip in every hour"; exit 1; }
 grep -q '^skipped  *656977 ' report
+
+awk 'BEGIN { for (i = 0; i < 400000; i++) print 1, 20 * (i % 4000 + 1), "1d..3y" }' > listing.mix
+timeout 60 "$PROGRAM" age --mix listing.mix --size 20G --fullness 80% --score 0.85 \
+  --out aged > report || { echo "failed or too slow with 400,000 lines"; exit 1; }
+grep -q '^fingerprint   df149ecf6aac30dc$' report
