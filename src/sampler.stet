@@ -1,12 +1,11 @@
 // Draws many files from a mix at once. They're the very files that `Mix.draw` would give.
 import random { Rng }
 import ./mix { Draw, Mix, Range }
+import ./odds { Odds }
 import ./volume { block_bytes, blocks_for }
 
-// A random number's top bits nearly always tell its class. These many are looked up in a table,
-// and if that leaves a doubt, these many are searched for.
+// In a short mix, this many of a random number's top bits nearly always tell its class.
 const top_bits = 10
-const searched_bits = 22
 
 const draws_at_once = 16
 
@@ -19,26 +18,21 @@ data Scales { bytes: Scale, hours: Scale }
 
 pub type Sampler {
   weights: List<F64>,
-  totals: List<F64>,
+  odds: Odds,
   classes: List<Scales>,
   class_by_top_bits: List<u32?>,
 }
 
 pub fn Sampler.new(source: Mix) -> Sampler {
-  var total = 0.0, totals = List<F64>()
-  for weight in source.weights {
-    total += weight
-    totals.push(total)
-  }
-
+  odds = Odds.new(source.weights)
   Sampler {
     weights: source.weights,
-    totals,
+    odds,
     classes: source.classes.map(class => Scales {
       bytes: scale_of(class.bytes),
       hours: scale_of(class.hours),
     }),
-    class_by_top_bits: List.filled_by(1 << top_bits, top => only_class(totals, top, top_bits)),
+    class_by_top_bits: List.filled_by(1 << top_bits, top => only_class(odds, top)),
   }
 }
 
@@ -46,13 +40,10 @@ fn scale_of(range: Range) -> Scale {
   Scale { range, base: F64(range.low + 1), log_width: range.log_width() }
 }
 
-// The class of all the random numbers with these top bits, unless rounding could matter. It always
-// can if the weights are so tiny that they lose precision, or so many that their errors add up.
-fn only_class(totals: [F64], top: Int, bits: Int) -> u32? {
-  step = totals[totals.size - 1] / F64(1 << bits)
-  first = totals.partition_point(total => total < (F64(top) - 0.01) * step)
-  last = totals.partition_point(total => total < (F64(top) + 1.01) * step)
-  if first == last and step > 1e-200 and totals.size < 1 << (44 - bits) { u32(first) } else { none }
+// The class of all the random numbers with these top bits, if they're sure to have the same.
+fn only_class(odds: Odds, top: Int) -> u32? {
+  first = odds.sure_class(F64(top) / F64(1 << top_bits))
+  if first == odds.sure_class(F64(top + 1) / F64(1 << top_bits)) { first } else { none }
 }
 
 // Unlike `Mix.draw`, this seldom costs a pass over the mix.
@@ -114,8 +105,7 @@ inline fn Sampler.pick_class(self, edit rng: Rng) -> u32 {
 
 fn Sampler.weigh(self, before: Rng) -> u32 {
   var rng = copy before
-  top = Int(rng.next() >> (64 - searched_bits))
-  if only_class(@totals, top, searched_bits) is some(class) { return class }
+  if @odds.sure_class(rng.float()) is some(class) { return class }
 
   rng = before
   u32(rng.weighted(@weights) else panic("parse checked the weights"))
