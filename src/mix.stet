@@ -93,12 +93,9 @@ pub fn Mix.draw(self, edit rng: Rng) -> Draw {
 pub fn Mix.up_to(self, max_bytes: Int) -> Mix? {
   var part = Mix { classes: [], weights: [] }
   for at, class in @classes {
-    low = max(class.bytes.low, 1)
-    high = min(class.bytes.high, max_bytes)
-    if low > high { continue }
-
-    bytes = Range { low, high }
-    weight = @weights[at] * (bytes.log_width() / class.bytes.log_width())
+    bytes = class.bytes.up_to(max_bytes) else continue
+    share = if bytes == class.bytes { 1.0 } else { bytes.log_width() / class.bytes.log_width() }
+    weight = @weights[at] * share
     if weight > 0.0 {
       part.classes.push(Class { ..class, bytes })
       part.weights.push(weight)
@@ -106,6 +103,12 @@ pub fn Mix.up_to(self, max_bytes: Int) -> Mix? {
   }
 
   if part.classes.is_empty() { none } else { part }
+}
+
+// Returns the part from 1 to `most`, if there's any.
+pub fn Range.up_to(self, most: Int) -> Range? {
+  (low, high) = (max(@low, 1), min(@high, most))
+  if low <= high { Range { low, high } } else { none }
 }
 
 // Draws evenly on a log scale, since small and short-lived files far outnumber the rest. The scale

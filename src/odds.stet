@@ -21,12 +21,13 @@ pub fn Odds.new(weights: [F64]) -> Odds {
 
 pub fn Odds.total(self) -> F64 { @totals[@totals.size - 1] }
 
-// The class that's picked when `Rng.float` would give `share`, unless it's in doubt.
-pub fn Odds.sure_class(self, share: F64) -> u32? {
+// The class that's picked when `Rng.float` would give `share`, unless it's in doubt. It's still
+// picked if the weights shrink by up to `slack` in all.
+pub fn Odds.sure_class(self, share: F64, slack: F64 = 0.0) -> u32? {
   point = share * @total()
   class = @totals.partition_point(total => total <= point)
   end = try @totals.get(class)
   start = if class == 0 { 0.0 } else { @totals[class - 1] }
-  doubt = @rounding * F64(class + 2) * end
+  doubt = slack + @rounding * F64(class + 2) * end
   if point - start >= doubt and end - point > doubt { u32(class) } else { none }
 }

@@ -9,8 +9,12 @@ const top_bits = 10
 
 const draws_at_once = 16
 
-// Up to this many classes, a gap can afford a pass over the mix for each file.
+// A gap's files are drawn in one way up to this many classes, and in another above it. Both give
+// the same odds, but a seed has to keep the files that it always gave.
 const few_classes = 1000
+
+// The odds are worked out again each time that a gap has narrowed by one part in this many.
+const gap_parts = 8
 
 // A range, with what `Range.draw` works out on each call.
 data Scale { range: Range, base: F64, log_width: F64 }
@@ -123,8 +127,16 @@ pub fn fill_gap(source: Mix, blocks: Int, edit rng: Rng) -> List<Draw> {
     first = fitting.draw(edit rng)
     if source.classes.size <= few_classes {
       batch.push(first)
+      narrow_gap(
+        source,
+        fitting,
+        room - blocks_for(first.bytes),
+        room - room / gap_parts,
+        edit batch,
+        edit rng,
+      )
     } else {
-      // Dropping a file that no longer fits gives the same odds, but other files for a seed.
+      // The first file that no longer fits is dropped.
       _ = Sampler.new(fitting).fill(first, room, edit batch, edit rng)
     }
 
@@ -132,4 +144,33 @@ pub fn fill_gap(source: Mix, blocks: Int, edit rng: Rng) -> List<Draw> {
   }
 
   batch
+}
+
+// Draws the very files that `source.up_to` would give for a gap of `blocks` as it narrows, until
+// fewer than `least` are left or a class is in doubt. `fitting` is what it gave for a wider gap.
+fn narrow_gap(
+  source: Mix,
+  fitting: Mix,
+  blocks: Int,
+  least: Int,
+  edit batch: List<Draw>,
+  edit rng: Rng,
+) {
+  if blocks < least { return }
+
+  // Weights only shrink as the gap does. The small terms allow for rounding, even of tiny weights.
+  odds = Odds.new(fitting.weights)
+  least_weight = source.up_to(least * block_bytes)?.weights.sum() else 0.0
+  slack = odds.total() - least_weight + 1e-10 * odds.total() + 1e-320
+
+  var room = blocks
+  while room >= least {
+    var ahead = copy rng
+    class = fitting.classes[odds.sure_class(ahead.float(), slack) else return]
+    rng = ahead
+    sizes = class.bytes.up_to(room * block_bytes) else panic("a sure class has some weight left")
+    bytes = sizes.draw(edit rng)
+    batch.push(Draw { bytes, lifetime_hours: class.hours.draw(edit rng) })
+    room -= blocks_for(bytes)
+  }
 }
