@@ -27,5 +27,16 @@ play() {
 }
 
 echo '1 4K 10y' > "$out/small.mix"
-age --mix "$out/small.mix" --size 50G --score 1
-play 'print "read", file'
+echo '1 20M..200M 10y' > "$out/large.mix"
+while read -r options; do
+  age $options
+  play 'print "read", file'
+  play 'printf "read %s 0 4K\r", file'
+  play 'print "read", file, int(bytes / 3), bytes'
+  play 'print "read", file; print "read", file'
+done <<END
+--mix mixes/mail.mix --size 100G --score 0.7
+--mix mixes/desktop.mix --size 256G --score 0.85
+--mix $out/large.mix --size 256G --score 0.5
+--mix $out/small.mix --size 50G --score 1
+END
