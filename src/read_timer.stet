@@ -2,7 +2,7 @@
 import ./timing { Drive, Seconds, on_each_drive }
 import ./volume { Capacity, Extent }
 
-const extents_per_checkpoint = 32
+pub const extents_per_checkpoint = 32
 
 pub type ReadTimer {
   capacity: Capacity,

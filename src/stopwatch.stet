@@ -1,6 +1,6 @@
 // Joins a workload's reads and appends into transfers, and adds up their times on both twins.
 import ./layout { Layout }
-import ./read_timer { ReadTimer }
+import ./read_cache { ReadCache }
 import ./timing { Seconds, Timing, Timings }
 import ./twins { Twins }
 import ./volume { Slot, block_bytes, blocks_for }
@@ -13,14 +13,11 @@ pub data Transfer { direction: Direction, slot: Slot, from: Size, to: Size } whe
 // A million reads of the largest file have more bytes than an Int holds.
 pub data Total { bytes: i128 = 0, timings: Timings = [Timing {}; 2] }
 
-// Only the files that have been read have a timer.
-type Timers = Map<Slot, ReadTimer>
-
 pub type Stopwatch {
   pub readonly totals: [Total; 2] = [Total {}; 2],  // in the order of `Direction.all`
   open: Transfer? = none,  // not yet in the totals, as the next call may continue it
-  aged_timers: Timers = Map(),
-  fresh_timers: Timers = Map(),
+  aged_reads: ReadCache = ReadCache.new(),
+  fresh_reads: ReadCache = ReadCache.new(),
 }
 
 pub fn Stopwatch.new() -> Stopwatch { Stopwatch {} }
@@ -54,8 +51,8 @@ pub fn Stopwatch.end_transfer(edit self, twins: Twins) {
   if transfer.from == transfer.to { return }
 
   blocks = blocks_for(twins.sizes[transfer.slot])
-  aged = transfer.time(blocks, twins.aged, edit @aged_timers)
-  fresh = transfer.time(blocks, twins.fresh, edit @fresh_timers)
+  aged = transfer.time(blocks, twins.aged, edit @aged_reads)
+  fresh = transfer.time(blocks, twins.fresh, edit @fresh_reads)
   edit total = @totals[Int(transfer.direction)]
   total.bytes += transfer.to - transfer.from
   for drive, edit timing in total.timings {
@@ -67,25 +64,15 @@ pub fn Stopwatch.end_transfer(edit self, twins: Twins) {
 // This has to come before the file is deleted, while its blocks are still known.
 pub fn Stopwatch.forget(edit self, slot: Slot, twins: Twins) {
   @end_transfer(twins)
-  _ = @aged_timers.swap_remove(slot)
-  _ = @fresh_timers.swap_remove(slot)
+  @aged_reads.forget(slot)
+  @fresh_reads.forget(slot)
 }
 
 // `blocks` is how many the whole file has.
-fn Transfer.time(self, blocks: Size, layout: Layout, edit timers: Timers) -> Seconds {
+fn Transfer.time(self, blocks: Size, layout: Layout, edit reads: ReadCache) -> Seconds {
   (from, to) = (@from / block_bytes, blocks_for(@to))
   match @direction {
     :write => timing.time_extents(layout.last_blocks(@slot, to - from), layout.capacity)
-    :read => {
-      edit timer = timers.get_or_insert_by(
-        @slot,
-        () => ReadTimer.new(layout.extents_of(@slot), layout.capacity),
-      )
-      if blocks > timer.blocks() {
-        timer.extend(layout.last_blocks(@slot, blocks - timer.blocks()))
-      }
-
-      timer.time(from, to)
-    }
+    :read => reads.time(layout, @slot, blocks, from, to)
   }
 }
