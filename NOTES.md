@@ -63,8 +63,8 @@
 - A run that misses a target still saves its results.
 - `age` removes the folder's earlier results before it starts, and saves `report.txt` last. A second
   run into the same folder waits for the first.
-- A result's first line includes its LF. So an empty file isn't a result, and nor is a link to nothing.
-  If a link leads to a result, the link is replaced, and the file that it led to is kept.
+- A result's first line includes its LF. So an empty file isn't a result, and nor is a link to
+  nothing. If a link leads to a result, the link is replaced, and the file that it led to is kept.
 - `age` looks at each name again just before it saves there. If another file has taken it meanwhile,
   that file is kept, and `age` exits with 2, but the earlier results are gone by then.
 - A run that's killed leaves a hidden, partly saved file, which the next run into that folder removes.

@@ -68,8 +68,8 @@ mkfifo piped/history
 ln -s ../office.mix linked/history
 for out in piped linked; do
   cp aged/report.txt $out
-  timeout 30 "$PROGRAM" age --mix office.mix --fullness 80% --score 0.85 --out $out > said 2> error \
-    && exit 1 || test $? = 2
+  timeout 30 "$PROGRAM" age --mix office.mix --fullness 80% --score 0.85 --out $out \
+    > said 2> error && exit 1 || test $? = 2
   grep -qF $out/history error
   test ! -s said
   test -e $out/history
