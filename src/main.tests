@@ -7,10 +7,16 @@ import server/scenarios {
 import ./plain
 
 const age_small = "age --mix mix --size 2M --span 1w --fullness 75% --out aged"
+const age_briefly = "{age_small} --size 200K --span 3h --score 0.7 --tolerance 0.5"
+const age_four_weeks = "age --mix mix --size 1M --fullness 75% --score 0.7 --span 4w --out aged"
 
 fn with_tool(scene: fn()) {
   files: List<(Str, [u8])> = [("mix", "3 1K..20K 1h..9h\n1 20K..60K 1d..1y\n")]
   scenarios.run(main, autostart: false, files: files, scene)
+}
+
+fn expect_rows(command: Str, rows: Str, exit_code: u8 = 0) {
+  expect run_command(command) == CommandResult { exit_code, stdout: "{rows}\n" }
 }
 
 fn refused(message: Str) -> CommandResult {
@@ -51,8 +57,7 @@ test "a run that misses either target says which, keeps its results and exits wi
 fn expect_report(mix_text: Str, options: Str, exit_code: u8, rows: Str) {
   with_tool(() => {
     write_file("mix", mix_text)
-    expect run_command("age --mix mix {options} --out aged")
-      == CommandResult { exit_code, stdout: "{rows}\n" }
+    expect_rows("age --mix mix {options} --out aged", rows, exit_code)
     expect read_file("aged/report.txt") == "{rows}\n"
   })
 }
@@ -312,12 +317,18 @@ test "a history's calls can be printed" with scenarios {
   })
 }
 
-// A volume of 10 blocks, whose one file is number 4.
-const small_image: List<u64> = [10, 1, 48, 1, 4, 30, 9000, 7, 2, 0, 1]
+// A saved volume of 10 blocks, with one file. That has blocks 7 and 8, and then `last_block`.
+fn small_volume(last_block: u64 = 0) -> List<u8> {
+  (capacity, seed, age, files) = (u64(10), u64(1), u64(48), u64(1))
+  (number, created, bytes) = (u64(4), u64(30), u64(9000))
+  plain.encoded(:volume, [capacity, seed, age, files, number, created, bytes, 7, 2, last_block, 1])
+}
+
+fn volume_with_shared_block() -> List<u8> { small_volume(last_block: 8) }
 
 test "a volume can be measured and listed" with scenarios {
   with_tool(() => {
-    write_file("volume", plain.encoded(:volume, small_image))
+    write_file("volume", small_volume())
     expect run_command("list volume") == CommandResult { stdout: "4 9000 30 7+2 0+1\n" }
     expect run_command("inspect volume").stdout.lines().first_items(6) == [
       "volume        40.0 KiB, aged 2d",
@@ -328,14 +339,14 @@ test "a volume can be measured and listed" with scenarios {
       "flash         reads every file in 0.000 s, against 0.000 s fresh (1.76x)",
     ]
 
-    write_file("volume", plain.encoded(:volume, [10, 1, 48, 1, 4, 30, 9000, 7, 2, 8, 1]))
+    write_file("volume", volume_with_shared_block())
     expect run_command("inspect volume") == refused("can't use this volume: a block is used twice")
   })
 }
 
 test "a file can be read whole or in part" with scenarios {
   with_tool(() => {
-    write_file("volume", plain.encoded(:volume, small_image))
+    write_file("volume", small_volume())
     whole = output_of("cat volume 4")
     expect whole.size == 9000
     expect output_of("cat volume 4 --offset 4K --length 3") == whole[4096..4099]
@@ -365,15 +376,14 @@ fn is_part_of(found: [List<u8>?], whole: [List<u8>?]) -> Bool {
 }
 
 test "whatever fails, the folder never mixes the results of two runs" with scenarios {
-  command = "{age_small} --size 200K --span 3h --score 0.7 --tolerance 0.5"
   with_tool(() => {
-    _ = run_command("{command} --seed 2")
+    _ = run_command("{age_briefly} --seed 2")
     newer = saved_results()
-    _ = run_command(command)
+    _ = run_command(age_briefly)
     older = saved_results()
 
     var exit_code = 0
-    simulate(() => exit_code = run_command("{command} --seed 2").exit_code)
+    simulate(() => exit_code = run_command("{age_briefly} --seed 2").exit_code)
     found = saved_results()
     expect is_part_of(found, older) or is_part_of(found, newer)
     if exit_code == 0 { expect found == newer }
@@ -394,7 +404,7 @@ test "a report that age didn't write is kept" with scenarios {
 
 test "a folder with a result's name stops the run before anything is removed" with scenarios {
   with_tool(() => {
-    saved = plain.encoded(:volume, small_image)
+    saved = small_volume()
     write_file("aged/volume", saved)
     write_file("aged/history/notes.txt", "mine\n")
     result = run_command("{age_small} --score 0.7")
@@ -402,8 +412,6 @@ test "a folder with a result's name stops the run before anything is removed" wi
     expect result == refused_to_replace("aged/history")
   })
 }
-
-const age_briefly = "{age_small} --size 200K --span 3h --score 0.7 --tolerance 0.5"
 
 // What a tester may have done to a result. A place counts from the end of the result's beginning.
 type Tampering =
@@ -510,27 +518,46 @@ test "a file that takes a result's name while the volume ages is kept" with scen
   })
 }
 
-fn with_aged_volume(scene: fn()) {
+// The scene starts with a four-week run's results in the folder "aged".
+fn with_four_week_run(seed: Int, scene: fn()) {
   with_tool(() => {
     write_file("mix", "3 1K..16K 1h..2d\n1 16K..64K 1d..2w\n")
-    aged = run_command("age --mix mix --size 1M --fullness 75% --score 0.7 --span 4w --out aged")
-    rows = """
-      volume        1.0 MiB, aged 4w
-      files         31
-      fullness      0.750000 (192 of 256 blocks)
-      layout score  0.695652 (112 of 161 blocks with a predecessor)
-      hard disk     reads every file in 0.451 s, against 0.416 s fresh (1.08x)
-      flash         reads every file in 0.007 s, against 0.004 s fresh (1.63x)
-      fingerprint   87a985736213e197
-      churn         491 files created (6.8 MiB), 460 expired, 0 deleted early
-      target        fullness 0.75 +/- 0.01: met
-      target        layout score 0.7 +/- 0.01: met
-      warning       made in the last hour: 5 of 31 files, 9 of 192 blocks
-      result        success
-      """
-    expect aged == CommandResult { stdout: "{rows}\n" }
+    aged = run_command("{age_four_weeks} --seed {seed}")
+    expect aged == CommandResult { stdout: read_file("aged/report.txt") else "no report" }
     scene()
   })
+}
+
+test "the four-week runs that other tests start from give the reports on record" with scenarios {
+  first = """
+    volume        1.0 MiB, aged 4w
+    files         31
+    fullness      0.750000 (192 of 256 blocks)
+    layout score  0.695652 (112 of 161 blocks with a predecessor)
+    hard disk     reads every file in 0.451 s, against 0.416 s fresh (1.08x)
+    flash         reads every file in 0.007 s, against 0.004 s fresh (1.63x)
+    fingerprint   87a985736213e197
+    churn         491 files created (6.8 MiB), 460 expired, 0 deleted early
+    target        fullness 0.75 +/- 0.01: met
+    target        layout score 0.7 +/- 0.01: met
+    warning       made in the last hour: 5 of 31 files, 9 of 192 blocks
+    result        success
+    """
+  second = """
+    volume        1.0 MiB, aged 4w
+    files         20
+    fullness      0.750000 (192 of 256 blocks)
+    layout score  0.703488 (121 of 172 blocks with a predecessor)
+    hard disk     reads every file in 0.364 s, against 0.270 s fresh (1.35x)
+    flash         reads every file in 0.006 s, against 0.003 s fresh (1.92x)
+    fingerprint   97d344fadb320112
+    churn         403 files created (5.6 MiB), 383 expired, 0 deleted early
+    target        fullness 0.75 +/- 0.01: met
+    target        layout score 0.7 +/- 0.01: met
+    result        success
+    """
+  (seed, rows) = each((1, first), (2, second))
+  with_four_week_run(seed, () => expect read_file("aged/report.txt") == "{rows}\n")
 }
 
 fn run_bench(calls: Str) -> CommandResult {
@@ -539,9 +566,10 @@ fn run_bench(calls: Str) -> CommandResult {
 }
 
 fn expect_comparison(calls: Str, rows: Str) {
-  with_aged_volume(() => {
+  with_four_week_run(seed: 1, () => {
     before = saved_results()
-    expect run_bench(calls) == CommandResult { stdout: "{rows}\n" }
+    write_file("app.work", calls)
+    expect_rows("bench aged/volume app.work", rows)
     expect saved_results() == before
   })
 }
@@ -658,7 +686,7 @@ test "a workload can fill the volume to its last byte" with scenarios {
 }
 
 test "a workload's first bad line is reported, and nothing else is" with scenarios {
-  with_aged_volume(() => {
+  with_four_week_run(seed: 1, () => {
     over = "delete @527\ncreate big\nappend big 292K\n\nappend @550 2788\nrename big small\n"
     expect run_bench(over)
       == refused("app.work:5: it needs more blocks than are free (1 against 0)")
@@ -675,10 +703,8 @@ test "a workload's first bad line is reported, and nothing else is" with scenari
 }
 
 test "a benchmark refuses a damaged volume as inspect does" with scenarios {
-  good = plain.encoded(:volume, small_image)
-  damaged = each(copy good[..good.size - 1], plain.encoded(:volume, [
-    10, 1, 48, 1, 4, 30, 9000, 7, 2, 8, 1,
-  ]))
+  good = small_volume()
+  damaged = each(copy good[..good.size - 1], volume_with_shared_block())
   with_tool(() => {
     write_file("volume", damaged)
     write_file("app.work", "rename a b")
@@ -700,7 +726,7 @@ test "a whole file takes the times that age gave, however its read is cut" (
   cuts: List<u16>,
   pick: u8,
 ) with scenarios {
-  with_aged_volume(() => {
+  with_four_week_run(seed: 1, () => {
     timings = read_file("aged/timings.csv") else panic("age saves the timings")
     cells = timings.lines()[1 + pick % 31].split(',').list()
     var calls = "", from = 0
@@ -718,7 +744,7 @@ test "a whole file takes the times that age gave, however its read is cut" (
 }
 
 test "what calls prints is a workload, which ages an empty volume in the same way" with scenarios {
-  with_aged_volume(() => {
+  with_four_week_run(seed: 1, () => {
     write_file("aged/volume", plain.encoded(:volume, [256, 1, 0, 0]))
     score = "0.695652 (112 of 161)"
     expect run_bench(run_command("calls aged/history").stdout).stdout.lines().last_items(4) == [
@@ -727,31 +753,6 @@ test "what calls prints is a workload, which ages an empty volume in the same wa
       "created files {score}, against {score} fresh",
       "free runs     30 (longest 7), against 30 (longest 7) fresh",
     ]
-  })
-}
-
-fn expect_rows(command: Str, rows: Str) {
-  expect run_command(command) == CommandResult { stdout: "{rows}\n" }
-}
-
-fn with_four_week_history(scene: fn()) {
-  with_tool(() => {
-    write_file("mix", "3 1K..16K 1h..2d\n1 16K..64K 1d..2w\n")
-    command = "age --mix mix --size 1M --fullness 75% --score 0.7 --span 4w --seed 2 --out aged"
-    expect_rows(command, """
-      volume        1.0 MiB, aged 4w
-      files         20
-      fullness      0.750000 (192 of 256 blocks)
-      layout score  0.703488 (121 of 172 blocks with a predecessor)
-      hard disk     reads every file in 0.364 s, against 0.270 s fresh (1.35x)
-      flash         reads every file in 0.006 s, against 0.003 s fresh (1.92x)
-      fingerprint   97d344fadb320112
-      churn         403 files created (5.6 MiB), 383 expired, 0 deleted early
-      target        fullness 0.75 +/- 0.01: met
-      target        layout score 0.7 +/- 0.01: met
-      result        success
-      """)
-    scene()
   })
 }
 
@@ -765,7 +766,7 @@ test "a replay can stop halfway, and its volume can be inspected and benchmarked
     flash         reads every file in 0.006 s, against 0.003 s fresh (1.83x)
     fingerprint   de246d93bf0fc795
     """
-  with_four_week_history(() => {
+  with_four_week_run(seed: 2, () => {
     expect_rows("replay aged/history --at 2w --out half", rows)
     expect_rows("inspect half", rows)
     write_file("app.work", "read @159\ncreate doc\nappend doc 64K\n")
@@ -787,7 +788,7 @@ test "a replay can stop halfway, and its volume can be inspected and benchmarked
 }
 
 test "--at is rounded up, and takes in all of that hour's calls" with scenarios {
-  with_four_week_history(() => {
+  with_four_week_run(seed: 2, () => {
     expect_rows(
       "replay aged/history --at 27.2h --out young",
       """
@@ -815,7 +816,7 @@ test "--at is rounded up, and takes in all of that hour's calls" with scenarios 
 }
 
 test "at the history's age, a replay gives the volume that age saved" with scenarios {
-  with_four_week_history(() => {
+  with_four_week_run(seed: 2, () => {
     expect_rows(
       "replay aged/history --at 28d --out whole",
       """
@@ -834,7 +835,7 @@ test "at the history's age, a replay gives the volume that age saved" with scena
 
 test "a time that's zero or past the history's end is refused, and nothing is saved"
     with scenarios {
-  with_four_week_history(() => {
+  with_four_week_run(seed: 2, () => {
     write_file("kept", "as it was")
     for out in ["kept", "none"] {
       for time in ["673h", "672.000001h", "1000000000y"] {
@@ -867,7 +868,7 @@ test "a file has the size and contents that it had then, whatever came later" wi
 }
 
 test "an early volume may be empty, and every command takes it" with scenarios {
-  with_four_week_history(() => {
+  with_four_week_run(seed: 2, () => {
     early = run_command("replay aged/history --at 1s --out early")
     expect early.exit_code == 0 and early == run_command("inspect early")
     expect early.stdout.starts_with("volume        1.0 MiB, aged 1h\nfiles         0\n")
@@ -894,20 +895,22 @@ test "a wrong fingerprint is refused, whether --at is before the end, at it or p
 test "a comment ends at a lone CR, in a mix and in a workload" with scenarios {
   with_tool(() => {
     write_file("mix", "3 1K..16K 1h..2d # small\r1 16K..64K 1d..2w # large\r")
-    command = "age --mix mix --size 1M --fullness 75% --score 0.7 --span 4w --seed 3 --out aged"
-    expect_rows(command, """
-      volume        1.0 MiB, aged 4w
-      files         24
-      fullness      0.750000 (192 of 256 blocks)
-      layout score  0.696429 (117 of 168 blocks with a predecessor)
-      hard disk     reads every file in 0.432 s, against 0.323 s fresh (1.34x)
-      flash         reads every file in 0.006 s, against 0.003 s fresh (1.80x)
-      fingerprint   30a473eb702d691a
-      churn         431 files created (6.3 MiB), 407 expired, 0 deleted early
-      target        fullness 0.75 +/- 0.01: met
-      target        layout score 0.7 +/- 0.01: met
-      result        success
-      """)
+    expect_rows(
+      "{age_four_weeks} --seed 3",
+      """
+        volume        1.0 MiB, aged 4w
+        files         24
+        fullness      0.750000 (192 of 256 blocks)
+        layout score  0.696429 (117 of 168 blocks with a predecessor)
+        hard disk     reads every file in 0.432 s, against 0.323 s fresh (1.34x)
+        flash         reads every file in 0.006 s, against 0.003 s fresh (1.80x)
+        fingerprint   30a473eb702d691a
+        churn         431 files created (6.3 MiB), 407 expired, 0 deleted early
+        target        fullness 0.75 +/- 0.01: met
+        target        layout score 0.7 +/- 0.01: met
+        result        success
+        """,
+    )
 
     write_file("app.work", "create a # x\rappend a 40K # y\r\n\rappend a 24K\nread a\r")
     expect_rows(
@@ -928,7 +931,7 @@ test "a comment ends at a lone CR, in a mix and in a workload" with scenarios {
 }
 
 test "each kind of line ending counts once in an error's line number" with scenarios {
-  with_aged_volume(() => {
+  with_four_week_run(seed: 1, () => {
     expect run_bench("# first\rcreate a\r\n\r\r\nwait # fifth\nread b\rwait\r")
       == refused("app.work:6: there's no file b")
   })
@@ -977,7 +980,7 @@ test "a workload gives the same answers, whichever line endings it has" (tails: 
   last = each("read a", "read b")
   (mixed, usual) = both_spellings(["create a", "append a 9K", "read @4", last], tails)
   with_tool(() => {
-    write_file("aged/volume", plain.encoded(:volume, small_image))
+    write_file("aged/volume", small_volume())
     expect run_bench(mixed) == run_bench(usual)
   })
 }
