@@ -196,6 +196,29 @@ test "the warning agrees with a count of the saved volume, and only age gives it
   })
 }
 
+test "a gap in a mix of over 1,000 classes gets the files on record" with scenarios {
+  histogram = List.filled_by(1000, line => "1 {40 * (line + 1)} 1y\n").join("")
+  expect_report(
+    "{histogram}50 6550K 1y\n",
+    "--size 8M --fullness 80% --score 0.8 --span 1d",
+    0,
+    """
+      volume        8.0 MiB, aged 1d
+      files         304
+      fullness      0.799805 (1638 of 2048 blocks)
+      layout score  0.798351 (1065 of 1334 blocks with a predecessor)
+      hard disk     reads every file in 4.128 s, against 4.073 s fresh (1.01x)
+      flash         reads every file in 0.054 s, against 0.038 s fresh (1.42x)
+      fingerprint   360e8099dba93d6d
+      churn         304 files created (6.4 MiB), 0 expired, 0 deleted early
+      target        fullness 0.8 +/- 0.01: met
+      target        layout score 0.8 +/- 0.01: met
+      warning       made in the last hour: 288 of 304 files, 1552 of 1638 blocks
+      result        success
+      """,
+  )
+}
+
 test "bad input is refused before anything is written" with scenarios {
   with_tool(() => {
     command = "{age_small} --score 0.9"
@@ -211,6 +234,8 @@ test "bad input is refused before anything is written" with scenarios {
 
     write_file("mix", "# sizes\n1 9K..1K 1d")
     expect run_command(command) == refused("mix:2: a range must have its low end first")
+    write_file("mix", "# sizes\r\n3 1K..16K 1d\r1 4K 50min..10min\n")
+    expect run_command(command) == refused("mix:3: a range must have its low end first")
     expect read_file_bytes("aged/history") is none
   })
 }

@@ -88,6 +88,61 @@ test "appends by turns are separate transfers, and a name can be a number" with 
     """)
 }
 
+test "fragmented files can be read again, whole or in part, and after they've grown"
+    with scenarios {
+  options = "--size 2M --fullness 70% --score 0.3 --span 2w --tolerance 0.05"
+  report_rows = """
+    volume        2.0 MiB, aged 2w
+    files         5
+    fullness      0.691406 (354 of 512 blocks)
+    layout score  0.297994 (104 of 349 blocks with a predecessor)
+    hard disk     reads every file in 0.147 s, against 0.076 s fresh (1.93x)
+    flash         reads every file in 0.009 s, against 0.003 s fresh (2.69x)
+    fingerprint   3a101f6931c01bee
+    churn         19 files created (5.6 MiB), 14 expired, 0 deleted early
+    target        fullness 0.7 +/- 0.05: met
+    target        layout score 0.3 +/- 0.05: met
+    result        success
+    """
+  calls = """
+    read @19
+    read @29 10K 200K
+    read @33 4K 300K
+    read @29 100K 8K
+    read @19
+    append @19 100K
+    read @19
+    read @19 0 321423
+    read @19 300K 1M
+    create log
+    append log 5K
+    read log
+    append log 60K
+    read log 4K 50K
+    delete log
+    create log
+    append log 1
+    read log
+    """
+  bench_rows = """
+    workload      18 calls, 2081228 bytes read, 168961 bytes written
+    hard disk     reads in 244.325 ms, against 174.800 ms fresh (1.40x)
+    hard disk     writes in 73.118 ms, against 61.736 ms fresh (1.18x)
+    flash         reads in 11.217 ms, against 5.251 ms fresh (2.14x)
+    flash         writes in 0.849 ms, against 0.769 ms fresh (1.10x)
+    fullness      0.742188 (380 of 512 blocks)
+    layout score  0.342246 (128 of 374), against 0.997326 (373 of 374) fresh
+    created files 1.000000 (0 of 0), against 1.000000 (0 of 0) fresh
+    free runs     85 (longest 13), against 2 (longest 115) fresh
+    """
+  with_tool(() => {
+    write_file("mix", "1 200K..400K 1d..2w\n")
+    expect_rows("age --mix mix {options} --out aged", report_rows)
+    write_file("app.work", calls)
+    expect_rows("bench aged/volume app.work", bench_rows)
+  })
+}
+
 test "an empty workload describes the two volumes" with scenarios {
   expect_comparison(
     "# nothing yet\n",

@@ -47,6 +47,56 @@ test "a history's calls can be printed" with scenarios {
   })
 }
 
+test "the calls include the temporary files that scatter a lone file" with scenarios {
+  report_rows = """
+    volume        32.0 KiB, aged 3h
+    files         1
+    fullness      0.375000 (3 of 8 blocks)
+    layout score  0.000000 (0 of 2 blocks with a predecessor)
+    hard disk     reads every file in 0.032 s, against 0.013 s fresh (2.37x)
+    flash         reads every file in 0.000 s, against 0.000 s fresh (1.84x)
+    fingerprint   79ae65de75469761
+    churn         2 files created (24.0 KiB), 1 expired, 0 deleted early
+    target        fullness 0.375 +/- 0.01: met
+    target        layout score 0 +/- 0.01: met
+    warning       made in the last hour: 1 of 1 files, 3 of 3 blocks
+    result        success
+    """
+  call_rows = """
+    wait
+    create 1
+    append 1 4096
+    create 2
+    append 2 4096
+    append 1 4096
+    append 2 4096
+    append 1 1024
+    delete 2
+    wait
+    wait
+    delete 1
+    create 3
+    append 3 4096
+    create 4
+    append 4 4096
+    append 3 4096
+    append 4 4096
+    append 3 1024
+    delete 4
+    """
+  with_tool(() => {
+    write_file("mix", "1 9K 2h\n")
+    expect_rows(
+      "age --mix mix --size 32K --fullness 37.5% --score 0 --span 3h --out aged",
+      report_rows,
+    )
+    expect_rows("calls aged/history", call_rows)
+    expect run_command("cat aged/volume 1") == refused("the volume has no file 1")
+    expect run_command("replay aged/history --out aged/history")
+      == refused("the volume would overwrite the history")
+  })
+}
+
 test "a replay can stop halfway, and its volume can be inspected and benchmarked" with scenarios {
   rows = """
     volume        1.0 MiB, aged 2w
