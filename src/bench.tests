@@ -3,7 +3,7 @@ import ./calls { Caller }
 import ./plain
 import ./plain_calls { Model }
 import ./stopwatch { Direction }
-import ./timing
+import ./timing { AgedAndFresh, ByDrive }
 import ./volume { File }
 
 data Piece { direction: Direction, id: Int, from: Int, to: Int }
@@ -13,7 +13,7 @@ data Piece { direction: Direction, id: Int, from: Int, to: Int }
 type PlainBench {
   volumes: List<Model>,  // the aged one, and then its twin
   ids: Map<FileName, Int>,
-  transfers: List<(Piece, List<timing.Timings>)> = [],
+  transfers: List<(Piece, List<ByDrive<AgedAndFresh>>)> = [],
   can_continue: Bool = false,
 }
 

@@ -4,15 +4,15 @@
 // Each time is, to the last bit, what a timer would give if it had been kept from the first read.
 import ./layout { Layout }
 import ./read_timer { ReadTimer, extents_per_checkpoint }
-import ./timing { Seconds }
+import ./timing { ByDrive }
 import ./volume { Extent, Slot }
 
 // A timer saves little on a file with few extents, so past this many, such a file gets none.
 const few_timers = 4096
 
 pub type ReadCache {
-  original_blocks: List<u32> = [],     // each file's at its first read, or 0 until then
-  wholes: Map<Slot, Seconds> = Map(),  // the time for those, if they're in many extents
+  original_blocks: List<u32> = [],          // each file's at its first read, or 0 until then
+  wholes: Map<Slot, ByDrive<F64>> = Map(),  // the time for those, if they're in many extents
   timers: Map<Slot, ReadTimer> = Map(),
   on_trial: Slot? = none,  // the only file that has a timer after just one read
 }
@@ -27,7 +27,7 @@ pub fn ReadCache.time(
   blocks: Size,
   from: Int,
   to: Int,
-) -> Seconds {
+) -> ByDrive<F64> {
   if edit @timers.get(slot) is some(timer) {
     if @on_trial == slot { @on_trial = none }
     catch_up(edit timer, layout, slot, blocks)

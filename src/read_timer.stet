@@ -1,5 +1,5 @@
 // Times reads of any part of one file, with little work however many extents the part has.
-import ./timing { Drive, Seconds, on_each_drive }
+import ./timing { ByDrive, Drive, on_each_drive }
 import ./volume { Capacity, Extent }
 
 pub const extents_per_checkpoint = 32
@@ -8,12 +8,13 @@ pub type ReadTimer {
   capacity: Capacity,
   extents: List<Extent> = [],
   ends: List<u32> = [],  // how many of the file's blocks there are up to each extent's end
-  checkpoints: List<Seconds> = [[0.0; 2]],  // the time of all the jumps up to every 32nd extent
+  // the time of all the jumps up to every 32nd extent
+  checkpoints: List<ByDrive<F64>> = [[0.0; 2]],
 
   // The file as it first was. Checkpoints add up its jumps in another order, so they could round
   // its time differently from `age`.
   original_blocks: Int,
-  original_seconds: Seconds,
+  original_seconds: ByDrive<F64>,
 }
 
 pub fn ReadTimer.new(extents: [Extent], capacity: Capacity) -> ReadTimer {
@@ -47,7 +48,7 @@ pub fn ReadTimer.extend(edit self, extents: [Extent]) {
 }
 
 // The time to read the blocks in `from..to`, counted from the file's start.
-pub fn ReadTimer.time(self, from: Int, to: Int) -> Seconds {
+pub fn ReadTimer.time(self, from: Int, to: Int) -> ByDrive<F64> {
   require 0 <= from < to <= @blocks()
 
   if from == 0 and to == @original_blocks { return @original_seconds }

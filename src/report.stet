@@ -6,7 +6,7 @@ import printf
 import ./aging { Aged }
 import ./direct_count
 import ./target { Ratio, Target }
-import ./timing { Drive, Timing }
+import ./timing { AgedAndFresh, Drive }
 import ./units
 import ./volume { Capacity, Tally, Volume, block_bytes }
 
@@ -110,7 +110,7 @@ fn warning_of(new_files: Int, files: Int, new_blocks: Int, blocks: Int) -> Text 
   )
 }
 
-fn timing_text(total: Timing) -> Text {
+fn timing_text(total: AgedAndFresh) -> Text {
   if total.fresh == 0.0 { return "nothing to read" }
   times = "{total.aged.to_fixed(3)} s, against {total.fresh.to_fixed(3)} s fresh"
   "reads every file in {times} ({(total.aged / total.fresh).to_fixed(2)}x)"

@@ -1,7 +1,7 @@
 // Joins a workload's reads and appends into transfers, and adds up their times on both twins.
 import ./layout { Layout }
 import ./read_cache { ReadCache }
-import ./timing { Seconds, Timing, Timings }
+import ./timing { AgedAndFresh, ByDrive }
 import ./twins { Twins }
 import ./volume { Slot, block_bytes, blocks_for }
 
@@ -11,7 +11,7 @@ pub type Direction = read | write
 pub data Transfer { direction: Direction, slot: Slot, from: Size, to: Size } where from <= to
 
 // A million reads of the largest file have more bytes than an Int holds.
-pub data Total { bytes: i128 = 0, timings: Timings = [Timing {}; 2] }
+pub data Total { bytes: i128 = 0, timings: ByDrive<AgedAndFresh> = [AgedAndFresh {}; 2] }
 
 pub type Stopwatch {
   pub readonly totals: [Total; 2] = [Total {}; 2],  // in the order of `Direction.all`
@@ -69,7 +69,7 @@ pub fn Stopwatch.forget(edit self, slot: Slot, twins: Twins) {
 }
 
 // `blocks` is how many the whole file has.
-fn Transfer.time(self, blocks: Size, layout: Layout, edit reads: ReadCache) -> Seconds {
+fn Transfer.time(self, blocks: Size, layout: Layout, edit reads: ReadCache) -> ByDrive<F64> {
   (from, to) = (@from / block_bytes, blocks_for(@to))
   match @direction {
     :write => timing.time_extents(layout.last_blocks(@slot, to - from), layout.capacity)

@@ -7,6 +7,9 @@ pub table Drive | title: Str  | bytes_per_second: F64 {
   flash         | "flash"     | 500e6
 }
 
+// A value for each drive, in the order of `Drive.all`.
+pub type ByDrive<T> = [T; 2]
+
 const flash_request_seconds = 80e-6
 const half_turn_seconds = 0.5 * 60.0 / 7200.0
 const shortest_seek_seconds = 1e-3
@@ -16,13 +19,13 @@ const longest_seek_seconds = 15e-3
 const typical_distance = 1.0 / 3.0
 
 // Seconds to read files where they lie, and if each were in one piece, as on a fresh volume.
-pub data Timing { aged: F64 = 0.0, fresh: F64 = 0.0 }
+pub data AgedAndFresh { aged: F64 = 0.0, fresh: F64 = 0.0 }
 
-inline fn Drive.time_file(self, file: File, capacity: Capacity) -> Timing {
-  if file.bytes == 0 { return Timing {} }
+inline fn Drive.time_file(self, file: File, capacity: Capacity) -> AgedAndFresh {
+  if file.bytes == 0 { return AgedAndFresh {} }
 
   fresh = @unbroken_seconds(volume.blocks_for(file.bytes))
-  Timing { aged: @plus_jumps(fresh, file.extents, capacity), fresh }
+  AgedAndFresh { aged: @plus_jumps(fresh, file.extents, capacity), fresh }
 }
 
 // The time to read this many blocks, if they're in one piece.
@@ -40,25 +43,21 @@ pub inline fn Drive.plus_jumps(self, seconds: F64, extents: [Extent], capacity: 
   total
 }
 
-// A time for each drive, in the order of `Drive.all`.
-pub type Seconds = [F64; 2]
-
-pub inline fn on_each_drive(time: fn(Drive) -> F64) -> Seconds { [time(:hard_disk), time(:flash)] }
+pub inline fn on_each_drive(time: fn(Drive) -> F64) -> ByDrive<F64> {
+  [time(:hard_disk), time(:flash)]
+}
 
 // The time to read a file that has just these extents.
-pub fn time_extents(extents: [Extent], capacity: Capacity) -> Seconds {
+pub fn time_extents(extents: [Extent], capacity: Capacity) -> ByDrive<F64> {
   require not extents.is_empty()
 
   blocks = volume.blocks_in(extents)
   on_each_drive(drive => drive.plus_jumps(drive.unbroken_seconds(blocks), extents, capacity))
 }
 
-// A timing for each drive, in the order of `Drive.all`.
-pub type Timings = [Timing; 2]
-
 // The files' times are added in order, since that decides how the sums are rounded.
-pub fn time_volume(disk: Volume) -> Timings {
-  var totals = [Timing {}; 2]
+pub fn time_volume(disk: Volume) -> ByDrive<AgedAndFresh> {
+  var totals = [AgedAndFresh {}; 2]
   disk.map_parts(
     part => time_files(disk, part),
     files => {
@@ -74,13 +73,13 @@ pub fn time_volume(disk: Volume) -> Timings {
   totals
 }
 
-fn time_files(disk: Volume, part: [Slot]) -> List<Timings> {
-  var files = List<Timings>()
+fn time_files(disk: Volume, part: [Slot]) -> List<ByDrive<AgedAndFresh>> {
+  var files = List<ByDrive<AgedAndFresh>>()
   disk.each_file_in(part, (_, file) => files.push(timings_of(file, disk.capacity)))
   files
 }
 
-fn timings_of(file: File, capacity: Capacity) -> Timings {
+fn timings_of(file: File, capacity: Capacity) -> ByDrive<AgedAndFresh> {
   [Drive.hard_disk.time_file(file, capacity), Drive.flash.time_file(file, capacity)]
 }
 
