@@ -1,20 +1,42 @@
-// Times the reads on one volume. A timer takes several times the memory of its file, so one is kept
-// mainly for a fragmented file that's read again in part, or a file that grows between its reads.
+// Times the reads on one volume. A read can be timed by a pass over its file's extents. A timer
+// saves that pass, but takes several times the memory of its file. So `what_to_keep` picks the
+// files that are worth one, and besides those, any file that grows between two reads gets one.
 //
-// Each time is, to the last bit, what a timer would give if it had been kept from the first read.
+// Each time is the same, to the last bit, as if every file had kept a timer from its first read.
 import ./layout { Layout }
+import ./originals { Originals, Visit }
 import ./read_timer { ReadTimer, extents_per_checkpoint }
 import ./timing { ByDrive }
-import ./volume { Extent, Slot }
+import ./volume { Capacity, Extent, Slot }
 
-// A timer saves little on a file with few extents, so past this many, such a file gets none.
+// Once there are this many timers, a file that isn't fragmented has to do without.
 const few_timers = 4096
 
 pub type ReadCache {
-  original_blocks: List<u32> = [],          // each file's at its first read, or 0 until then
-  wholes: Map<Slot, ByDrive<F64>> = Map(),  // the time for those, if they're in many extents
+  originals: Originals = Originals.new(),
   timers: Map<Slot, ReadTimer> = Map(),
   on_trial: Slot? = none,  // the only file that has a timer after just one read
+}
+
+type Keeping = nothing | original_time | timer | timer_on_trial
+
+// A file counts as fragmented if a timer would have a checkpoint to skip to.
+table what_to_keep(visit: Visit, is_fragmented: Bool, is_whole: Bool, has_room: Bool) -> Keeping {
+  // `follow_growth` has given it a timer already, so only its original's time can be missing.
+  :grown | _     | _     | _    => :original_time
+
+  // A backup reads every file whole, and one time is enough to answer that again.
+  _      | true  | true  | _    => :original_time
+
+  // One part may be all that's ever read, so the timer goes when another file starts its trial.
+  :first | true  | false | _    => :timer_on_trial
+
+  // Scattered reads of a huge file would take hours without a timer.
+  :again | true  | false | _    => :timer
+
+  // A pass over a few extents is cheap, so it's saved only for a few files that are read again.
+  :again | false | _     | true => :timer
+  _      | false | _     | _    => :nothing
 }
 
 pub fn ReadCache.new() -> ReadCache { ReadCache {} }
@@ -28,36 +50,65 @@ pub fn ReadCache.time(
   from: Int,
   to: Int,
 ) -> ByDrive<F64> {
-  if edit @timers.get(slot) is some(timer) {
-    if @on_trial == slot { @on_trial = none }
-    catch_up(edit timer, layout, slot, blocks)
-    return timer.time(from, to)
-  }
+  visit = @originals.note_read(slot, blocks)
+  @end_trial(slot)
+  if visit == :grown { @follow_growth(layout, slot, blocks) }
+  @recall(slot, from, to) else @time_by_pass(layout, slot, visit, from, to)
+}
 
-  @original_blocks.grow_to(Int(slot) + 1, 0)
-  is_first = @original_blocks[slot] == 0
-  if is_first { @original_blocks[slot] = u32(blocks) }
+pub fn ReadCache.forget(edit self, slot: Slot) {
+  @originals.forget(slot)
+  @end_trial(slot)
+  _ = @timers.swap_remove(slot)
+}
 
-  has_grown = blocks > @original_blocks[slot]
-  is_whole = to - from == blocks and not has_grown
-  if is_whole and @wholes.get(slot) is some(seconds) { return seconds }
+// Returns none if nothing that's kept can time this read.
+inline fn ReadCache.recall(self, slot: Slot, from: Int, to: Int) -> ByDrive<F64>? {
+  if @originals.is_whole(slot, from, to) { return @originals.kept_time(slot) }
+  @timers.get(slot).map(timer => timer.time(from, to))
+}
 
-  var extents = layout.extents_of(slot)
-  if extents.size > extents_per_checkpoint {
-    if is_whole {
-      return @wholes.get_or_insert(slot, timing.time_extents(extents, layout.capacity))
+// Times a read that `recall` can't, and keeps what's worth keeping for the next.
+fn ReadCache.time_by_pass(
+  edit self,
+  layout: Layout,
+  slot: Slot,
+  visit: Visit,
+  from: Int,
+  to: Int,
+) -> ByDrive<F64> {
+  var extents = @original_extents(layout, slot, visit)
+  keeping = what_to_keep(
+    visit,
+    is_fragmented: extents.size > extents_per_checkpoint,
+    is_whole: @originals.is_whole(slot, from, to),
+    has_room: @timers.size < few_timers,
+  )
+
+  match keeping {
+    :nothing => {
+      keep_part(edit extents, from, to)
+      return timing.time_extents(extents, layout.capacity)
     }
-  } else if not has_grown and (is_first or @timers.size >= few_timers) {
-    keep_part(edit extents, from, to)
-    return timing.time_extents(extents, layout.capacity)
+    :original_time => @originals.keep_time(slot, extents, layout.capacity)
+    :timer => @keep_timer(slot, extents, layout.capacity)
+    :timer_on_trial => {
+      @start_trial(slot)
+      @keep_timer(slot, extents, layout.capacity)
+    }
   }
 
-  if is_first and replace(edit @on_trial, slot) is some(unused) { _ = @timers.swap_remove(unused) }
-  if has_grown { keep_part(edit extents, 0, @original_blocks[slot]) }
+  @recall(slot, from, to) else panic("what's kept can time the read that it was kept for")
+}
 
-  edit timer = @timers.get_or_insert(slot, ReadTimer.new(extents, layout.capacity))
+// A timer starts a new extent wherever a read found that its file had grown, and that decides how
+// its sums are rounded. The layout doesn't record those places, so such a file always has a timer.
+fn ReadCache.follow_growth(edit self, layout: Layout, slot: Slot, blocks: Size) {
+  if edit @timers.get(slot) is some(timer) { return catch_up(edit timer, layout, slot, blocks) }
+
+  var timer = ReadTimer.new(@original_extents(layout, slot, :grown), layout.capacity)
   catch_up(edit timer, layout, slot, blocks)
-  timer.time(from, to)
+  @timers[slot] = timer
 }
 
 fn catch_up(edit timer: ReadTimer, layout: Layout, slot: Slot, blocks: Size) {
@@ -66,11 +117,27 @@ fn catch_up(edit timer: ReadTimer, layout: Layout, slot: Slot, blocks: Size) {
   }
 }
 
-pub fn ReadCache.forget(edit self, slot: Slot) {
-  if slot < @original_blocks.size { @original_blocks[slot] = 0 }
+fn ReadCache.original_extents(self, layout: Layout, slot: Slot, visit: Visit) -> List<Extent> {
+  var extents = layout.extents_of(slot)
+  if visit == :grown { keep_part(edit extents, 0, @originals.blocks[slot]) }
+  extents
+}
+
+// The original's time is kept with it, so that no read of the file needs another pass.
+fn ReadCache.keep_timer(edit self, slot: Slot, original: [Extent], capacity: Capacity) {
+  @timers[slot] = ReadTimer.new(original, capacity)
+  @originals.keep_time(slot, original, capacity)
+}
+
+// The file that was on trial hasn't been read again, so it loses what was kept for it.
+fn ReadCache.start_trial(edit self, slot: Slot) {
+  unused = replace(edit @on_trial, slot) else return
+  _ = @timers.swap_remove(unused)
+  @originals.drop_time(unused)
+}
+
+fn ReadCache.end_trial(edit self, slot: Slot) {
   if @on_trial == slot { @on_trial = none }
-  _ = @wholes.swap_remove(slot)
-  _ = @timers.swap_remove(slot)
 }
 
 // Cuts a file's extents down to its blocks in `from..to`.

@@ -2,9 +2,24 @@ import random
 import ./twins { Twins }
 import ./plain
 
+// All that could be kept for a file, from its first read on.
+data Kept { timer: ReadTimer, original_blocks: Int, original_seconds: ByDrive<F64> }
+
+fn Kept.new(extents: [Extent], capacity: Capacity) -> Kept {
+  Kept {
+    timer: ReadTimer.new(extents, capacity),
+    original_blocks: volume.blocks_in(extents),
+    original_seconds: timing.time_extents(extents, capacity),
+  }
+}
+
+fn Kept.time(self, from: Int, to: Int) -> ByDrive<F64> {
+  if from == 0 and to == @original_blocks { @original_seconds } else { @timer.time(from, to) }
+}
+
 test "any read takes the time that a timer kept from the first gives, to the last bit" (seed: u32) {
   var rng = random.new(seed), pair = Twins.of(plain.volume_of(100_000, []))
-  var cache = ReadCache.new(), timers = Map<Slot, ReadTimer>()
+  var cache = ReadCache.new(), files = Map<Slot, Kept>()
   slots = [pair.add_slot(), pair.add_slot(), pair.add_slot()]
   for _ in 0..100 {
     slot = slots[rng.below(2)]
@@ -17,13 +32,14 @@ test "any read takes the time that a timer kept from the first gives, to the las
     } else if rng.chance(0.15) {
       pair.clear(slot)
       cache.forget(slot)
-      _ = timers.swap_remove(slot)
+      _ = files.swap_remove(slot)
     } else {
-      edit timer = timers.get_or_insert(slot, ReadTimer.new(pair.aged.extents_of(slot), 100_000))
-      timer.extend(pair.aged.last_blocks(slot, blocks - timer.blocks()))
-      to = if rng.chance(0.7) { blocks } else { rng.between(1, blocks) }
+      edit kept = files.get_or_insert(slot, Kept.new(pair.aged.extents_of(slot), 100_000))
+      kept.timer.extend(pair.aged.last_blocks(slot, blocks - kept.timer.blocks()))
+      end = if rng.chance(0.8) { blocks } else { kept.original_blocks }
+      to = if rng.chance(0.7) { end } else { rng.between(1, blocks) }
       from = if rng.chance(0.7) { 0 } else { rng.below(to) }
-      expect cache.time(pair.aged, slot, blocks, from, to) == timer.time(from, to)
+      expect cache.time(pair.aged, slot, blocks, from, to) == kept.time(from, to)
     }
   }
 }

@@ -8,22 +8,13 @@ pub type ReadTimer {
   capacity: Capacity,
   extents: List<Extent> = [],
   ends: List<u32> = [],  // how many of the file's blocks there are up to each extent's end
-  // the time of all the jumps up to every 32nd extent
-  checkpoints: List<ByDrive<F64>> = [[0.0; 2]],
 
-  // The file as it first was. Checkpoints add up its jumps in another order, so they could round
-  // its time differently from `age`.
-  original_blocks: Int,
-  original_seconds: ByDrive<F64>,
+  // The time of all the jumps up to every 32nd extent.
+  checkpoints: List<ByDrive<F64>> = [[0.0; 2]],
 }
 
 pub fn ReadTimer.new(extents: [Extent], capacity: Capacity) -> ReadTimer {
-  var timer = ReadTimer {
-    capacity,
-    original_blocks: volume.blocks_in(extents),
-    original_seconds: timing.time_extents(extents, capacity),
-  }
-
+  var timer = ReadTimer { capacity }
   timer.extend(extents)
   timer
 }
@@ -50,8 +41,6 @@ pub fn ReadTimer.extend(edit self, extents: [Extent]) {
 // The time to read the blocks in `from..to`, counted from the file's start.
 pub fn ReadTimer.time(self, from: Int, to: Int) -> ByDrive<F64> {
   require 0 <= from < to <= @blocks()
-
-  if from == 0 and to == @original_blocks { return @original_seconds }
 
   first = @ends.partition_point(end => end <= from)
   last = @ends.partition_point(end => end < to)

@@ -1,11 +1,11 @@
 import random { Rng }
-import ./plain { file_at, volume_of }
+import ./plain { file_at }
 import ./volume { File }
 
-const capacity = 100_000
+pub const capacity = 100_000
 
 // Some of its jumps are short enough to read through, and some go backward.
-fn scattered_file(edit rng: Rng) -> File {
+pub fn scattered_file(edit rng: Rng) -> File {
   var runs = List<(u32, u32)>(), end = 0
   for _ in 0..rng.between(1, 200) {
     start = if rng.chance(0.5) { end + rng.below(20) } else { rng.below(capacity / 2) }
@@ -30,14 +30,5 @@ test "any part takes as long as a file of just its blocks, however the file grew
     for drive, seconds in timing.time_extents(blocks[from..to], capacity) {
       expect (timer.time(from, to)[drive] - seconds).abs() < 1e-12
     }
-  }
-}
-
-test "a whole file takes the time that age gives, to the last bit" (seed: u32) {
-  var rng = random.new(seed)
-  file = scattered_file(edit rng)
-  timer = ReadTimer.new(file.extents, capacity)
-  for drive, total in timing.time_volume(volume_of(capacity, [file])) {
-    expect timer.time(0, timer.blocks())[drive] == total.aged
   }
 }
