@@ -1,4 +1,5 @@
-// Splits a mix or a workload into lines. A line ends at LF, CRLF or a lone CR, and at nothing else.
+// Splits a mix or a workload into lines, and a line into words. A line ends at LF, CRLF or a lone
+// CR, and at nothing else.
 //
 // The input comes in pieces, so that a long workload is never held whole.
 const line_ends = ascii_set("\r\n")
@@ -43,6 +44,9 @@ pub fn each_in<E>(text: Str, visit: fn(Size, Str) fails E) {
   splitter.add(text, (number, line) => visit(number, as_text(line)))
   splitter.finish((number, line) => visit(number, as_text(line)))
 }
+
+// Leaves out any comment, which runs from `#` to the line's end.
+pub inline fn words_of(line: Str) -> List<Str> { line.cut('#').0.words().list() }
 
 fn as_text(line: [u8]) -> Str {
   line.utf8() else panic("a line never ends inside a character")

@@ -23,3 +23,8 @@ test "any input has the lines of its LF twin, wherever it's cut into pieces" (
   for index, line in twin.lines() { expected.push((index + 1, line)) }
   expect found == expected
 }
+
+test "words are parted by spaces and tabs, and a comment has none" {
+  expect words_of(" 3\t1K  1d#small # files") == ["3", "1K", "1d"]
+  expect words_of(each("", " \t", "# 3 1K 1d")).is_empty()
+}

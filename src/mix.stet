@@ -30,7 +30,7 @@ pub data InvalidMix { line: Int?, problem: Problem }
 pub fn parse(text: Str) -> Mix {
   var mix = Mix { classes: [], weights: [] }, total_weight = 0.0
   lines.each_in(text, (number, line) => {
-    words = line.cut('#').0.words().list()
+    words = lines.words_of(line)
     if words.is_empty() { return }
     classes = parse_line(words) catch problem { fail InvalidMix { line: number, problem } }
     for (weight, class) in classes {

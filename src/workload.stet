@@ -1,6 +1,7 @@
 // The calls that a tester's benchmark makes. Each line of a workload is one, as in
 //
 //     read @390 16K 4K  # a file, an offset and a length
+import ./lines
 import ./units { ByteCount }
 
 // A file that the workload created, or one of the volume's own.
@@ -38,7 +39,7 @@ pub table Problem | message: Str {
 // Returns none for a line that's blank, or only a comment.
 pub fn parse_line(line: [u8]) -> Call? {
   text = line.utf8() else fail Problem.not_utf8
-  match text.cut('#').0.words().list() {
+  match lines.words_of(text) {
     [] => none
     ["create", name] if name.starts_with("@") => fail Problem.bad_name
     ["create", name] => :create(name)
