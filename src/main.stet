@@ -4,33 +4,28 @@ import file_changes
 import io
 import system
 import ./aging { Aged, Ager, Plan }
-import ./bench { Bench, Outcome }
+import ./bad_input { BadInput }
+import ./bench { Bench }
 import ./comparison
 import ./image
-import ./lines { Splitter }
-import ./mix { Mix }
 import ./options { Age, Command, Part }
+import ./planning
 import ./report { Report }
-import ./target { Target }
-import ./volume { Capacity, FileId, Hour, Volume, block_bytes }
+import ./volume { FileId, Hour, Volume }
 import ./history
 import ./number_file
 import ./rebuilding
 import ./results
 import ./contents
 import ./timing
-import ./twins
 import ./units
-import ./workload
+import ./workload_file
 
 const exit_success: u8 = 0
 const exit_target_missed: u8 = 1
 const exit_error: u8 = 2
 
 const piece_bytes = 450_000
-
-// An input that can't be used.
-type BadInput { message: Text }
 
 fn main() -> u8 {
   // A command's exit code is passed on, and a failure never looks like a success or a miss.
@@ -94,7 +89,7 @@ fn age(request: Age) -> Report {
     file_changes.Writer.add,
   ]
 
-  plan = read_plan(request)
+  plan = planning.read_plan(request)
   folder = request.out.path()
   io.make_folders(folder)
   _lock = io.lock("{folder}/")
@@ -150,38 +145,6 @@ fn save_aged_volume(disk: Volume, folder: Path) {
 
 fn save_timings(disk: Volume, folder: Path) {
   results.save(folder, :timings, (edit out) => timing.write_csv(disk, rows => out.add(rows)))
-}
-
-fn read_plan(request: Age) -> Plan {
-  capacity = Capacity.of(request.size.bytes / block_bytes)
-    else fail BadInput { message: "--size must be at least 4K, and less than 16T" }
-
-  goal = Target { fullness: request.fullness, score: request.score, tolerance: request.tolerance }
-  plan = Plan {
-    capacity,
-    mix: read_mix(request.mix),
-    target: goal,
-    span: request.span,
-    seed: request.seed,
-  }
-
-  if not plan.has_room_for_mix() {
-    fail BadInput { message: "the mix's largest file alone would exceed the target fullness" }
-  }
-
-  if plan.needs_too_many_files() {
-    fail BadInput { message: "the target fullness would take more files than a volume can hold" }
-  }
-
-  plan
-}
-
-fn read_mix(file: cli.File) -> Mix {
-  text = io.read_text(file.path())
-  mix.parse(text) catch invalid {
-    place = if invalid.line is some(line) { "{file.text()}:{line}" } else { "{file.text()}" }
-    fail BadInput { message: "{place}: {invalid.problem.message}" }
-  }
 }
 
 fn replay(file: cli.File, at: Hour?, out: Path) {
@@ -242,36 +205,8 @@ fn print_contents(disk: Volume, id: FileId, part: Part) {
 fn run_benchmark(file: cli.File, calls: cli.File) {
   claim never uses files except [files.read]
   claim never uses contents.generate
-  claim before io.write_stdout(_) { play returned _ }
+  claim before io.write_stdout(_) { workload_file.play returned _ }
 
   playing = Bench.new(image.load(file.path()))
-  io.write_stdout(comparison.describe(play(playing, calls)))
-}
-
-// Each line is played before the next is read, so the first that's wrong is the one reported.
-fn play(take playing: Bench, calls: cli.File) -> Outcome {
-  var input = io.reader(calls.path()), splitter = Splitter.new()
-  while input.fill(1) > 0 {
-    splitter.add(input.buffered(), (number, line) => play_line(edit playing, calls, number, line))
-    input.skip(input.buffered().size)
-  }
-
-  splitter.finish((number, line) => play_line(edit playing, calls, number, line))
-  playing.finish()
-}
-
-fn play_line(edit playing: Bench, calls: cli.File, number: Size, line: [u8]) {
-  {
-    if workload.parse_line(line) is some(call) { playing.apply(call) }
-  } catch e {
-    reason: Text = match e {
-      workload.Problem(problem) => problem.message
-      bench.NameError(:missing(name)) => "there's no file {name}"
-      bench.NameError(:in_use(name)) => "there's already a file {name}"
-      twins.NoSpace(lack) =>
-        "it needs more blocks than are free ({lack.needed_blocks} against {lack.free_blocks})"
-    }
-
-    fail BadInput { message: "{calls.text()}:{number}: {reason}" }
-  }
+  io.write_stdout(comparison.describe(workload_file.play(playing, calls)))
 }
