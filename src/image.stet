@@ -3,6 +3,8 @@
 // An image is a number file: the capacity, the seed, the age and the number of files, and then the
 // files from oldest to newest. Each has its number, the hour when it was created, its size in
 // bytes, and the start and length of as many extents as that size takes.
+import file_changes
+import io
 import ./bitmap { Bitmap }
 import ./direct_count { uses }
 import ./number_file { Damage, Numbers, Reader, Writer }
@@ -43,6 +45,18 @@ fn encode_files(disk: Volume, part: [Slot]) -> Numbers {
   })
 
   numbers
+}
+
+// Saves the volume in place of whatever is there. `results.save_volume` spares a tester's file.
+pub fn overwrite(disk: Volume, path: Path) {
+  // `save_by_writer` can write while other cores encode, but only `save_with` accepts /dev/null.
+  if io.stat(path) is some(found) and found.kind != :file {
+    var contents = List<u8>()
+    encode(disk, piece => contents.extend(piece))
+    return io.save_with(path, write => write(contents))
+  }
+
+  file_changes.save_by_writer(path, (edit out) => encode(disk, piece => out.add(piece)))
 }
 
 pub fn load(path: Path) -> Volume {

@@ -3,29 +3,26 @@ import cli
 import file_changes
 import io
 import system
-import ./aging { Aged, Ager, Plan }
+import ./aging
 import ./bad_input { BadInput }
 import ./bench { Bench }
 import ./comparison
+import ./contents
+import ./history
 import ./image
+import ./number_file
 import ./options { Age, Command, Part }
 import ./planning
-import ./report { Report }
-import ./volume { FileId, Hour, Volume }
-import ./history
-import ./number_file
 import ./rebuilding
+import ./report { Report }
 import ./results
-import ./contents
-import ./timing
 import ./units
+import ./volume { FileId, Hour, Volume }
 import ./workload_file
 
 const exit_success: u8 = 0
 const exit_target_missed: u8 = 1
 const exit_error: u8 = 2
-
-const piece_bytes = 450_000
 
 fn main() -> u8 {
   // A command's exit code is passed on, and a failure never looks like a success or a miss.
@@ -70,7 +67,7 @@ fn run(command: Command) -> u8 {
 fn age(request: Age) -> Report {
   // The verdict is on the volume that was recorded and saved, and the targets that were asked for.
   claim before report.judge(aged, goal) {
-    (any save_aged_volume(saved, _) returned _ { identical(saved, aged.volume) })
+    (any results.save_volume(saved, _) returned _ { identical(saved, aged.volume) })
       and aging.was_recorded(aged.volume)
       and goal.fullness == request.fullness
       and goal.score == request.score
@@ -84,8 +81,8 @@ fn age(request: Age) -> Report {
     files.read,
     io.make_folders,
     io.lock,
-    results.remove_all,
-    results.save,
+    results.remove_earlier_or_refuse,
+    results.save_if_not_taken,
     file_changes.Writer.add,
   ]
 
@@ -97,58 +94,19 @@ fn age(request: Age) -> Report {
     fail BadInput { message: "the results would overwrite the mix" }
   }
 
-  results.remove_all(folder)
-  finished = age_and_save_history(plan, folder)
-  save_aged_volume(finished.volume, folder)
-  save_timings(finished.volume, folder)
+  results.remove_earlier_or_refuse(folder)
+  finished = results.age_and_save_history(plan, folder)
+  results.save_volume(finished.volume, folder)
+  results.save_timings(finished.volume, folder)
 
   verdict = report.judge(finished, plan.target)
-  results.save(folder, :report, (edit out) => out.add(verdict.text))
+  results.save_report(verdict.text, folder)
   io.write_stdout(verdict.text)
   verdict
 }
 
-// One core ages the volume while another writes.
-fn age_and_save_history(plan: Plan, folder: Path) -> Aged {
-  claim never uses Volume.add
-  claim if succeeds { aging.was_recorded(result.volume) }
-
-  var aged: Aged? = none
-  results.save(folder, :history, (edit out) => {
-    var ager = Ager.new(plan), pieces = List<List<u8>>.filled(2, [])
-    _ = pieces.pipeline(
-      Int.max_value(),
-      (_, edit piece) => ager.advance(piece_bytes, edit piece),
-      (_, edit piece) => out.add(piece),
-    )
-
-    aged = ager.finish(piece => out.add(piece))
-  })
-
-  take aged else panic("save_by_writer calls its closure, or fails")
-}
-
-fn save_volume(disk: Volume, path: Path) {
-  // A Writer can write while other cores encode, but only `save_with` accepts /dev/null.
-  if io.stat(path) is some(found) and found.kind != :file {
-    var contents = List<u8>()
-    image.encode(disk, piece => contents.extend(piece))
-    return io.save_with(path, write => write(contents))
-  }
-
-  file_changes.save_by_writer(path, (edit out) => image.encode(disk, piece => out.add(piece)))
-}
-
-fn save_aged_volume(disk: Volume, folder: Path) {
-  results.save(folder, :volume, (edit out) => image.encode(disk, piece => out.add(piece)))
-}
-
-fn save_timings(disk: Volume, folder: Path) {
-  results.save(folder, :timings, (edit out) => timing.write_csv(disk, rows => out.add(rows)))
-}
-
 fn replay(file: cli.File, at: Hour?, out: Path) {
-  claim before save_volume(saved, _) {
+  claim before image.overwrite(saved, _) {
     if at is none {
       any rebuilding.rebuild(_, _) returned rebuilt { identical(saved, rebuilt.0) }
     } else {
@@ -158,7 +116,7 @@ fn replay(file: cli.File, at: Hour?, out: Path) {
     }
   }
 
-  claim if succeeds { save_volume returned _ }
+  claim if succeeds { image.overwrite returned _ }
 
   if io.is_same_file(file.path(), out) {
     fail BadInput { message: "the volume would overwrite the history" }
@@ -169,7 +127,7 @@ fn replay(file: cli.File, at: Hour?, out: Path) {
     none => rebuilding.rebuild(file.path())
   }
 
-  save_volume(disk, out)
+  image.overwrite(disk, out)
   io.write_stdout(report.describe(disk, fingerprint))
 }
 
