@@ -5,6 +5,7 @@
 import random { Rng }
 import ./bursts { Bursts }
 import ./calendar { Calendar }
+import ./gap
 import ./history { Recorder }
 import ./mix { Draw, Mix }
 import ./roster { Roster }
@@ -172,9 +173,8 @@ fn Ager.delete_all(edit self, slots: [Slot]) {
 }
 
 fn Ager.refill(edit self) {
-  var batch = List<Draw>()
-  room = @plan.goal_blocks_at(@now()) - @tally().blocks
-  @next = @sampler.fill(@next, room, edit batch, edit @rng)
+  var batch = List<Draw>(), room = @plan.goal_blocks_at(@now()) - @tally().blocks
+  @next = @sampler.fill(@next, edit room, edit batch, edit @rng)
   @create(batch)
 }
 
@@ -223,7 +223,7 @@ fn Ager.pick_victim(edit self) -> Slot {
 
 // Fills the gap that's left when the time is up, from the part of the mix that fits it.
 fn Ager.top_up(edit self) {
-  batch = sampler.fill_gap(@plan.mix, @plan.goal_blocks() - @tally().blocks, edit @rng)
+  batch = gap.fill(@plan.mix, @plan.goal_blocks() - @tally().blocks, edit @rng)
   @create(batch)
 
   // If even the smallest file overshoots the goal, it may still land within tolerance.
