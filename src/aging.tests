@@ -1,9 +1,9 @@
 import io
 import system { FakeDisk }
-import ./plain { target_of, unpacked }
-import ./plain_aging
-import ./rebuilding
+import ./aging_model
 import ./calls { Call }
+import ./helpers { target_of, unpacked }
+import ./rebuilding
 
 with Fs, Disk, FileInfo, FileControl = FakeDisk.new()
 
@@ -25,30 +25,30 @@ fn run(plan: Plan) -> Aged {
 test "the fullness is reached, from nearly empty to completely full" {
   percent = each(5, 50, 90, 100)
   aged = run(plan_for(office, 10_000, target_of("{percent}%", "0.9", "0.01"), 500))
-  expect plain.count_blocks(aged.volume).blocks == 100 * percent
+  expect helpers.count_blocks(aged.volume).blocks == 100 * percent
 }
 
 test "the score is reached, from scattered to nearly contiguous" {
   percent = each(0, 30, 75, 95)
   goal = target_of(each("20%", "85%"), "{percent}%", "0.01")
-  counted = plain.count_blocks(run(plan_for(office, 10_000, goal, 500)).volume)
+  counted = helpers.count_blocks(run(plan_for(office, 10_000, goal, 500)).volume)
   expect (100 * counted.adjacent - percent * counted.followers).abs() <= counted.followers
 }
 
 test "a low score is reached even if most files are empty" {
   goal = target_of("50%", "0", "0.01")
   aged = run(plan_for("9 0 1d\n1 8K..32K 1d", 2000, goal, 100))
-  expect goal.has_score(plain.count_blocks(aged.volume))
+  expect goal.has_score(helpers.count_blocks(aged.volume))
 }
 
 test "the last gap is filled even if the files that fit it are rare" {
   aged = run(plan_for("1e9 400K 1d\n1 4K 1d", 1000, target_of("55%", "1", "0"), 2))
-  expect plain.count_blocks(aged.volume).blocks == 550
+  expect helpers.count_blocks(aged.volume).blocks == 550
 }
 
 test "the fullness overshoots if only that is within tolerance" {
   aged = run(plan_for("1 400K 1d", 1000, target_of("59%", "1", "0.01"), 50))
-  expect plain.count_blocks(aged.volume).blocks == 600
+  expect helpers.count_blocks(aged.volume).blocks == 600
 }
 
 // At 97% full, too little is free to get all the way from 0.78 to 0.95.
@@ -59,8 +59,8 @@ test "fragmented files are deleted early if the score is still too low" {
   settled = run(plan)
   expect unsettled.churn.deleted_early == 0 and settled.churn.deleted_early > 0
 
-  before = plain.count_blocks(unsettled.volume)
-  after = plain.count_blocks(settled.volume)
+  before = helpers.count_blocks(unsettled.volume)
+  after = helpers.count_blocks(settled.volume)
   expect not plan.target.has_score(before)
   expect target.score(after).float() > target.score(before).float() + gain
   expect plan.target.is_met(after, 5000) == is_reached
@@ -68,7 +68,7 @@ test "fragmented files are deleted early if the score is still too low" {
 
 test "files are replaced until their sizes add up to the fullness" {
   aged = run(plan_for("1 300K..500K 1d", 1000, target_of("50%", "1", "0"), 2, each(1, 2, 3)))
-  expect plain.count_blocks(aged.volume).blocks == 500
+  expect helpers.count_blocks(aged.volume).blocks == 500
 }
 
 test "settling gives up on a target that can't be met" {
@@ -93,7 +93,7 @@ test "the largest volume may be filled with the smallest files, but has no slots
   expect plan_for("1 1 1d\n0.001 0 1d", volume.max_blocks, full, 1).needs_too_many_files()
 }
 
-fn results_of(plan: Plan) -> (plain.Unpacked, u64, Churn, List<u8>) {
+fn results_of(plan: Plan) -> (helpers.Unpacked, u64, Churn, List<u8>) {
   aged = run(plan)
   (unpacked(aged.volume), aged.fingerprint, aged.churn, io.read("history"))
 }
@@ -145,14 +145,14 @@ test "any plan's history replays to exactly the same volume" (
   aged = run(plan)
   expect unpacked(history.replay("history", (_, _) => {})) == unpacked(aged.volume)
   expect unpacked(rebuilding.rebuild("history").0) == unpacked(aged.volume)
-  expect aged.volume.tally() == plain.count_blocks(aged.volume)
+  expect aged.volume.tally() == helpers.count_blocks(aged.volume)
 }
 
 fn expect_plain_calls(plan: Plan) {
   aged = run(plan)
   var calls = List<Call>()
   _ = history.replay("history", (call, _) => calls.push(call))
-  expect (calls, aged.churn) == plain_aging.calls_for(plan)
+  expect (calls, aged.churn) == aging_model.calls_for(plan)
 }
 
 test "any plan makes the same calls as plain aging does" (

@@ -4,7 +4,7 @@ import ./direct_count { owners_of }
 import ./extent_table { ExtentTable }
 import ./file_blocks { FileBlocks }
 import ./free_space { FreeSpace }
-import ./plain_layout { PlainLayout, growing }
+import ./layout_spec { PlainLayout, growing }
 import ./runs { Blocks }
 import ./volume { Capacity, Extent, Slot }
 

@@ -1,7 +1,7 @@
 // Changes to a layout, saved up to be made on another core.
 import ./history { Mismatch }
 import ./layout { Layout }
-import ./plain_layout { Change, clearings }
+import ./layout_spec { Change, clearings }
 import ./volume { Slot }
 
 data Growth { slot: Slot, blocks: u32 }

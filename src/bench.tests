@@ -1,7 +1,7 @@
 import random { Rng }
 import ./calls { Caller }
-import ./plain
-import ./plain_calls { Model }
+import ./file_system_model { Model }
+import ./helpers
 import ./stopwatch { Direction }
 import ./timing { AgedAndFresh, ByDrive }
 import ./volume { File }
@@ -20,8 +20,8 @@ type PlainBench {
 fn PlainBench.new(disk: Volume) -> PlainBench {
   empty = Model { is_used: List.filled(disk.capacity, false) }
   var bench = PlainBench { volumes: [empty, empty], ids: Map() }, packed = 0
-  for id, file in plain.unpacked(disk).files {
-    aged = plain.blocks_of(file)
+  for id, file in helpers.unpacked(disk).files {
+    aged = helpers.blocks_of(file)
     for side, blocks in [aged, List.filled_by(aged.size, at => packed + at)] {
       edit model = bench.volumes[side]
       for block in blocks { model.is_used[block] = true }
@@ -85,7 +85,7 @@ fn PlainBench.time(edit self, piece: Piece) {
       if max(whole.from, 4096 * at) < min(whole.to, 4096 * (at + 1)) { runs.push((u32(block), 1)) }
     }
 
-    timing.time_volume(plain.volume_of(model.is_used.size, [plain.file_at(runs)]))
+    timing.time_volume(helpers.volume_of(model.is_used.size, [helpers.file_at(runs)]))
   })
 
   @transfers.push((whole, times))
@@ -161,7 +161,7 @@ fn expect_same_files(bench: Bench, model: PlainBench) {
     slot = bench.slot_of(file)
     expect bench.twins.sizes[slot] == model.size_of(id)
     for side, extents in [bench.twins.aged.extents_of(slot), bench.twins.fresh.extents_of(slot)] {
-      expect plain.blocks_of(File { created: 0, extents }) == model.volumes[side].blocks[id]
+      expect helpers.blocks_of(File { created: 0, extents }) == model.volumes[side].blocks[id]
     }
   }
 

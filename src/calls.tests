@@ -1,6 +1,6 @@
 import random
-import ./plain
-import ./plain_calls { Model }
+import ./file_system_model { Model }
+import ./helpers
 import ./volume { File }
 
 fn Caller.refusal_of(edit self, call: Call) -> Refusal? {
@@ -22,13 +22,13 @@ test "any calls give the model's layout, and the running tally is a direct count
     }
 
     expect caller.refusal_of(call) == model.apply(call)
-    expect caller.system.layout.tally() == plain.count_blocks(caller.unmount())
+    expect caller.system.layout.tally() == helpers.count_blocks(caller.unmount())
   }
 
   expect caller.system.layout.free_blocks() == model.is_used.count(used => not used)
   expect caller.unmount().files.size == model.blocks.size
-  for id, file in plain.unpacked(caller.unmount()).files {
-    expect model.blocks.get(id) == plain.blocks_of(file)
+  for id, file in helpers.unpacked(caller.unmount()).files {
+    expect model.blocks.get(id) == helpers.blocks_of(file)
     expect file.bytes == (model.bytes.get(id) else 0)
   }
 }
@@ -36,7 +36,7 @@ test "any calls give the model's layout, and the running tally is a direct count
 fn layout_after(capacity: Int, calls: [Call]) -> List<List<Int>> {
   var caller = Caller.new(capacity, 0), layout = List<List<Int>>()
   for call in calls { caller.apply(call) }
-  caller.unmount().each_file((_, file) => layout.push(plain.blocks_of(file)))
+  caller.unmount().each_file((_, file) => layout.push(helpers.blocks_of(file)))
   layout
 }
 

@@ -1,7 +1,7 @@
 // All that's known of each file, apart from where its blocks lie.
 part proofs/directory
 
-import ./plain_system { PlainDirectory }
+import ./file_system_spec { PlainDirectory }
 import ./volume { FileId, Hour, Slot, block_bytes }
 
 // The files from this number on were created in this hour, up to the next Birth's.

@@ -1,5 +1,5 @@
 import random
-import ./plain
+import ./helpers
 import ./volume { File }
 
 test "extents read back as plain lists would give them" (seed: u32) {
@@ -47,9 +47,9 @@ test "a file's last blocks are found, wherever its records and pages end" {
     packed.push(0, Extent { start: u32(5 * at), length: u32(1 + at % 3) })
   }
 
-  all = plain.blocks_of(File { created: 0, extents: packed.extents_of(0) })
+  all = helpers.blocks_of(File { created: 0, extents: packed.extents_of(0) })
   for count in 0..=all.size {
-    expect plain.blocks_of(File { created: 0, extents: packed.last_blocks(0, count) })
+    expect helpers.blocks_of(File { created: 0, extents: packed.last_blocks(0, count) })
       == all.last_items(count)
   }
 }

@@ -2,12 +2,12 @@
 // append, delete and wait, and none of those names a block.
 //
 // A file is named by the slot that `create` returned, as by a handle, until it's deleted.
-import ./directory { Directory }
-import ./layout { Layout }
-import ./plain_layout { clearings }
-import ./plain_system { PlainSystem, deletions }
-import ./volume { Capacity, Hour, Slot, Volume, block_bytes, max_blocks }
 import ./direct_count
+import ./directory { Directory }
+import ./file_system_spec { PlainSystem, deletions }
+import ./layout { Layout }
+import ./layout_spec { clearings }
+import ./volume { Capacity, Hour, Slot, Volume, block_bytes, max_blocks }
 
 pub type FileSystem {
   seed: u64,

@@ -2,12 +2,12 @@
 //
 // A history is a number file: the capacity, the seed, the calls, an end mark and the fingerprint of
 // the final layout. It holds no block numbers, so a replay has to work the layout out again.
-import ./call_coding { adding_a_call, is_call, is_end_mark, leads_to, records, records_all }
 import ./calls { Call, Caller }
 import ./file_system { FileSystem }
-import ./number_coding { bytes_for }
+import ./file_system_spec { PlainSystem, deletions, is_outcome, outcome }
+import ./history_spec { adding_a_call, is_call, is_end_mark, leads_to, records, records_all }
 import ./number_file { Damage, Reader, Writer }
-import ./plain_system { PlainSystem, deletions, is_outcome, outcome }
+import ./number_file_spec { bytes_for }
 import ./volume { Capacity, FileId, Slot, Volume, block_bytes }
 
 // A call's first number has its Code in the low bits. Above them is how many files are newer than
@@ -123,7 +123,7 @@ pub fn Recorder.delete_all(edit self, slots: [Slot]) {
     )
   }
 
-  proof plain_system.calling_in_turn(PlainSystem {}, old @journal.calls, deletions(ids))
+  proof file_system_spec.calling_in_turn(PlainSystem {}, old @journal.calls, deletions(ids))
   @system.delete_all(slots)
 }
 
@@ -159,8 +159,8 @@ pub fn Recorder.finish<E>(take self, write: fn([u8]) fails E) -> (Volume, u64) {
   ending.numbers.put_u64(first_number(:end, 0))
   ending.numbers.put_u64(fingerprint)
   prove ending.payloads() == bytes_for(numbers + [fingerprint])
-  proof number_coding.numbers_read_back(numbers + [fingerprint])
-  proof call_coding.ending_a_history(ending.payloads(), numbers, fingerprint, calls, disk)
+  proof number_file_spec.numbers_read_back(numbers + [fingerprint])
+  proof history_spec.ending_a_history(ending.payloads(), numbers, fingerprint, calls, disk)
   ending.finish(write)
   (disk, fingerprint)
 }
@@ -217,13 +217,13 @@ pub fn check_ending(
   proved require records_all(reader.numbers, disk.capacity, calls) and is_outcome(disk, calls)
   claim if succeeds {
     any Reader.finish(ended) returned _ {
-      leads_to(ended.payloads(), disk) and call_coding.recorded_calls(ended.payloads()) == calls
+      leads_to(ended.payloads(), disk) and history_spec.recorded_calls(ended.payloads()) == calls
     }
   }
 
   spec numbers = reader.numbers
   recorded = reader.next_u64()
-  proof call_coding.ending_a_history(reader.payloads(), numbers, recorded, calls, disk)
+  proof history_spec.ending_a_history(reader.payloads(), numbers, recorded, calls, disk)
   if recorded != disk.fingerprint() { fail Mismatch.other_layout }
   reader.finish()
   recorded

@@ -1,7 +1,7 @@
 import io
 import random
 import system { FakeDisk }
-import ./plain { unpacked }
+import ./helpers { unpacked }
 
 with Fs, Disk, FileInfo, FileControl = FakeDisk.new()
 
@@ -51,13 +51,13 @@ test "a replay makes the same calls, and gives the same volume" (seed: u64) {
 }
 
 fn replay_numbers(numbers: [u64]) -> Volume {
-  io.save("history", plain.encoded(:history, numbers))
+  io.save("history", helpers.encoded(:history, numbers))
   replay("history", (_, _) => {})
 }
 
 test "the format stays as it is" {
   var expected = Volume.empty(capacity: 9, seed: 7, age: 1)
-  expected.add(1, volume.File { ..plain.file_at([(0, 2), (3, 1)]), bytes: 8192 + 5 })
+  expected.add(1, volume.File { ..helpers.file_at([(0, 2), (3, 1)]), bytes: 8192 + 5 })
   expect unpacked(replay_numbers([9, 7, 1, 4, 2, 1, 5, 1, 13, 5, 2, 3, 0, expected.fingerprint()]))
     == unpacked(expected)
 }

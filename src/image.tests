@@ -1,7 +1,7 @@
 import io
 import system { FakeDisk }
 import ./calls { Caller }
-import ./plain
+import ./helpers
 
 with Fs, Disk, FileInfo, FileControl = FakeDisk.new()
 
@@ -19,17 +19,20 @@ test "a volume reads back" (seed: u64, appends: List<(u8, u16)>) {
   var contents = List<u8>()
   encode(disk, piece => contents.extend(piece))
   io.save("volume", contents)
-  expect plain.unpacked(load("volume")) == plain.unpacked(disk)
+  expect helpers.unpacked(load("volume")) == helpers.unpacked(disk)
 }
 
 fn load_numbers(numbers: [u64]) -> Volume {
-  io.save("volume", plain.encoded(:volume, numbers))
+  io.save("volume", helpers.encoded(:volume, numbers))
   load("volume")
 }
 
 test "the format stays as it is" {
-  expect plain.unpacked(load_numbers([9, 1, 0, 2, 1, 0, 12_288, 7, 2, 0, 1, 2, 0, 0]))
-    == plain.unpacked(plain.volume_of(9, [plain.file_at([(7, 2), (0, 1)]), plain.file_at([])]))
+  expect helpers.unpacked(load_numbers([9, 1, 0, 2, 1, 0, 12_288, 7, 2, 0, 1, 2, 0, 0]))
+    == helpers.unpacked(helpers.volume_of(9, [
+      helpers.file_at([(7, 2), (0, 1)]),
+      helpers.file_at([]),
+    ]))
 }
 
 test "an image with good checksums and an impossible layout is refused" {

@@ -1,7 +1,7 @@
 // A volume's layout, as a fresh one is changed by growing and clearing files.
 import ./allocator { Allocator }
 import ./extent_table { ExtentTable }
-import ./plain_layout { Change, clearings, laid_out }
+import ./layout_spec { Change, clearings, laid_out }
 import ./volume { Capacity, Extent, Slot, Tally }
 
 pub type Layout {
@@ -72,7 +72,7 @@ pub inline fn Layout.clear_all(edit self, slots: [Slot]) {
     @file(slot) == if slots.has(slot) { [] } else { (old self).file(slot) }
   }
 
-  proof plain_layout.clearing(@capacity, @changes, slots)
+  proof layout_spec.clearing(@capacity, @changes, slots)
   @changes = proof_only(@changes + clearings(slots))
   @allocator.clear_all(slots)
 }

@@ -1,6 +1,6 @@
 // The helpers that the tests in commands/ share. Those run the real main on a simulated machine.
 import server/scenarios { CommandResult, read_file, read_file_bytes, run_command, write_file }
-import ./plain
+import ./helpers
 
 pub const age_small = "age --mix mix --size 2M --span 1w --fullness 75% --out aged"
 pub const age_briefly = "{age_small} --size 200K --span 3h --score 0.7 --tolerance 0.5"
@@ -48,9 +48,10 @@ pub fn saved_results() -> List<List<u8>?> {
 
 // A saved volume of 10 blocks, with one file. That has blocks 7 and 8, and then `last_block`.
 pub fn small_volume(last_block: u64 = 0) -> List<u8> {
-  (capacity, seed, age, files) = (u64(10), u64(1), u64(48), u64(1))
-  (number, created, bytes) = (u64(4), u64(30), u64(9000))
-  plain.encoded(:volume, [capacity, seed, age, files, number, created, bytes, 7, 2, last_block, 1])
+  header: List<u64> = [10, 1, 48, 1]  // its blocks, seed, age and count of files
+  file: List<u64> = [4, 30, 9000]     // its number, creation hour and bytes
+  extents: List<u64> = [7, 2, last_block, 1]
+  helpers.encoded(:volume, header + file + extents)
 }
 
 pub fn volume_with_shared_block() -> List<u8> { small_volume(last_block: 8) }

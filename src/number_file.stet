@@ -8,7 +8,7 @@
 import crc
 import io
 import leb128 { encoding }
-import ./number_coding { adding_a_number, is_short_number, low_bytes, short_encoding, spells }
+import ./number_file_spec { adding_a_number, is_short_number, low_bytes, short_encoding, spells }
 
 const header_bytes = 8
 const max_payload_bytes = 1 << 16
@@ -180,7 +180,7 @@ pub fn Reader.next_u64(edit self) -> u64 {
   if @at == @payload.size and not @read_frame() { fail Damage.cut_short }
   spec start = @at
   number = leb128.read(@payload, edit @at) else fail Damage.bad_number
-  proof number_coding.rest_is_ignored(@payload[start..], @payload[start..@at])
+  proof number_file_spec.rest_is_ignored(@payload[start..], @payload[start..@at])
   proof adding_a_number(@passed + @payload[..start], @numbers, @payload[start..@at], number)
   @numbers = proof_only(@numbers + [number])
   number
@@ -233,7 +233,7 @@ inline fn Reader.pass(edit self, count: Int, word: ProofOnly<u32>, number: Proof
     and @payload[@at..@at + count] == low_bytes(word, count)
   claim @numbers == old @numbers + [number] and @at == old @at + count
 
-  proof number_coding.short_number(word, count, number)
+  proof number_file_spec.short_number(word, count, number)
   proof adding_a_number(@payloads(), @numbers, low_bytes(word, count), number)
   @at += count
   @numbers = proof_only(@numbers + [number])

@@ -1,5 +1,5 @@
 import system { FakeDisk }
-import ./plain { encoded }
+import ./helpers { encoded }
 
 with Fs, Disk, FileInfo, FileControl = FakeDisk.new()
 

@@ -1,5 +1,5 @@
 import random
-import ./plain { volume_of }
+import ./helpers { volume_of }
 import ./read_timer { capacity, scattered_file }
 
 test "a whole file takes the time that age gives, to the last bit" (seed: u32) {

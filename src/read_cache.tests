@@ -1,6 +1,6 @@
 import random
+import ./helpers
 import ./twins { Twins }
-import ./plain
 
 // All that could be kept for a file, from its first read on.
 data Kept { timer: ReadTimer, original_blocks: Int, original_seconds: ByDrive<F64> }
@@ -18,7 +18,7 @@ fn Kept.time(self, from: Int, to: Int) -> ByDrive<F64> {
 }
 
 test "any read takes the time that a timer kept from the first gives, to the last bit" (seed: u32) {
-  var rng = random.new(seed), pair = Twins.of(plain.volume_of(100_000, []))
+  var rng = random.new(seed), pair = Twins.of(helpers.volume_of(100_000, []))
   var cache = ReadCache.new(), files = Map<Slot, Kept>()
   slots = [pair.add_slot(), pair.add_slot(), pair.add_slot()]
   for _ in 0..100 {
@@ -48,10 +48,10 @@ test "few timers are kept for files that are read once, or only whole, or have f
   (extents, reads, from, timers) =
     each((40, 1, 0, 0), (40, 1, 7, 1), (40, 3, 0, 0), (9, 1, 7, 0), (9, 3, 7, few_timers))
   files = List.filled_by(few_timers + 10, number => {
-    plain.file_at(List.filled_by(extents, at => (u32(100 * number + 2 * at), u32(1))))
+    helpers.file_at(List.filled_by(extents, at => (u32(100 * number + 2 * at), u32(1))))
   })
 
-  layout = Twins.of(plain.volume_of(100 * files.size, files)).aged
+  layout = Twins.of(helpers.volume_of(100 * files.size, files)).aged
   var cache = ReadCache.new()
   for at in 0..reads * files.size {
     _ = cache.time(layout, Slot(at % files.size), extents, from, extents)

@@ -1,5 +1,5 @@
 import random { Rng }
-import ./plain { file_at }
+import ./helpers { file_at }
 import ./volume { File }
 
 pub const capacity = 100_000
@@ -23,7 +23,7 @@ test "any part takes as long as a file of just its blocks, however the file grew
   var timer = ReadTimer.new(file.extents[..original], capacity)
   for gained in file.extents[original..].chunks(rng.between(1, 70)) { timer.extend(gained) }
 
-  blocks = plain.blocks_of(file).map(block => Extent { start: u32(block), length: 1 })
+  blocks = helpers.blocks_of(file).map(block => Extent { start: u32(block), length: 1 })
   for _ in 0..30 {
     to = 1 + rng.below(blocks.size)
     from = rng.below(to)

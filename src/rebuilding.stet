@@ -6,15 +6,15 @@
 import cores
 import io
 import ./batches { Batch }
-import ./call_coding { adding_a_call, leads_to, recorded_calls, records, records_all, waits_in }
 import ./calls { Call }
 import ./directory { Directory }
 import ./file_index { FileIndex }
+import ./file_system_spec { PlainSystem, deletions, outcome }
 import ./history { Mismatch }
+import ./history_spec { adding_a_call, leads_to, recorded_calls, records, records_all, waits_in }
 import ./layout { Layout }
+import ./layout_spec { Change }
 import ./number_file { Damage, Reader }
-import ./plain_layout { Change }
-import ./plain_system { PlainSystem, deletions, outcome }
 import ./volume { Capacity, FileId, Hour, Slot, Volume, block_bytes }
 
 type Delivery {
@@ -46,7 +46,7 @@ pub fn rebuild_at(path: Path, hour: Hour, calls_per_batch: Size = usual_batch) -
   require calls_per_batch > 0
   claim if succeeds {
     any Reader.finish(reader) returned _ {
-      call_coding.passes_through(reader.payloads(), hour, result.0)
+      history_spec.passes_through(reader.payloads(), hour, result.0)
     }
   }
 
@@ -113,7 +113,7 @@ fn Rebuilder.finish(take self) -> (Volume, u64) {
   claim if succeeds {
     any Reader.finish(reader) returned _ {
       leads_to(reader.payloads(), result.0)
-        and call_coding.keeps_past_hours(so_far.calls, recorded_calls(reader.payloads()))
+        and history_spec.keeps_past_hours(so_far.calls, recorded_calls(reader.payloads()))
         and result.0.age == waits_in(recorded_calls(reader.payloads()))
     }
   }
@@ -123,7 +123,7 @@ fn Rebuilder.finish(take self) -> (Volume, u64) {
 
   Rebuilder { stream, layout, seed, .. } = @run_through(Hour.largest())
   Decoder { reader: rest, age, directory, calls, .. } = take stream.decoder
-  proof call_coding.adding_later_calls(so_far.calls, calls)
+  proof history_spec.adding_later_calls(so_far.calls, calls)
   disk = Volume.of(seed, age, directory, layout)
   fingerprint = history.check_ending(rest, disk, calls)
   (disk, fingerprint)
@@ -316,7 +316,7 @@ fn Decoder.end_round(edit self, edit batch: Batch) {
       == PlainSystem { directory: @directory.plain(), changes: @sent + batch.changes }
 
     slot = @index.remove(@directory.ids, id) else fail Mismatch.refused_call
-    proof plain_system.deleting_the_next(start, @deleted, done)
+    proof file_system_spec.deleting_the_next(start, @deleted, done)
     @directory.remove(slot)
     batch.clear(slot)
   }

@@ -1,8 +1,8 @@
 import random
 import system { FakeDisk }
+import ./file_system_model { Model }
+import ./helpers { Unpacked, unpacked }
 import ./history { Recorder }
-import ./plain { Unpacked, unpacked }
-import ./plain_calls { Model }
 
 with Fs, Disk, FileInfo, FileControl = FakeDisk.new()
 
@@ -68,7 +68,7 @@ test "a bad history is refused for its first fault, as in a plain replay" (seed:
 
   var rng = random.new(seed), numbers: List<u64> = [9, 7, 1, 1]
   for _ in 0..rng.below(12) { numbers.extend(pieces[rng.below(pieces.size)]) }
-  io.save("history", plain.encoded(:history, numbers))
+  io.save("history", helpers.encoded(:history, numbers))
   expected = outcome_of(() => history.replay("history", (_, _) => {}))
   expect outcome_of(() => rebuild("history", batch % 9 + 1).0) == expected
   for hour in 0..3 {
@@ -142,7 +142,7 @@ test "both replays refuse a history with any cut or any flipped bit" {
 test "a short append is refused if its file is deleted, is number 0, or is before that" {
   refused = Outcome.mismatch(:refused_call)
   (newer_files, expected) = each((0, refused), (1, refused), (2, Outcome.damaged(:bad_number)))
-  contents = plain.encoded(:history, [9, 7, 1, 3, u64(8 * newer_files + 4), 1, 0, 1 << 40])
+  contents = helpers.encoded(:history, [9, 7, 1, 3, u64(8 * newer_files + 4), 1, 0, 1 << 40])
   expect outcomes_for(contents) == [expected, expected]
 }
 
@@ -158,7 +158,7 @@ test "a read that fails never gives another volume, or passes for damage" {
 test "a read that fails in a later frame is reported as a failed read" {
   var numbers: List<u64> = [9, 7]
   numbers.grow_by(1 << 19, 2)  // These are all waits.
-  io.save("history", plain.encoded(:history, numbers))
+  io.save("history", helpers.encoded(:history, numbers))
   (reader, capacity, _) = history.open("history")
   var stream = Stream { decoder: Decoder { reader, capacity: proof_only(capacity) } }
   var layout = Layout.new(capacity)
@@ -174,7 +174,7 @@ type Listing = Map<Int, (Int, Int, List<Int>)>
 
 fn listing_of(disk: Volume) -> Listing {
   var files: Listing = Map()
-  disk.each_file((id, file) => files[id] = (file.created, file.bytes, plain.blocks_of(file)))
+  disk.each_file((id, file) => files[id] = (file.created, file.bytes, helpers.blocks_of(file)))
   files
 }
 

@@ -1,10 +1,10 @@
 import ./aging { Churn }
-import ./plain
+import ./helpers
 import ./volume { File }
 
 fn churn_row(blocks_written: Size) -> Text {
-  aged = Aged { volume: plain.volume_of(1, []), fingerprint: 0, churn: Churn { blocks_written } }
-  judge(aged, plain.target_of("0", "1", "0")).text.lines()[7]
+  aged = Aged { volume: helpers.volume_of(1, []), fingerprint: 0, churn: Churn { blocks_written } }
+  judge(aged, helpers.target_of("0", "1", "0")).text.lines()[7]
 }
 
 test "the churn is reported even if its bytes don't fit in an Int" {
@@ -17,7 +17,7 @@ test "the churn is reported even if its bytes don't fit in an Int" {
 fn warning_for(older: [u32], new: [u32]) -> Text {
   var disk = Volume.empty(1000, seed: 1, age: 5), start: u32 = 0
   for at, blocks in older + new {
-    file = if blocks == 0 { plain.file_at([]) } else { plain.file_at([(start, blocks)]) }
+    file = if blocks == 0 { helpers.file_at([]) } else { helpers.file_at([(start, blocks)]) }
     disk.add(at + 1, File { ..file, created: if at < older.size { 4 } else { 5 } })
     start += blocks
   }

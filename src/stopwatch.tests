@@ -1,4 +1,4 @@
-import ./plain { file_at, volume_of }
+import ./helpers { file_at, volume_of }
 
 fn sample() -> Twins {
   Twins.of(volume_of(100, [file_at([(50, 2), (10, 2)]), file_at([(12, 4)])]))

@@ -1,4 +1,4 @@
-import ./plain { target_of }
+import ./helpers { target_of }
 
 fn tally_of(blocks: Int, adjacent: Int) -> Tally { Tally { blocks, followers: 500, adjacent } }
 

@@ -1,4 +1,4 @@
-import ./plain { file_at, volume_of }
+import ./helpers { file_at, volume_of }
 
 // On the hard disk, a file's first access takes 13,250 us, and each block 27.3 us. A seek over a
 // quarter of the volume takes 12,167 us. On flash they take 80 us, 8.2 us and 80 us.

@@ -1,4 +1,4 @@
-import ./plain { file_at, volume_of }
+import ./helpers { file_at, volume_of }
 import ./volume { File }
 
 fn sample() -> Twins {

@@ -1,4 +1,4 @@
-import ./plain { file_at, volume_of }
+import ./helpers { file_at, volume_of }
 
 fn File.tally(self) -> Tally { tally_of(@extents) }
 
@@ -19,7 +19,7 @@ type Small = u32 where 1 <= it <= 6
 
 test "the tally is a count of single blocks" (files: List<List<(Small, Small)>>) {
   disk = volume_of(12, files.map(runs => file_at(runs.map(((a, b)) => (u32(a), u32(b))))))
-  expect disk.tally() == plain.count_blocks(disk)
+  expect disk.tally() == helpers.count_blocks(disk)
 }
 
 test "moving a block, or giving it to another file, changes the fingerprint" {

@@ -1,4 +1,4 @@
-import ./plain
+import ./helpers
 import ./units { Share }
 
 const three_quarters = Share { millionths: 750_000 }
@@ -21,7 +21,7 @@ test "files get exactly their sizes however little is spare, and no temporary fi
 test "a single file can be fragmented" {
   var recorder = Recorder.new(2500, 0), bursts = Bursts.new(three_quarters), rng = random.new(1)
   _ = write_files(edit recorder, [1001 * block_bytes], edit bursts, edit rng)
-  expect 745 <= plain.count_blocks(recorder.system.unmount()).adjacent <= 755
+  expect 745 <= helpers.count_blocks(recorder.system.unmount()).adjacent <= 755
 }
 
 fn extents_after_writing(sizes: [Size], score: Share) -> List<List<volume.Extent>> {
@@ -29,7 +29,7 @@ fn extents_after_writing(sizes: [Size], score: Share) -> List<List<volume.Extent
   var bursts = Bursts.new(score)
   var rng = random.new(1)
   _ = write_files(edit recorder, sizes, edit bursts, edit rng)
-  files = plain.unpacked(recorder.system.unmount()).files.values()
+  files = helpers.unpacked(recorder.system.unmount()).files.values()
   files.filter(file => file.bytes > 0).map(file => file.extents)
 }
 

@@ -4,7 +4,7 @@ import ../main {
   expect_rows, refused, run_bench, saved_results, small_volume, volume_with_shared_block,
   with_four_week_run, with_tool,
 }
-import ../plain
+import ../helpers
 
 fn expect_comparison(calls: Str, rows: Str) {
   with_four_week_run(seed: 1, () => {
@@ -183,7 +183,7 @@ test "a workload can fill the volume to its last byte" with scenarios {
 
 test "a benchmark runs even if the volume has used up its numbers and hours" with scenarios {
   with_tool(() => {
-    write_file("volume", plain.encoded(:volume, [10, 1, 1 << 56, 1, 1 << 56, 30, 1, 7, 1]))
+    write_file("volume", helpers.encoded(:volume, [10, 1, 1 << 56, 1, 1 << 56, 30, 1, 7, 1]))
     write_file("app.work", "create a\nwait\nappend a 2\nread @{1 << 56}")
     expect run_command("bench volume app.work").stdout
       .starts_with("workload      4 calls, 1 bytes read, 2 bytes written\n")
@@ -213,7 +213,7 @@ test "a whole file takes the times that age gave, however its read is cut" (
 
 test "what calls prints is a workload, which ages an empty volume in the same way" with scenarios {
   with_four_week_run(seed: 1, () => {
-    write_file("aged/volume", plain.encoded(:volume, [256, 1, 0, 0]))
+    write_file("aged/volume", helpers.encoded(:volume, [256, 1, 0, 0]))
     score = "0.695652 (112 of 161)"
     expect run_bench(run_command("calls aged/history").stdout).stdout.lines().last_items(4) == [
       "fullness      0.750000 (192 of 256 blocks)",

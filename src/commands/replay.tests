@@ -1,8 +1,8 @@
 // The commands that read a history: `replay`, `calls`, and then `replay --at`.
 import server/scenarios { CommandResult, read_file, read_file_bytes, run_command, write_file }
 import ../contents
+import ../helpers
 import ../main { age_small, expect_rows, output_of, refused, with_four_week_run, with_tool }
-import ../plain
 
 test "a replay gives the same volume, byte for byte" with scenarios {
   with_tool(() => {
@@ -30,7 +30,7 @@ test "a replay refuses a damaged history, and doesn't overwrite a good one" with
 
 test "a replay saves nothing if the layout isn't the recorded one" with scenarios {
   with_tool(() => {
-    write_file("history", plain.encoded(:history, [9, 7, 1, 4, 2, 0, 12345]))
+    write_file("history", helpers.encoded(:history, [9, 7, 1, 4, 2, 0, 12345]))
     expect run_command("replay history --out again")
       == refused("can't use this history: its calls don't lead to the layout that was recorded")
     expect read_file_bytes("again") is none
@@ -195,7 +195,7 @@ test "a time that's zero or past the history's end is refused, and nothing is sa
 test "a file has the size and contents that it had then, whatever came later" with scenarios {
   with_tool(() => {
     // File 1 gets 100 bytes in hour 1 and 5,000 more in hour 2, and is deleted in hour 3.
-    write_file("history", plain.encoded(:history, [9, 7, 2, 1, 5, 100, 2, 5, 5000, 2, 3, 0, 9]))
+    write_file("history", helpers.encoded(:history, [9, 7, 2, 1, 5, 100, 2, 5, 5000, 2, 3, 0, 9]))
     for hour in 1..=3 {
       expect run_command("replay history --at {hour}h --out at{hour}").exit_code == 0
     }
@@ -223,7 +223,7 @@ test "an early volume may be empty, and every command takes it" with scenarios {
 test "a wrong fingerprint is refused, whether --at is before the end, at it or past it"
     with scenarios {
   with_tool(() => {
-    write_file("history", plain.encoded(:history, [9, 7, 2, 1, 4, 2, 2, 0, 12345]))
+    write_file("history", helpers.encoded(:history, [9, 7, 2, 1, 4, 2, 2, 0, 12345]))
     for time in ["1h", "2h", "3h"] {
       expect run_command("replay history --at {time} --out early")
         == refused("can't use this history: its calls don't lead to the layout that was recorded")

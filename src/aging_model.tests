@@ -4,8 +4,8 @@ import random { Rng }
 import ./aging { Churn, Plan }
 import ./calls { Call, Caller }
 import ./mix { Draw }
-import ./volume { FileId, Tally, block_bytes, blocks_for }
 import ./target
+import ./volume { FileId, Tally, block_bytes, blocks_for }
 
 pub fn calls_for(plan: Plan) -> (List<Call>, Churn) {
   var rng = random.new(plan.seed)

@@ -2,7 +2,7 @@
 // are proved to do the same as this. None of it runs.
 import ./calls { Call }
 import ./direct_count { blocks_of }
-import ./plain_layout { Change, laid_out }
+import ./layout_spec { Change, laid_out }
 import ./volume { FileId, Slot, Volume, block_bytes }
 
 pub spec data PlainDirectory {

@@ -1,4 +1,5 @@
-// Which numbers some bytes of LEB128 stand for, for the claims. None of this runs.
+// The spec of number_file.stet: which numbers some bytes of LEB128 stand for. It's only for the
+// claims, and none of it runs.
 import leb128 { encoding, end, first, value }
 
 pub spec fn numbers_in(bytes: [u8]) -> [u64] {

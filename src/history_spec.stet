@@ -1,9 +1,10 @@
-// Which calls a history's numbers stand for, for the claims. None of this runs.
+// The spec of history.stet: which calls a history's numbers stand for. It's only for the claims,
+// and none of it runs.
 import ./calls { Call }
-import ./number_coding { numbers_in }
-import ./plain_system { is_outcome }
-import ./volume { Volume, block_bytes, max_blocks }
 import ./direct_count
+import ./file_system_spec { is_outcome }
+import ./number_file_spec { numbers_in }
+import ./volume { Volume, block_bytes, max_blocks }
 
 // Whether the volume is the one that a history with these payloads leads to.
 pub spec fn leads_to(payloads: [u8], disk: Volume) -> Bool {
@@ -122,9 +123,9 @@ pub spec fn records_all(numbers: [u64], capacity: Int, calls: [Call]) -> Bool {
 
 pub proof fn adding_a_call(numbers: [u64], capacity: Int, calls: [Call], more: [u64], call: Call) {
   require records(numbers, capacity, calls)
-  require is_call(more, plain_system.outcome(calls).directory.newest, call)
+  require is_call(more, file_system_spec.outcome(calls).directory.newest, call)
   claim records(numbers + more, capacity, calls + [call])
-  claim plain_system.outcome(calls + [call]) == plain_system.outcome(calls).after_call(call)
+  claim file_system_spec.outcome(calls + [call]) == file_system_spec.outcome(calls).after_call(call)
 
   one_more_call(numbers[2..], 0, calls, more, call)
 }
