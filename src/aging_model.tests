@@ -32,6 +32,14 @@ type Ager {
 fn Ager.tally(self) -> Tally { @caller.system.layout.tally() }
 fn Ager.has_fullness(self) -> Bool { @plan.target.has_fullness(@tally(), @plan.capacity) }
 
+fn Tally.minus(self, other: Tally) -> Tally {
+  Tally {
+    blocks: @blocks - other.blocks,
+    followers: @followers - other.followers,
+    adjacent: @adjacent - other.adjacent,
+  }
+}
+
 fn Ager.call(edit self, call: Call) {
   before = @tally()
   @caller.apply(call)

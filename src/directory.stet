@@ -54,10 +54,6 @@ pub spec fn Directory.ids_in(self, slots: [Slot]) -> [FileId] {
   slots.map(slot => @ids.get(slot) else 0)
 }
 
-pub proof fn Directory.finding(self, slot: Slot) {
-  claim if @has_file(slot) { @plain().slot_of(@ids[slot]) == slot }
-}
-
 pub proof fn Directory.appending_whole_blocks(self, slot: Slot, blocks: Size) {
   require @has_file(slot)
   claim @plain().blocks_needed(slot, blocks * block_bytes) == blocks

@@ -145,15 +145,6 @@ pub proof fn same_run(blocks: Blocks, from: Int, to: Int) {
   claim blocks.run_before(to) == blocks.run_before(from) + to - from
 }
 
-// Every block of a run sees the same start and end.
-pub proof fn within_run(blocks: Blocks, at: Int) {
-  spec start = at - blocks.run_before(at)
-  spec end = at + blocks.run(at)
-  claim every block in start..=end {
-    blocks.run(block) == end - block and blocks.run_before(block) == block - start
-  }
-}
-
 pub proof fn marking_before(blocks: Blocks, from: Int) {
   claim every start in from..blocks.size() {
     blocks.marked(0, from, true).run(start) == blocks.run(start)

@@ -108,14 +108,6 @@ pub fn Tally.plus(self, other: Tally) -> Tally {
   }
 }
 
-pub fn Tally.minus(self, other: Tally) -> Tally {
-  Tally {
-    blocks: @blocks - other.blocks,
-    followers: @followers - other.followers,
-    adjacent: @adjacent - other.adjacent,
-  }
-}
-
 // Counts the blocks of `extent`, which comes after `earlier` in its file.
 fn tally_after(earlier: [Extent], extent: Extent) -> Tally {
   length = Int(extent.length)
