@@ -160,7 +160,7 @@ pub fn Pages.unpack_at_least(
 }
 
 // Adds the extents of a page's records to `out`, going backward from this one.
-inline fn Pages.unpack_page(self, last: u32, edit out: List<Extent>, on_end: fn(u32)) {
+inline fn Pages.unpack_page(self, last: u32, edit out: List<Extent>, prefetch_end: fn(u32)) {
   spec first = last - last % records_per_page
   proved require @note(last).holder != :nobody
   claim @note(first).holder != :nobody
@@ -173,7 +173,7 @@ inline fn Pages.unpack_page(self, last: u32, edit out: List<Extent>, on_end: fn(
     invariant @note(max(at - 1, first)).holder != :nobody
     invariant old out + @note(last).extents.reversed() == out + @behind(link).reversed()
 
-    @records[at].unpack_backward(edit out, on_end)
+    @records[at].unpack_backward(edit out, prefetch_end)
   }
 }
 
@@ -192,8 +192,14 @@ pub inline fn Pages.queue(edit self, link: u32, slot: ProofOnly<Slot>) {
 // Frees the queued chains, and adds their extents to `freed`. `from` is what `free_count` returned
 // before any was queued.
 //
-// It takes a page from each chain in turn, so that their waits for memory overlap.
-pub inline fn Pages.free_queued(edit self, from: Size, edit freed: List<Extent>, on_end: fn(u32)) {
+// It takes a page from each chain in turn, so that their waits for memory overlap. `prefetch_end`
+// is only for speed too, as in `Record.unpack_backward`.
+pub inline fn Pages.free_queued(
+  edit self,
+  from: Size,
+  edit freed: List<Extent>,
+  prefetch_end: fn(u32),
+) {
   proved require from == @queue_start()
   claim @queued.is_empty() and @keeps_chains(old self, -1)
   claim every extent: Extent {
@@ -210,7 +216,7 @@ pub inline fn Pages.free_queued(edit self, from: Size, edit freed: List<Extent>,
 
     last = @free[next]
     spec (before, waiting) = (freed, @queued)
-    @unpack_page(last, edit freed, on_end)
+    @unpack_page(last, edit freed, prefetch_end)
     spec rest = @behind(@records[page_start(last)].earlier)
     @free_page(next)
     prove every extent: Extent {

@@ -139,8 +139,10 @@ pub spec fn is_lengthened(before: [Extent], after: [Extent], blocks: Int) -> Boo
     and after[last].length == before[last].length + blocks
 }
 
-// Adds the extents to `out`, from the last to the first, and tells `on_end` where each one ends.
-pub inline fn Record.unpack_backward(self, edit out: List<Extent>, on_end: fn(u32)) {
+// Adds the extents to `out`, from the last to the first. `prefetch_end` is told where each one
+// ends, only so that a caller who's about to free them can have that part of the bitmap fetched by
+// then.
+pub inline fn Record.unpack_backward(self, edit out: List<Extent>, prefetch_end: fn(u32)) {
   proved require not @extents.is_empty()
   claim out == old out + @extents.reversed()
 
@@ -151,7 +153,7 @@ pub inline fn Record.unpack_backward(self, edit out: List<Extent>, on_end: fn(u3
     invariant start == @extents[left - 1].start and end == @extents[left - 1].end()
     invariant out == old out + @extents[left..].reversed()
 
-    on_end(end)
+    prefetch_end(end)
     out.push(Extent { start, length: end - start })
     spec left -= 1
     if at == 0 { return }

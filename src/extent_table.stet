@@ -132,13 +132,13 @@ pub fn ExtentTable.last_blocks(self, slot: Slot, blocks: Size) -> List<Extent> {
   extents
 }
 
-// Empties the files, and replaces `freed` with their extents, in any order. `on_end` is told where
-// each one ends. Returns how many of the files had any.
+// Empties the files, and replaces `freed` with their extents, in any order. Returns how many of the
+// files had any. `prefetch_end` is only for speed, as in `Record.unpack_backward`.
 pub inline fn ExtentTable.clear_all(
   edit self,
   slots: [Slot],
   edit freed: List<Extent>,
-  on_end: fn(u32),
+  prefetch_end: fn(u32),
 ) -> ignorable Size {
   spec had_extents = (old @stored).sum(file => Int(file.size > 0))
   claim result == had_extents - @stored.sum(file => Int(file.size > 0))
@@ -162,13 +162,13 @@ pub inline fn ExtentTable.clear_all(
     edit head = @heads[slot]
     if head.end == 0 { continue }
     if head.earlier > 0 { @pages.queue(head.earlier, proof_only(slot)) }
-    head.unpack_backward(edit freed, on_end)
+    head.unpack_backward(edit freed, prefetch_end)
     head.clear()
     emptied += 1
     @stored = proof_only(@stored.with_item_at(slot, []))
   }
 
-  @pages.free_queued(queue_start, edit freed, on_end)
+  @pages.free_queued(queue_start, edit freed, prefetch_end)
   emptied
 }
 

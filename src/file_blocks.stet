@@ -94,12 +94,13 @@ pub inline fn FileBlocks.push(edit self, slot: Slot, extent: Extent) {
   @extents.push(slot, extent)
 }
 
-// Empties the files, and replaces `freed` with their extents. `on_end` is told where each one ends.
+// Empties the files, and replaces `freed` with their extents. `prefetch_end` is only for speed, as
+// in `Record.unpack_backward`.
 pub inline fn FileBlocks.clear_all(
   edit self,
   slots: [Slot],
   edit freed: List<Extent>,
-  on_end: fn(u32),
+  prefetch_end: fn(u32),
 ) {
   claim every slot: Slot {
     if slots.has(slot) { @of(slot).is_empty() } else { @of(slot) == (old self).of(slot) }
@@ -109,7 +110,7 @@ pub inline fn FileBlocks.clear_all(
     @uses(block) + uses_in(freed, block) == (old self).uses(block)
   }
 
-  @file_count -= u32(@extents.clear_all(slots, edit freed, on_end))
+  @file_count -= u32(@extents.clear_all(slots, edit freed, prefetch_end))
   @extent_count -= u32(freed.size)
   @block_count -= u32(freed.sum(extent => Int(extent.length)))
   proof moving_keeps_totals(old @extents.stored, @extents.stored, freed)

@@ -24,7 +24,8 @@ pub fn Stopwatch.new() -> Stopwatch { Stopwatch {} }
 
 // Adds a read or an append that has just been made.
 pub fn Stopwatch.add(edit self, piece: Transfer, twins: Twins) {
-  // A piece that continues a transfer only moves its end, so where it's cut makes no difference.
+  // A piece that continues a transfer only moves its end. The cuts can still change a write's
+  // time, since each append has been given its blocks separately.
   claim if old @open is some(earlier)
       and (piece.direction, piece.slot, piece.from)
         == (earlier.direction, earlier.slot, earlier.to) {
