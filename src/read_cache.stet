@@ -65,7 +65,8 @@ pub fn ReadCache.forget(edit self, slot: Slot) {
 // Returns none if nothing that's kept can time this read.
 inline fn ReadCache.recall(self, slot: Slot, from: Int, to: Int) -> ByDrive<F64>? {
   if @originals.is_whole(slot, from, to) { return @originals.kept_time(slot) }
-  @timers.get(slot).map(timer => timer.time(from, to))
+  timer = try @timers.get(slot)
+  timer.time(from, to)
 }
 
 // Times a read that `recall` can't, and keeps what's worth keeping for the next.
