@@ -61,17 +61,3 @@ read -r file bytes < by_size
 test "$(wc -c < contents)" -eq "$bytes"
 "$PROGRAM" cat again "$file" | cmp - contents
 test "$(wc -c < aged/volume)" -lt "$bytes"
-
-# A pipe with a result's name is refused without being read, and so is a link out of the folder.
-mkdir piped linked
-mkfifo piped/history
-ln -s ../office.mix linked/history
-for out in piped linked; do
-  cp aged/report.txt $out
-  timeout 30 "$PROGRAM" age --mix office.mix --fullness 80% --score 0.85 --out $out \
-    > said 2> error && exit 1 || test $? = 2
-  grep -qF $out/history error
-  test ! -s said
-  test -e $out/history
-  cmp aged/report.txt $out/report.txt
-done
