@@ -25,7 +25,7 @@
 ## Other rules
 
 ### Volumes and targets
-- `--size` is rounded down to whole blocks. It has to be less than 16T, as block numbers have 32 bits.
+- `--size` is rounded down to whole blocks.
 - Fullness counts whole blocks of file data. There are no folders, and metadata takes no space.
 - A file's first block has no predecessor, so it's left out of both the score's count and its total.
   A volume of contiguous files scores 1, and so does one where no file has a second block.
@@ -51,14 +51,12 @@
 - Settling is tried even if no whole number of blocks is within tolerance. It tends to replace large
   files with small ones. It gives up after deleting twice the volume's files plus 500, or writing
   four times its size plus 4 GiB.
-- A run that misses a target still saves its results, and can have the warning too.
 
 ### The results folder
 - `age` removes the folder's earlier results before it starts, and saves `report.txt` last. A second
   run into the same folder waits for the first.
 - A result's first line includes its LF. So an empty file isn't a result, and nor is a link to
   nothing. If a link leads to a result, the link is replaced, and the file that it led to is kept.
-- A link that leads out of the folder is refused, whatever it leads to, with "access is denied".
 - `age` looks at each name again just before it saves there. If another file has taken it meanwhile,
   that file is kept, and `age` exits with 2, but the earlier results are gone by then.
 - A run that's killed leaves a hidden, partly saved file, which the next run into that folder removes.
