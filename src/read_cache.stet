@@ -79,16 +79,11 @@ fn ReadCache.time_by_pass(
   to: Int,
 ) -> ByDrive<F64> {
   var extents = @original_extents(layout, slot, visit)
-  keeping = what_to_keep(
-    visit,
-    is_fragmented: extents.size > extents_per_checkpoint,
-    is_whole: @originals.is_whole(slot, from, to),
-    has_room: @timers.size < few_timers,
-  )
-
-  match keeping {
+  is_fragmented = extents.size > extents_per_checkpoint
+  is_whole = @originals.is_whole(slot, from, to)
+  match what_to_keep(visit, is_fragmented, is_whole, has_room: @timers.size < few_timers) {
     :nothing => {
-      keep_part(edit extents, from, to)
+      if not is_whole { keep_part(edit extents, from, to) }
       return timing.time_extents(extents, layout.capacity)
     }
     :original_time => @originals.keep_time(slot, extents, layout.capacity)
@@ -118,7 +113,12 @@ fn catch_up(edit timer: ReadTimer, layout: Layout, slot: Slot, blocks: Size) {
   }
 }
 
-fn ReadCache.original_extents(self, layout: Layout, slot: Slot, visit: Visit) -> List<Extent> {
+inline fn ReadCache.original_extents(
+  self,
+  layout: Layout,
+  slot: Slot,
+  visit: Visit,
+) -> List<Extent> {
   var extents = layout.extents_of(slot)
   if visit == :grown { keep_part(edit extents, 0, @originals.blocks[slot]) }
   extents
